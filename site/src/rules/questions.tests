@@ -1,0 +1,29 @@
+import ./faults { Fault }
+
+expect Question.seating.signs() == [Sign.sits_level, Sign.rides_high]
+
+test "every question offers a choice" {
+  for question in Question.all { expect question.signs().size >= 2 }
+}
+
+test "every sign points to some fault" {
+  for sign in Sign.all { expect Fault.all.any(fault => sign.fits(fault)) }
+}
+
+test "whatever is wrong, every question has a drawing that she can truthfully choose" {
+  for fault in Fault.all {
+    for question in Question.all { expect question.signs().any(sign => sign.fits(fault)) }
+  }
+}
+
+fn tells_apart(question: Question, one: Fault, other: Fault) -> Bool {
+  not question.signs().any(sign => sign.fits(one) and sign.fits(other))
+}
+
+test "any two faults are told apart by some question, whichever of their signs they show" {
+  for one in Fault.all {
+    for other in Fault.all {
+      expect one == other or Question.all.any(question => tells_apart(question, one, other))
+    }
+  }
+}
