@@ -65,7 +65,11 @@ pub table Sign    | question: Question | label: Str {
   retry_bad       | :resplice          | "It fails again"
 }
 
-pub fn Question.signs(self) -> List<Sign> { Sign.all.filter(sign => sign.question == self) }
+pub fn Question.signs(self) -> List<Sign> {
+  claim every sign: Sign { result.has(sign) == (sign.question == self) }
+
+  Sign.all.filter(sign => sign.question == self)
+}
 
 // Whether a splice that failed by this fault could show this sign. A fault that comes and goes, or
 // that is too small to see, also fits the healthy sign, so that it isn't struck out too soon.

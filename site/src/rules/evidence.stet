@@ -1,0 +1,82 @@
+// The answers so far, and the suspects that they leave. The suspects are never stored, but worked
+// out from the answers, so an answer that has been changed leaves no trace.
+import ./faults { Fault }
+import ./questions { Question, Sign }
+
+pub type Answer = saw(Sign) | cant_tell
+
+pub fn Answer.rules_out(self, fault: Fault) -> Bool { self is :saw(sign) and not sign.fits(fault) }
+
+pub fn Answer.belongs_to(self, question: Question) -> Bool {
+  match self {
+    :saw(sign) => sign.question == question
+    :cant_tell => true
+  }
+}
+
+// The answers are in the order in which they were first given.
+pub type Evidence { pub readonly answers: Map<Question, Answer> }
+  claim every question, answer in @answers { answer.belongs_to(question) }
+
+pub fn Evidence.new() -> Evidence { Evidence { answers: Map() } }
+
+pub fn Evidence.is_suspect(self, fault: Fault) -> Bool {
+  claim result == every _, answer in @answers {
+    if answer is :saw(sign) { sign.fits(fault) }
+  }
+
+  not @answers.any((_, answer) => answer.rules_out(fault))
+}
+
+pub fn Evidence.suspects(self) -> List<Fault> {
+  claim every fault: Fault { result.has(fault) == @is_suspect(fault) }
+
+  Fault.all.filter(fault => @is_suspect(fault))
+}
+
+// Whether the fault would be a suspect if this question had never been answered.
+pub spec fn Evidence.is_suspect_without(self, question: Question, fault: Fault) -> Bool {
+  every other, answer in @answers { other == question or not answer.rules_out(fault) }
+}
+
+// Gives a question its first answer, or a different one.
+pub fn Evidence.record(edit self, question: Question, answer: Answer) {
+  require answer.belongs_to(question)
+
+  // The answer that's replaced counts for nothing, and all the others count as they did.
+  claim every fault: Fault {
+    @is_suspect(fault)
+      == ((old self).is_suspect_without(question, fault) and not answer.rules_out(fault))
+  }
+
+  @answers[question] = answer
+}
+
+pub fn Evidence.withdraw(edit self, question: Question) {
+  @answers.retain((other, _) => other != question)
+}
+
+// A question could narrow the suspects if it's still open, and one of its drawings would rule out
+// some of them but not all.
+pub fn Evidence.could_narrow(self, question: Question) -> Bool {
+  not @answers.has(question) and @is_split_by(question)
+}
+
+pub fn Evidence.is_split_by(self, question: Question) -> Bool {
+  claim result == any sign: Sign {
+    sign.question == question
+      and (any kept: Fault { @is_suspect(kept) and sign.fits(kept) })
+      and (any struck: Fault { @is_suspect(struck) and not sign.fits(struck) })
+  }
+
+  suspects = @suspects()
+  question.signs().any(
+    sign => suspects.any(fault => sign.fits(fault)) and suspects.any(fault => not sign.fits(fault))
+  )
+}
+
+// How many suspects would be left by the question's least helpful drawing.
+pub fn Evidence.worst_case(self, question: Question) -> Int {
+  suspects = @suspects()
+  question.signs().map(sign => suspects.count(fault => sign.fits(fault))).max() else 0
+}
