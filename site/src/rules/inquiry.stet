@@ -1,0 +1,142 @@
+// One fiber's way through the key: what to ask next, and when good fiber may be cut.
+import ./evidence { Answer, Evidence }
+import ./faults { Fault }
+import ./questions { Question }
+import ./tail { Length, Loss, Tail }
+
+// A question that uses good fiber is first offered, and only asked once she has made the cut.
+pub type Step = ask(Question) | offer_cut(Question) | conclude
+
+pub type Inquiry {
+  pub readonly tail: Tail,
+  pub readonly evidence: Evidence,
+  cut_for: Set<Question>,
+}
+
+pub fn Inquiry.new(tail: Tail) -> Inquiry { Inquiry { tail, evidence: Evidence(), cut_for: Set() } }
+
+pub fn Inquiry.needs_cut(self, question: Question) -> Bool {
+  question.cost == :good_fiber and not @cut_for.has(question)
+}
+
+// The cheapest question that could narrow the suspects. Of two that cost the same, it's the one
+// that's sure to leave fewer.
+pub fn Inquiry.best_question(self) -> Question? {
+  claim match result {
+    some(best) => @evidence.could_narrow(best) and @is_cheapest(best)
+    none => every question: Question { not @evidence.could_narrow(question) }
+  }
+
+  Question.all
+    .filter(question => @evidence.could_narrow(question))
+    .min_by(question => (Int(question.cost), @needs_cut(question), @evidence.worst_case(question)))
+}
+
+pub spec fn Inquiry.is_cheapest(self, question: Question) -> Bool {
+  every other: Question {
+    if @evidence.could_narrow(other) { Int(question.cost) <= Int(other.cost) }
+  }
+}
+
+pub spec fn Inquiry.has_free_question(self) -> Bool {
+  any question: Question {
+    question.cost != :good_fiber and @evidence.could_narrow(question)
+  }
+}
+
+pub fn Inquiry.next_step(self) -> Step {
+  claim if result is :ask(question) | :offer_cut(question) {
+    @evidence.could_narrow(question) and @is_cheapest(question)
+  }
+
+  // A question that uses up good fiber never appears while a free one could narrow the suspects.
+  claim if @has_free_question() { result is :ask(question) and question.cost != :good_fiber }
+
+  // The key only stops early to keep the last retry for the remedy.
+  claim if result is :conclude {
+    every question: Question {
+      if @evidence.could_narrow(question) { @needs_cut(question) and @tail.retries() <= 1 }
+    }
+  }
+
+  // She's never told to break a splice that came out good.
+  claim if result is :offer_cut(_) { @evidence.answers.get(:resplice) != some(:saw(:retry_good)) }
+
+  question = @best_question() else return :conclude
+  if not @needs_cut(question) { return :ask(question) }
+  if @tail.retries() > 1 { :offer_cut(question) } else { :conclude }
+}
+
+// Each change below names its question, and does nothing if that's out of turn. So a press that's
+// repeated, or made in a tab that's out of date, can't land on some other question.
+
+pub fn Inquiry.can_change(self, question: Question) -> Bool {
+  @evidence.answers.has(question) and not @needs_cut(question)
+}
+
+pub fn Inquiry.accepts(self, question: Question, answer: Answer) -> Bool {
+  answer.belongs_to(question) and (@can_change(question) or @next_step() == :ask(question))
+}
+
+// Answers the question that's being asked, or changes an earlier answer.
+pub fn Inquiry.answer(edit self, question: Question, answer: Answer) {
+  // "Can't tell" rules nothing out.
+  claim if answer == :cant_tell {
+    every fault: Fault {
+      if old @evidence.is_suspect(fault) { @evidence.is_suspect(fault) }
+    }
+  }
+
+  // Whatever the old answer had eliminated comes back, unless a standing answer rules it out too.
+  claim if old @accepts(question, answer) {
+    every fault: Fault {
+      @evidence.is_suspect(fault)
+        == (old @evidence.is_suspect_without(question, fault) and not answer.rules_out(fault))
+    }
+  }
+
+  // Fiber that has been cut stays spent, and doesn't have to be cut again.
+  claim @tail == old @tail
+  claim every other: Question { @needs_cut(other) == old @needs_cut(other) }
+
+  if @accepts(question, answer) { @evidence.record(question, answer) }
+}
+
+// Breaks the splice for the test that's on offer.
+pub fn Inquiry.cut(edit self, question: Question) {
+  claim if old @next_step() == :offer_cut(question) {
+    @tail.spent == old @tail.spent + @tail.loss_per_retry and not @needs_cut(question)
+  } else {
+    identical(self, old self)
+  }
+
+  // No fiber is cut too soon, twice for one test, or from the last retry.
+  claim if @tail != old @tail {
+    not old @has_free_question() and old @needs_cut(question) and @tail.left >= @tail.loss_per_retry
+  }
+
+  if @next_step() != :offer_cut(question) { return }
+  @tail.cut()
+  @cut_for.add(question)
+}
+
+// Turns down the test that's on offer, which counts as not being able to tell.
+pub fn Inquiry.skip(edit self, question: Question) {
+  claim @tail == old @tail
+  claim every fault: Fault {
+    @evidence.is_suspect(fault) == old @evidence.is_suspect(fault)
+  }
+
+  if @next_step() == :offer_cut(question) { @evidence.record(question, :cant_tell) }
+}
+
+// Puts a skipped test back, to be offered in its turn.
+pub fn Inquiry.unskip(edit self, question: Question) {
+  claim @tail == old @tail
+
+  if @needs_cut(question) { @evidence.withdraw(question) }
+}
+
+pub fn Inquiry.remeasure(edit self, left: Length, loss_per_retry: Loss) {
+  @tail.remeasure(left, loss_per_retry)
+}

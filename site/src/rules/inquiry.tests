@@ -1,0 +1,75 @@
+import ./questions { Sign }
+
+fn see(edit inquiry: Inquiry, sign: Sign) { inquiry.answer(sign.question, :saw(sign)) }
+
+// Sees a bubble, and can't tell anything else that's free.
+fn out_of_free_questions(tail: Tail) -> Inquiry {
+  var inquiry = Inquiry(tail)
+  see(edit inquiry, :bubble)
+  while inquiry.next_step() is :ask(question) { inquiry.answer(question, :cant_tell) }
+  inquiry
+}
+
+expect Inquiry(Tail(200, 35)).next_step() == :ask(:joint)
+expect out_of_free_questions(Tail(70, 35)).next_step() == :offer_cut(:restrip)
+expect out_of_free_questions(Tail(69, 35)).next_step() == :conclude
+
+// Follows every truthful way through the key, and returns the most fiber that any of them cuts.
+fn expect_to_find(fault: Fault, inquiry: Inquiry) -> Int {
+  match inquiry.next_step() {
+    :conclude => {
+      expect inquiry.evidence.suspects() == [fault]
+      inquiry.tail.spent
+    }
+    :offer_cut(question) => {
+      var next = copy inquiry
+      next.cut(question)
+      expect_to_find(fault, next)
+    }
+    :ask(question) => {
+      var most = 0
+      for sign in question.signs().filter(it => it.fits(fault)) {
+        var next = copy inquiry
+        see(edit next, sign)
+        most = max(most, expect_to_find(fault, next))
+      }
+
+      most
+    }
+  }
+}
+
+test "truthful answers find any fault, and one in the machine costs no good fiber" {
+  for fault in Fault.all {
+    spent = expect_to_find(fault, Inquiry(Tail(200, 35)))
+    if fault.chapter == :machine { expect spent == 0 }
+  }
+}
+
+test "a test on good fiber can't be cut for early, or answered without its cut" {
+  var early = Inquiry(Tail(200, 35))
+  early.cut(:restrip)
+  expect early.tail.left == 200
+
+  var ready = out_of_free_questions(Tail(200, 35))
+  see(edit ready, :snaps)
+  expect ready.next_step() == :offer_cut(:restrip)
+}
+
+test "a cut is paid for once, however often it's pressed or its answer is changed" {
+  var inquiry = out_of_free_questions(Tail(200, 35))
+  inquiry.cut(:restrip)
+  inquiry.cut(:restrip)
+  see(edit inquiry, :snaps)
+  see(edit inquiry, :strips_flecked)
+  expect inquiry.evidence.suspects() == [Fault.clinging_coating]
+  expect (inquiry.tail.left, inquiry.tail.spent) == (165, 35)
+}
+
+test "a skipped test is offered again once it's put back" {
+  var inquiry = out_of_free_questions(Tail(200, 35))
+  inquiry.skip(:restrip)
+  expect inquiry.next_step() == :offer_cut(:resplice)
+  inquiry.unskip(:restrip)
+  expect inquiry.next_step() == :offer_cut(:restrip)
+}
