@@ -18,3 +18,29 @@
   --font-size: 16px;
   --font-heading: Charter, "Bitstream Charter", "Sitka Text", Cambria, Georgia, serif;
 }
+
+:root { --gutter: clamp(0.875rem, 3vw, 2rem) }
+
+/* A leaf of the manual. */
+.leaf {
+  padding: var(--gutter);
+  border: 1px solid var(--border);
+  border-radius: var(--radius);
+  background: var(--card);
+  box-shadow: 3px 3px 0 var(--border);
+}
+
+.eyebrow {
+  margin: 0;
+  color: var(--muted-foreground);
+  font: 700 0.75rem / 1.5 var(--font-sans);
+  letter-spacing: 0.1em;
+  text-transform: uppercase;
+}
+
+/* It's big enough for a thumb. */
+button.large { min-height: 3rem; padding-inline: 1.25rem; font-size: 1rem; white-space: normal }
+
+@media (prefers-reduced-motion: reduce) {
+  * { transition: none !important; animation: none !important }
+}

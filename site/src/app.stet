@@ -1,14 +1,11 @@
-import ./drawings/plate { Plate }
-import ./drawings/signs
-import ./rules/questions { Sign }
+import ./session
+import ./views/cover { Cover }
+import ./views/gauge { Gauge }
 
 view Page() {
-  <main class="row">
-    for sign in Sign.all {
-      <figure style.width="160px">
-        <Plate drawing={signs.drawing(sign)}/>
-        <figcaption>{sign.label}</figcaption>
-      </figure>
-    }
-  </main>
+  if session.current is some(inquiry) {
+    <main class="flow"><Gauge tail={inquiry.tail}/></main>
+  } else {
+    <Cover/>
+  }
 }

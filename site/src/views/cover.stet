@@ -1,0 +1,33 @@
+// The first screen, where she enters the tail.
+import ../drawings/plate { Plate }
+import ../drawings/signs
+import ../rules/questions { Question }
+import ../session
+import ./tail_form { TailForm }
+
+pub view Cover() {
+  <main class="cover">
+    <header>
+      <p class="eyebrow">"A field key for fusion splicers"</p>
+      <h1>"Why This Splice " <em>"Failed"</em></h1>
+      <p class="lede">
+        "Don’t break it yet. This key starts with what you can see now, goes on to tests on scrap, "
+        "and asks for good fiber only when nothing free is left to learn."
+      </p>
+    </header>
+    <section class="leaf">
+      <h2>"How much fiber is left?"</h2>
+      <TailForm before={none} on.measure={session.begin(value)}>
+        <button class="primary large">"Start the key"</button>
+      </TailForm>
+    </section>
+    <div class="specimens">
+      for i, sign in Question.joint.signs() key i {
+        <figure>
+          <Plate drawing={signs.drawing(sign)}/>
+          <figcaption><b>"Fig. {i + 1} "</b>{sign.label}</figcaption>
+        </figure>
+      }
+    </div>
+  </main>
+}

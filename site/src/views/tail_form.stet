@@ -1,0 +1,41 @@
+import ../rules/tail { Length, Loss, Tail, usual_loss }
+import ./gauge { Gauge }
+
+// Asks for the two lengths, starting from those of `before`. The children are the form's buttons.
+pub view TailForm(before: Tail?, on.measure: Tail, children: view()) {
+  var left: Length? = before?.left
+  var loss: Loss? = before?.loss_per_retry else usual_loss
+
+  live measured = if @left is some(left) and @loss is some(loss) {
+    some(Tail(left, loss))
+  } else {
+    none
+  }
+
+  <form on.submit={if @measured is some(measured) { on.measure(measured) }}>
+    <div class="fields">
+      <div>
+        <label>
+          "Tail left (mm)"
+          <input inputmode="numeric" required aria-describedby="left-hint" value={edit @left}/>
+        </label>
+        <small id="left-hint">"What you could lose and still reach the splicer."</small>
+      </div>
+      <div>
+        <label>
+          "Lost per retry (mm)"
+          <input inputmode="numeric" required aria-describedby="loss-hint" value={edit @loss}/>
+        </label>
+        <small id="loss-hint">"What one break, strip and cleave takes off."</small>
+      </div>
+    </div>
+    <div class="preview">
+      if @measured is some(measured) {
+        <Gauge tail={measured}/>
+      } else {
+        <p class="muted">"Measure the shorter of the two tails in the tray."</p>
+      }
+    </div>
+    <footer>children()</footer>
+  </form>
+}
