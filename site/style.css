@@ -44,3 +44,18 @@ button.large { min-height: 3rem; padding-inline: 1.25rem; font-size: 1rem; white
 @media (prefers-reduced-motion: reduce) {
   * { transition: none !important; animation: none !important }
 }
+
+h2 { font-family: var(--font-heading) }
+
+/* A heading with a note at its other end, and a line below both. */
+.ruled {
+  display: flex;
+  align-items: baseline;
+  justify-content: space-between;
+  gap: 1rem;
+  padding-bottom: 0.25rem;
+  border-bottom: 1px solid var(--foreground);
+}
+
+.ruled h2 { margin: 0; font-size: 1.35rem }
+.ruled p { color: var(--muted-foreground); font-size: 0.875rem }

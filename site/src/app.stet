@@ -1,11 +1,7 @@
 import ./session
+import ./views/bench { Bench }
 import ./views/cover { Cover }
-import ./views/gauge { Gauge }
 
 view Page() {
-  if session.current is some(inquiry) {
-    <main class="flow"><Gauge tail={inquiry.tail}/></main>
-  } else {
-    <Cover/>
-  }
+  if session.current is some(inquiry) { <Bench inquiry={inquiry}/> } else { <Cover/> }
 }

@@ -1,7 +1,15 @@
 // The fiber that she's working on. There's none until she has measured its tail.
+import ./rules/evidence { Answer }
 import ./rules/inquiry { Inquiry }
+import ./rules/questions { Question }
 import ./rules/tail { Tail }
 
 pub var current: Inquiry? = none
 
 pub fn begin(tail: Tail) { @current = Inquiry(tail) }
+
+pub fn answer(question: Question, given: Answer) { change(it => it.answer(question, given)) }
+
+fn change(make_change: pure fn(edit Inquiry)) {
+  if edit @current is some(inquiry) { make_change(edit inquiry) }
+}

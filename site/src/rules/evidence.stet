@@ -80,3 +80,8 @@ pub fn Evidence.worst_case(self, question: Question) -> Int {
   suspects = @suspects()
   question.signs().map(sign => suspects.count(fault => sign.fits(fault))).max() else 0
 }
+
+// Questions are numbered from 1 as they're answered, and an open one has the next number.
+pub fn Evidence.number_of(self, question: Question) -> Int {
+  (@answers.keys().find(question) else @answers.size) + 1
+}

@@ -1,0 +1,31 @@
+// A question, with a drawing for each answer.
+import ../drawings/plate { Plate }
+import ../drawings/signs
+import ../rules/inquiry { Inquiry }
+import ../rules/questions { Question }
+import ../session
+import ../words/prompts { prompt }
+import ./parts { Stages, StepHeading }
+
+pub view Asking(inquiry: Inquiry, question: Question) {
+  <section class="leaf stack">
+    <Stages current={question.cost}/>
+    <hgroup>
+      <p class="eyebrow">"Question {inquiry.evidence.number_of(question)}"</p>
+      <StepHeading>{prompt(question).asks}</StepHeading>
+      <p class="muted">{prompt(question).method}</p>
+    </hgroup>
+    <div class="choices of-{question.signs().size}">
+      for sign in question.signs() {
+        <button class="plain choice" on.click={session.answer(question, :saw(sign))}>
+          <Plate drawing={signs.drawing(sign)}/>
+          <span>{sign.label}</span>
+        </button>
+      }
+    </div>
+    <footer class="row">
+      <button class="large" on.click={session.answer(question, :cant_tell)}>"Can’t tell"</button>
+      <small class="muted">"It rules nothing out, so don’t guess."</small>
+    </footer>
+  </section>
+}

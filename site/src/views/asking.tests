@@ -1,0 +1,55 @@
+import test_tabs { css }
+import ../steps { choose, heading, stage, standing, start_key }
+
+with test_tabs
+
+test "the key opens on the shape of the splice, with every cause a suspect" {
+  tab = start_key(240)
+  expect heading(tab) == "What does the splice look like?"
+  expect tab.texts(css(".choice")) == [
+    "A bubble",
+    "A narrowed waist",
+    "A bulge",
+    "A dark line",
+    "Offset cores",
+    "No flaw, but high loss",
+  ]
+  expect standing(tab).size == 14
+}
+
+test "each label is under its own drawing" {
+  tab = start_key(240)
+  for i, sign in Question.joint.signs() {
+    choice = ".choice:nth-child({i + 1})"
+    expect tab.texts(css(choice)) == [sign.label]
+    expect tab.attribute(css("{choice} path:last-child"), "d") == signs.drawing(sign).last()?.path
+  }
+}
+
+test "suspects are struck through as she looks, and then as she tests scrap" {
+  tab = start_key(240)
+  tab.click("A bulge")
+  expect standing(tab) == ["Worn electrodes", "Arc too cold", "Too much overlap"]
+  expect tab.is_visible("3 of 14 left") and tab.is_visible("Question 2")
+  expect stage(tab) == "Look now" and tab.is_focused(css(".step h2"))
+
+  tab.click("Sharp and bright")
+  expect standing(tab) == ["Arc too cold", "Too much overlap"]
+  expect stage(tab) == "Test on scrap"
+
+  tab.click("Barely melted")
+  expect standing(tab) == ["Arc too cold"]
+}
+
+test "can't tell moves on, and strikes nothing out" {
+  tab = start_key(240)
+  choose(tab, ["A bulge", "Can’t tell"])
+  expect heading(tab) == "How did the arc burn?"
+  expect standing(tab) == ["Worn electrodes", "Arc too cold", "Too much overlap"]
+}
+
+test "a double click answers one question, and not the next one too" {
+  tab = start_key(240)
+  tab.double_click("A bubble")
+  expect tab.is_visible("Question 2") and tab.is_visible("6 of 14 left")
+}

@@ -1,0 +1,28 @@
+.bench { max-width: 72rem; margin: auto; padding: 0 var(--gutter) 3rem }
+
+header {
+  display: flex;
+  align-items: center;
+  gap: 0.25rem;
+  padding-block: 0.6rem;
+  border-bottom: 3px double var(--foreground);
+}
+
+h1 { margin: 0 auto 0 0; font-size: clamp(1.1rem, 4vw, 1.5rem); line-height: 1.1 }
+h1 em { color: var(--signal) }
+
+.tail { display: grid; grid-template-columns: 1fr auto; gap: 1rem; align-items: center; padding-block: 0.75rem 1rem }
+
+main {
+  display: grid;
+  grid-template: auto 1fr / minmax(0, 1fr) 18rem;
+  gap: 1.75rem 2.5rem;
+  align-items: start;
+}
+
+.beside { grid-row: span 2 }
+
+@media (max-width: 52rem) {
+  main { grid-template: auto / minmax(0, 1fr) }
+  .beside { grid-row: auto }
+}

@@ -1,0 +1,27 @@
+// The screen that she works at: the tail on top, and the key's next step beside the suspects.
+import ../rules/inquiry { Inquiry }
+import ./asking { Asking }
+import ./gauge { Gauge }
+import ./suspects { Suspects }
+
+pub view Bench(inquiry: Inquiry) {
+  <div class="bench">
+    <header>
+      <h1>"Why This Splice " <em>"Failed"</em></h1>
+    </header>
+    <section class="tail" aria-label="The tail">
+      <Gauge tail={inquiry.tail}/>
+    </section>
+    <main>
+      <div class="step"><NextStep inquiry={inquiry}/></div>
+      <div class="beside"><Suspects evidence={inquiry.evidence}/></div>
+    </main>
+  </div>
+}
+
+view NextStep(inquiry: Inquiry) {
+  match inquiry.next_step() {
+    :ask(question) => <Asking key={question} inquiry={inquiry} question={question}/>
+    else => <p class="leaf">"Nothing more to ask."</p>
+  }
+}

@@ -1,0 +1,19 @@
+/* The margin brings the tail's gauge into view along with the heading. */
+h2 { outline: none; font-size: clamp(1.45rem, 4vw, 2.1rem); line-height: 1.15; scroll-margin-top: 20rem }
+
+.stages { display: flex; gap: 0.35rem; margin: 0 0 0.5rem; padding: 0; list-style: none }
+
+li {
+  display: flex;
+  flex: 1 1 auto;
+  align-items: center;
+  gap: 0.35rem;
+  margin: 0;
+  padding-bottom: 0.4rem;
+  border-bottom: 3px solid var(--border);
+  color: var(--muted-foreground);
+  font-size: clamp(0.75rem, 2.5vw, 0.9rem);
+}
+
+li[aria-current] { border-color: currentColor; color: var(--fiber); font-weight: 700 }
+li[aria-current].costly { color: var(--signal) }

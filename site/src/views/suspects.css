@@ -1,0 +1,21 @@
+h3.eyebrow { margin: 1rem 0 0.15rem }
+ul { display: grid; margin: 0; padding: 0; list-style: none }
+li { margin: 0; font: 600 1.1rem var(--font-heading) }
+
+/* The line is a background, so that it can be drawn across the name as a pen would. */
+.name {
+  background: linear-gradient(var(--signal), var(--signal)) 0 58% / 0 1.5px no-repeat;
+  transition: background-size 0.5s, color 0.5s;
+  white-space: nowrap;
+}
+
+.struck .name { background-size: 100% 1.5px; color: var(--muted-foreground); font-weight: 400 }
+
+@media print, (forced-colors: active) {
+  .struck .name { text-decoration: line-through }
+}
+
+@media (max-width: 52rem) {
+  ul { grid-template-columns: repeat(auto-fill, minmax(10rem, 1fr)); column-gap: 1rem }
+  li { font-size: 1rem }
+}

@@ -1,0 +1,27 @@
+// Every cause, set like the manual's table of contents, and struck through once it's ruled out.
+import ../rules/evidence { Evidence }
+import ../rules/faults { Chapter, Fault }
+
+pub view Suspects(evidence: Evidence) {
+  <section class="suspects">
+    <header class="ruled">
+      <h2>"Suspects"</h2>
+      <p role="status">"{evidence.suspects().size} of {Fault.all.size} left"</p>
+    </header>
+    for chapter in Chapter.all {
+      <h3 class="eyebrow">{chapter.title}</h3>
+      <ul>
+        for fault in Fault.all if fault.chapter == chapter {
+          <Suspect fault={fault} is_struck={not evidence.is_suspect(fault)}/>
+        }
+      </ul>
+    }
+  </section>
+}
+
+view Suspect(fault: Fault, is_struck: Bool) {
+  <li class.struck={is_struck}>
+    <span class="name">{fault.title}</span>
+    if is_struck { <span class="sr-only">", ruled out"</span> }
+  </li>
+}

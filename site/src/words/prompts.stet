@@ -1,0 +1,85 @@
+// How each question is put to her.
+import ../rules/questions { Cost, Question }
+
+pub data Prompt { topic: Text, asks: Text, method: Text }
+
+pub table stage_name(cost: Cost) -> Str {
+  :look       => "Look now"
+  :scrap      => "Test on scrap"
+  :good_fiber => "Break the splice"
+}
+
+pub fn prompt(question: Question) -> Prompt {
+  match question {
+    :joint => Prompt {
+      topic: "The joint",
+      asks: "What does the splice look like?",
+      method: "Use the screen or the saved image, and check both the X and the Y view.",
+    }
+    :ends => Prompt {
+      topic: "The ends",
+      asks: "How did the ends look before the arc?",
+      method: "Most machines keep that image, or the cleave angles, in their splice memory.",
+    }
+    :cores => Prompt {
+      topic: "The cores",
+      asks: "Do the two cores match?",
+      method: "In the image of the splice, compare the bright center lines, away from the joint.",
+    }
+    :arc => Prompt {
+      topic: "The arc",
+      asks: "How did the arc burn?",
+      method: "Think back to what you saw and heard. Don’t fire it again on this splice.",
+    }
+    :electrodes => Prompt {
+      topic: "The electrodes",
+      asks: "How do the electrode tips look?",
+      method: "Switch off, lift the wind cover and shine a light in. Don’t touch the points.",
+    }
+    :slack => Prompt {
+      topic: "The slack",
+      asks: "How does the tail lie?",
+      method: "Follow it from the tray to the splicer, on both sides, before you move anything.",
+    }
+    :scrap_splice => Prompt {
+      topic: "A scrap splice",
+      asks: "Does scrap splice any better?",
+      method: "Lay the failed splice aside, unbroken. Join two offcuts of a fiber that you trust, with the same tools and program.",
+    }
+    :scrap_cleaves => Prompt {
+      topic: "Scrap cleaves",
+      asks: "How do three cleaves on scrap come out?",
+      method: "Lay the failed splice aside, unbroken. Cleave three offcuts, and check each on the screen.",
+    }
+    :seating => Prompt {
+      topic: "The grooves",
+      asks: "Does scrap sit level in the grooves?",
+      method: "Lay the failed splice aside, unbroken. Load two clean offcuts, and look before the machine aligns them.",
+    }
+    :marks => Prompt {
+      topic: "Marks on screen",
+      asks: "Do marks on the screen follow the fiber?",
+      method: "Lay the failed splice aside, unbroken. Load an offcut, wiped as usual, and nudge it forward.",
+    }
+    :arc_test => Prompt {
+      topic: "The arc test",
+      asks: "How does scrap melt in an arc test?",
+      method: "Lay the failed splice aside, unbroken. Load two offcuts, and run the machine’s arc test.",
+    }
+    :restrip => Prompt {
+      topic: "A fresh strip",
+      asks: "How does the tail itself strip?",
+      method: "Strip each side afresh and wipe it once. Flex the bare glass gently, and look it over with a loupe.",
+    }
+    :roll => Prompt {
+      topic: "A half turn",
+      asks: "Does the core move when you roll the fiber?",
+      method: "Cleave and load each side afresh. Note where its core sits, roll it half a turn and look again.",
+    }
+    :resplice => Prompt {
+      topic: "A careful retry",
+      asks: "What does one careful retry give?",
+      method: "Use a new wipe and fresh alcohol, lay each fiber dead straight in the cleaver, and splice.",
+    }
+  }
+}
