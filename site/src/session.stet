@@ -6,10 +6,18 @@ import ./rules/tail { Tail }
 
 pub var current: Inquiry? = none
 
+// An answered question that she has reopened, which shows in place of the next step.
+pub var revisiting: Question? = none
+
+pub fn revisit(question: Question) { @revisiting = question }
+
+pub fn keep_answer() { @revisiting = none }
+
 pub fn begin(tail: Tail) { @current = Inquiry(tail) }
 
 pub fn answer(question: Question, given: Answer) { change(it => it.answer(question, given)) }
 
 fn change(make_change: pure fn(edit Inquiry)) {
+  @revisiting = none
   if edit @current is some(inquiry) { make_change(edit inquiry) }
 }

@@ -85,3 +85,13 @@ pub fn Evidence.worst_case(self, question: Question) -> Int {
 pub fn Evidence.number_of(self, question: Question) -> Int {
   (@answers.keys().find(question) else @answers.size) + 1
 }
+
+// The questions whose answers rule a fault out, from the earliest.
+pub fn Evidence.against(self, fault: Fault) -> List<Question> {
+  @answers.filter((_, answer) => answer.rules_out(fault)).keys()
+}
+
+// The faults that this question's answer was the first to rule out.
+pub fn Evidence.struck_by(self, question: Question) -> List<Fault> {
+  Fault.all.filter(fault => @against(fault).first() == question)
+}

@@ -19,8 +19,7 @@ pub fn Inquiry.needs_cut(self, question: Question) -> Bool {
   question.cost == :good_fiber and not @cut_for.has(question)
 }
 
-// The cheapest question that could narrow the suspects. Of two that cost the same, it's the one
-// that's sure to leave fewer.
+// The cheapest question that could narrow the suspects.
 pub fn Inquiry.best_question(self) -> Question? {
   claim match result {
     some(best) => @evidence.could_narrow(best) and @is_cheapest(best)
@@ -29,7 +28,14 @@ pub fn Inquiry.best_question(self) -> Question? {
 
   Question.all
     .filter(question => @evidence.could_narrow(question))
-    .min_by(question => (Int(question.cost), @needs_cut(question), @evidence.worst_case(question)))
+    .min_by(question => @rank(question))
+}
+
+// Tests take time or fiber, so of two that cost the same, the one that's sure to leave fewer
+// suspects goes first. The looks keep the order of their table.
+fn Inquiry.rank(self, question: Question) -> (Int, Bool, Int) {
+  left_over = if question.cost == :look { 0 } else { @evidence.worst_case(question) }
+  (Int(question.cost), @needs_cut(question), left_over)
 }
 
 pub spec fn Inquiry.is_cheapest(self, question: Question) -> Bool {

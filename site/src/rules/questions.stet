@@ -4,13 +4,14 @@ import ./faults { Fault }
 // From the cheapest to the dearest. Only the last uses up good fiber.
 pub type Cost = look | scrap | good_fiber
 
+// The looks are asked in this order, which reads the screen before the machine is switched off.
 pub table Question | cost: Cost {
   joint            | :look
   ends             | :look
   cores            | :look
   arc              | :look
-  electrodes       | :look
   slack            | :look
+  electrodes       | :look
   scrap_splice     | :scrap
   scrap_cleaves    | :scrap
   seating          | :scrap

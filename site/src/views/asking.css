@@ -26,6 +26,8 @@
   .choice:hover { box-shadow: 0 0 0 2px var(--foreground) }
 }
 
+button[aria-pressed="true"] { box-shadow: 0 0 0 3px var(--fiber) }
+
 @media (max-width: 36rem) {
   .choices { grid-template-columns: repeat(2, 1fr); gap: 0.5rem; font-size: 0.875rem }
 }

@@ -8,6 +8,8 @@ import ../words/prompts { prompt }
 import ./parts { Stages, StepHeading }
 
 pub view Asking(inquiry: Inquiry, question: Question) {
+  given = inquiry.evidence.answers.get(question)
+
   <section class="leaf stack">
     <Stages current={question.cost}/>
     <hgroup>
@@ -17,15 +19,28 @@ pub view Asking(inquiry: Inquiry, question: Question) {
     </hgroup>
     <div class="choices of-{question.signs().size}">
       for sign in question.signs() {
-        <button class="plain choice" on.click={session.answer(question, :saw(sign))}>
+        <button
+          class="plain choice"
+          aria-pressed={given.map(it => it == :saw(sign))}
+          on.click={session.answer(question, :saw(sign))}
+        >
           <Plate drawing={signs.drawing(sign)}/>
           <span>{sign.label}</span>
         </button>
       }
     </div>
     <footer class="row">
-      <button class="large" on.click={session.answer(question, :cant_tell)}>"Can’t tell"</button>
+      <button
+        class="large"
+        aria-pressed={given.map(it => it == :cant_tell)}
+        on.click={session.answer(question, :cant_tell)}
+      >
+        "Can’t tell"
+      </button>
       <small class="muted">"It rules nothing out, so don’t guess."</small>
+      if given is not none {
+        <button class="large end" on.click={session.keep_answer()}>"Keep my answer"</button>
+      }
     </footer>
   </section>
 }

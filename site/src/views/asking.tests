@@ -33,7 +33,7 @@ test "suspects are struck through as she looks, and then as she tests scrap" {
   expect tab.is_visible("3 of 14 left") and tab.is_visible("Question 2")
   expect stage(tab) == "Look now" and tab.is_focused(css(".step h2"))
 
-  tab.click("Sharp and bright")
+  choose(tab, ["An even glow", "Sharp and bright"])
   expect standing(tab) == ["Arc too cold", "Too much overlap"]
   expect stage(tab) == "Test on scrap"
 
@@ -44,7 +44,7 @@ test "suspects are struck through as she looks, and then as she tests scrap" {
 test "can't tell moves on, and strikes nothing out" {
   tab = start_key(240)
   choose(tab, ["A bulge", "Can’t tell"])
-  expect heading(tab) == "How did the arc burn?"
+  expect heading(tab) == "How do the electrode tips look?"
   expect standing(tab) == ["Worn electrodes", "Arc too cold", "Too much overlap"]
 }
 

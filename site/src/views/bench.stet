@@ -1,5 +1,7 @@
 // The screen that she works at: the tail on top, and the key's next step beside the suspects.
-import ../rules/inquiry { Inquiry }
+import ../rules/inquiry { Inquiry, Step }
+import ../session
+import ./answers { Answers }
 import ./asking { Asking }
 import ./gauge { Gauge }
 import ./suspects { Suspects }
@@ -15,12 +17,18 @@ pub view Bench(inquiry: Inquiry) {
     <main>
       <div class="step"><NextStep inquiry={inquiry}/></div>
       <div class="beside"><Suspects evidence={inquiry.evidence}/></div>
+      <Answers inquiry={inquiry}/>
     </main>
   </div>
 }
 
 view NextStep(inquiry: Inquiry) {
-  match inquiry.next_step() {
+  step = match session.revisiting {
+    some(question) if inquiry.can_change(question) => Step.ask(question)
+    else => inquiry.next_step()
+  }
+
+  match step {
     :ask(question) => <Asking key={question} inquiry={inquiry} question={question}/>
     else => <p class="leaf">"Nothing more to ask."</p>
   }

@@ -1,0 +1,48 @@
+// The answers so far, each with what it struck out.
+import icons { Icon }
+import ../drawings/plate { Plate }
+import ../drawings/signs
+import ../rules/evidence { Answer }
+import ../rules/inquiry { Inquiry }
+import ../rules/questions { Question }
+import ../session
+import ../words/prompts { prompt }
+
+pub view Answers(inquiry: Inquiry) {
+  <section class="answers">
+    <header class="ruled">
+      <h2>"Your answers"</h2>
+      <p>
+        if inquiry.evidence.answers.is_empty() { "None yet" } else { "Change any, at any time" }
+      </p>
+    </header>
+    <ol>
+      for question, answer in inquiry.evidence.answers {
+        <li><AnswerRow inquiry={inquiry} question={question} answer={answer}/></li>
+      }
+    </ol>
+  </section>
+}
+
+view AnswerRow(inquiry: Inquiry, question: Question, answer: Answer) {
+  number = inquiry.evidence.number_of(question)
+  struck = inquiry.evidence.struck_by(question).map(fault => fault.title)
+
+  <div class="thumbnail">
+    if answer is :saw(sign) {
+      <Plate drawing={signs.drawing(sign)}/>
+    } else {
+      <Icon name={icons.eye_off}/>
+    }
+  </div>
+  <div>
+    <p class="eyebrow">"{number}. {prompt(question).topic}"</p>
+    <strong>
+      if answer is :saw(sign) { {sign.label} } else { "Can’t tell" }
+    </strong>
+    <small>
+      if struck.is_empty() { "Struck out nothing." } else { "Struck out: {struck.join(", ")}." }
+    </small>
+  </div>
+  <button aria-label="Change answer {number}" on.click={session.revisit(question)}>"Change"</button>
+}
