@@ -17,6 +17,12 @@ pub fn begin(tail: Tail) { @current = Inquiry(tail) }
 
 pub fn answer(question: Question, given: Answer) { change(it => it.answer(question, given)) }
 
+pub fn cut(question: Question) { change(it => it.cut(question)) }
+
+pub fn skip(question: Question) { change(it => it.skip(question)) }
+
+pub fn unskip(question: Question) { change(it => it.unskip(question)) }
+
 fn change(make_change: pure fn(edit Inquiry)) {
   @revisiting = none
   if edit @current is some(inquiry) { make_change(edit inquiry) }

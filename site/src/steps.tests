@@ -19,3 +19,14 @@ pub fn stage(tab: BrowserTab) -> Text { tab.texts(css(".stages [aria-current]"))
 
 // The suspects that aren't struck through.
 pub fn standing(tab: BrowserTab) -> List<Text> { tab.texts(css(".suspects li:not(.struck) .name")) }
+
+pub fn gauge(tab: BrowserTab) -> List<Text> { tab.texts(css(".tail .gauge p > *")) }
+
+// Six free answers that leave dirty ends, clinging coating and cracked glass, which only a fresh
+// strip of the tail can tell apart.
+pub fn reach_the_cut(tail: Int) -> BrowserTab {
+  tab = start_key(tail)
+  choose(tab, ["A bubble", "Square and clean", "An even glow", "Sharp and bright"])
+  choose(tab, ["The scrap splices well", "There are no marks"])
+  tab
+}

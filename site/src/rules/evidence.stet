@@ -95,3 +95,9 @@ pub fn Evidence.against(self, fault: Fault) -> List<Question> {
 pub fn Evidence.struck_by(self, question: Question) -> List<Fault> {
   Fault.all.filter(fault => @against(fault).first() == question)
 }
+
+// The free questions that she couldn't tell, and whose drawings would still split the suspects.
+pub fn Evidence.worth_a_second_look(self) -> List<Question> {
+  untold = @answers.filter((_, answer) => answer == :cant_tell).keys()
+  untold.filter(question => question.cost != :good_fiber and @is_split_by(question))
+}

@@ -27,22 +27,34 @@ pub view Answers(inquiry: Inquiry) {
 view AnswerRow(inquiry: Inquiry, question: Question, answer: Answer) {
   number = inquiry.evidence.number_of(question)
   struck = inquiry.evidence.struck_by(question).map(fault => fault.title)
+  is_skipped = inquiry.needs_cut(question)
 
   <div class="thumbnail">
-    if answer is :saw(sign) {
-      <Plate drawing={signs.drawing(sign)}/>
-    } else {
-      <Icon name={icons.eye_off}/>
+    match answer {
+      :saw(sign) => <Plate drawing={signs.drawing(sign)}/>
+      :cant_tell => <Icon name={icons.eye_off}/>
     }
   </div>
   <div>
     <p class="eyebrow">"{number}. {prompt(question).topic}"</p>
     <strong>
-      if answer is :saw(sign) { {sign.label} } else { "Can’t tell" }
+      match answer {
+        :saw(sign) => "{sign.label}"
+        :cant_tell if is_skipped => "Skipped"
+        :cant_tell => "Can’t tell"
+      }
     </strong>
     <small>
       if struck.is_empty() { "Struck out nothing." } else { "Struck out: {struck.join(", ")}." }
     </small>
   </div>
-  <button aria-label="Change answer {number}" on.click={session.revisit(question)}>"Change"</button>
+  if is_skipped {
+    <button aria-label="Put back test {number}" on.click={session.unskip(question)}>
+      "Put back"
+    </button>
+  } else {
+    <button aria-label="Change answer {number}" on.click={session.revisit(question)}>
+      "Change"
+    </button>
+  }
 }

@@ -13,7 +13,10 @@ pub view Asking(inquiry: Inquiry, question: Question) {
   <section class="leaf stack">
     <Stages current={question.cost}/>
     <hgroup>
-      <p class="eyebrow">"Question {inquiry.evidence.number_of(question)}"</p>
+      <p class="eyebrow">
+        "Question {inquiry.evidence.number_of(question)}"
+        if question.cost == :good_fiber { ", whose fiber is already spent" }
+      </p>
       <StepHeading>{prompt(question).asks}</StepHeading>
       <p class="muted">{prompt(question).method}</p>
     </hgroup>

@@ -4,6 +4,7 @@ import ../session
 import ./answers { Answers }
 import ./asking { Asking }
 import ./gauge { Gauge }
+import ./offer { Offer }
 import ./suspects { Suspects }
 
 pub view Bench(inquiry: Inquiry) {
@@ -30,6 +31,7 @@ view NextStep(inquiry: Inquiry) {
 
   match step {
     :ask(question) => <Asking key={question} inquiry={inquiry} question={question}/>
-    else => <p class="leaf">"Nothing more to ask."</p>
+    :offer_cut(question) => <Offer key={question} inquiry={inquiry} question={question}/>
+    :conclude => <p class="leaf">"Nothing more to ask."</p>
   }
 }

@@ -1,7 +1,9 @@
 // Small pieces that each step of the key uses.
 import icons { Icon }
+import ../rules/evidence { Evidence }
 import ../rules/questions { Cost }
-import ../words/prompts { stage_name }
+import ../session
+import ../words/prompts { prompt, stage_name }
 
 // It takes the focus when it appears, so that a new step is scrolled to and read out.
 pub view StepHeading(children: view()) {
@@ -21,4 +23,22 @@ pub view Stages(current: Cost) {
       </li>
     }
   </ol>
+}
+
+// The questions that she couldn't tell, where an answer would still help and would cost nothing.
+pub view SecondLooks(evidence: Evidence) {
+  questions = evidence.worth_a_second_look()
+
+  if questions.is_empty() { return }
+
+  <aside class="second-looks">
+    <p>
+      <strong>"Worth a second look. "</strong>"You couldn’t tell these, and they cost no fiber."
+    </p>
+    <div class="row">
+      for question in questions {
+        <button on.click={session.revisit(question)}>{prompt(question).topic}</button>
+      }
+    </div>
+  </aside>
 }

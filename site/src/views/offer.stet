@@ -1,0 +1,55 @@
+// The pause before good fiber is cut: what the test would cost, and what it could show.
+import icons { Icon }
+import ../drawings/plate { Plate }
+import ../drawings/signs
+import ../rules/evidence { Evidence }
+import ../rules/inquiry { Inquiry }
+import ../rules/questions { Question, Sign }
+import ../session
+import ../words/prompts { prompt }
+import ./parts { SecondLooks, Stages, StepHeading }
+
+pub view Offer(inquiry: Inquiry, question: Question) {
+  tail = inquiry.tail
+  retries_after = (tail.retries() - 1).with_noun("retry", "retries")
+
+  <section class="leaf stack">
+    <Stages current={question.cost}/>
+    <hgroup>
+      <p class="eyebrow">"Question {inquiry.evidence.number_of(question)} costs good fiber"</p>
+      <StepHeading>{prompt(question).asks}</StepHeading>
+      <p class="muted">{prompt(question).method}</p>
+    </hgroup>
+    <ul class="outcomes">
+      for sign in question.signs() { <Outcome evidence={inquiry.evidence} sign={sign}/> }
+    </ul>
+    <SecondLooks evidence={inquiry.evidence}/>
+    <div class="price stack">
+      <p>
+        "This takes {tail.loss_per_retry} mm for good, and leaves "
+        <strong>"{tail.left - tail.loss_per_retry} mm, or {retries_after}."</strong>
+      </p>
+      <div class="row">
+        <button class="primary large" on.click={session.cut(question)}>
+          <Icon name={icons.scissors}/>
+          "Spend {tail.loss_per_retry} mm"
+        </button>
+        <button class="large" on.click={session.skip(question)}>"Skip this test"</button>
+      </div>
+    </div>
+  </section>
+}
+
+view Outcome(evidence: Evidence, sign: Sign) {
+  left = evidence.suspects().filter(fault => sign.fits(fault)).map(fault => fault.title)
+
+  <li>
+    <Plate drawing={signs.drawing(sign)}/>
+    <div>
+      <strong>{sign.label}</strong>
+      <small>
+        if left.is_empty() { "Would fit no suspect." } else { "Would leave: {left.join(", ")}." }
+      </small>
+    </div>
+  </li>
+}

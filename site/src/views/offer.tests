@@ -1,0 +1,79 @@
+import test_tabs { css, wait }
+import ../steps { choose, gauge, heading, reach_the_cut, stage, standing, start_key }
+
+with test_tabs
+
+test "the offer says what the cut costs and could show, and spends nothing yet" {
+  tab = reach_the_cut(240)
+  expect stage(tab) == "Break the splice"
+  expect tab.is_visible("This takes 35 mm for good, and leaves 205 mm, or 5 retries.")
+  expect tab.texts(css(".outcomes small")) == [
+    "Would leave: Dirty fiber ends.",
+    "Would leave: Clinging coating.",
+    "Would leave: Cracked glass.",
+  ]
+  expect gauge(tab) == ["6 retries left", "240 mm of tail, 35 mm a retry"]
+}
+
+test "the fiber is spent once, even by a double click, and even if she then can't tell" {
+  tab = reach_the_cut(240)
+  tab.double_click("Spend 35 mm")
+  wait(1s)
+  tab.click("Can’t tell")
+  expect gauge(tab) == ["5 retries left", "205 mm of tail, 35 mm a retry", "35 mm spent"]
+  expect standing(tab) == ["Dirty fiber ends", "Clinging coating", "Cracked glass"]
+}
+
+test "changing an answer after a cut restores its causes, and the fiber stays spent" {
+  tab = reach_the_cut(240)
+  choose(tab, ["Spend 35 mm", "It snaps"])
+  expect standing(tab) == ["Cracked glass"]
+
+  choose(tab, ["Change answer 7", "It strips clean", "Change answer 1", "A dark line"])
+  expect standing(tab) == ["Dirty fiber ends", "Mismatched fibers"]
+  expect gauge(tab) == ["5 retries left", "205 mm of tail, 35 mm a retry", "35 mm spent"]
+
+  // A free question helps again, so it comes before the next cut.
+  expect heading(tab) == "Do the two cores match?"
+  tab.click("The same width")
+  expect heading(tab) == "What does one careful retry give?" and tab.is_visible("Spend 35 mm")
+}
+
+test "a cut that she leaves unanswered isn't charged again when she comes back to it" {
+  tab = reach_the_cut(240)
+  choose(tab, ["Spend 35 mm", "Change answer 1", "A dark line", "The same width", "It snaps"])
+  expect standing(tab) == ["Cracked glass"] and tab.is_visible("35 mm spent")
+}
+
+test "a skipped test costs nothing, and comes back only after the free questions" {
+  tab = reach_the_cut(240)
+  tab.click("Skip this test")
+  expect tab.is_visible("Skipped") and standing(tab).size == 3
+
+  choose(tab, ["Change answer 1", "A dark line", "Put back test 7"])
+  expect stage(tab) == "Look now" and not tab.is_visible("Spend 35 mm")
+  tab.click("The same width")
+  expect heading(tab) == "How does the tail itself strip?" and tab.is_visible("Spend 35 mm")
+  expect gauge(tab) == ["6 retries left", "240 mm of tail, 35 mm a retry"]
+}
+
+test "before a cut, she's pointed back to just those unanswered questions that would help" {
+  tab = reach_the_cut(240)
+  expect tab.count(css(".second-looks")) == 0
+  choose(tab, ["Change answer 3", "Can’t tell", "Change answer 4", "Can’t tell"])
+
+  // The good scrap splice has already cleared the electrodes, which were question 4.
+  expect tab.texts(css(".second-looks button")) == ["The arc"]
+  choose(tab, ["The arc", "Sparks off the fiber"])
+  expect standing(tab) == ["Dirty fiber ends", "Clinging coating"]
+}
+
+test "someone who can't tell anything gets every look, then every scrap test, and then a cut" {
+  tab = start_key(240)
+  for expected in List.filled(6, "Look now") + List.filled(5, "Test on scrap") {
+    expect stage(tab) == expected
+    tab.click("Can’t tell")
+  }
+
+  expect stage(tab) == "Break the splice" and standing(tab).size == 14
+}
