@@ -1,6 +1,7 @@
 // The fiber that she's working on. There's none until she has measured its tail.
 import ./rules/evidence { Answer }
 import ./rules/inquiry { Inquiry }
+import ./rules/pages { ManualPage }
 import ./rules/questions { Question }
 import ./rules/tail { Tail }
 
@@ -8,6 +9,13 @@ pub var current: Inquiry? = none
 
 // An answered question that she has reopened, which shows in place of the next step.
 pub var revisiting: Question? = none
+
+// The page at which the manual lies open, over whatever else is showing.
+pub var reading: ManualPage? = none
+
+pub fn open_manual(page: ManualPage) { @reading = page }
+
+pub fn close_manual() { @reading = none }
 
 pub fn revisit(question: Question) { @revisiting = question }
 

@@ -1,6 +1,7 @@
 // The first screen, where she enters the tail.
 import ../drawings/plate { Plate }
 import ../drawings/signs
+import ../rules/pages { all_pages }
 import ../rules/questions { Question }
 import ../session
 import ./tail_form { TailForm }
@@ -18,6 +19,9 @@ pub view Cover() {
     <section class="leaf">
       <h2>"How much fiber is left?"</h2>
       <TailForm before={none} on.measure={session.begin(value)}>
+        <button type="button" class="ghost large" on.click={session.open_manual(all_pages[0])}>
+          "Read the manual"
+        </button>
         <button class="primary large">"Start the key"</button>
       </TailForm>
     </section>

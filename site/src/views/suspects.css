@@ -2,6 +2,11 @@ h3.eyebrow { margin: 1rem 0 0.15rem }
 ul { display: grid; margin: 0; padding: 0; list-style: none }
 li { margin: 0; font: 600 1.1rem var(--font-heading) }
 
+button { display: flex; align-items: baseline; gap: 0.3rem; width: 100%; padding-block: 0.3rem; font: inherit }
+button:hover .name { color: var(--signal) }
+.leader { flex: 1; border-bottom: 1px dotted var(--input) }
+.page-number { color: var(--muted-foreground); font-size: 0.85em; font-weight: 400; white-space: nowrap }
+
 /* The line is a background, so that it can be drawn across the name as a pen would. */
 .name {
   background: linear-gradient(var(--signal), var(--signal)) 0 58% / 0 1.5px no-repeat;

@@ -1,6 +1,8 @@
 // Every cause, set like the manual's table of contents, and struck through once it's ruled out.
 import ../rules/evidence { Evidence }
 import ../rules/faults { Chapter, Fault }
+import ../rules/pages { ManualPage }
+import ../session
 
 pub view Suspects(evidence: Evidence) {
   <section class="suspects">
@@ -20,8 +22,14 @@ pub view Suspects(evidence: Evidence) {
 }
 
 view Suspect(fault: Fault, is_struck: Bool) {
+  page = ManualPage.cause(fault)
+
   <li class.struck={is_struck}>
-    <span class="name">{fault.title}</span>
-    if is_struck { <span class="sr-only">", ruled out"</span> }
+    <button class="plain" on.click={session.open_manual(page)}>
+      <span class="name">{fault.title}</span>
+      if is_struck { <span class="sr-only">", ruled out"</span> }
+      <span class="leader"></span>
+      <span class="page-number">"p. {page.number()}"</span>
+    </button>
   </li>
 }

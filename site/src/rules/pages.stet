@@ -1,0 +1,14 @@
+// The manual has a page for each fault, and two more for when the key can't name just one.
+import ./faults { Fault }
+
+pub type ManualPage = cause(Fault) | several_fit | nothing_fits
+
+pub const all_pages: List<ManualPage> = Fault.all.map(fault => ManualPage.cause(fault))
+  + [ManualPage.several_fit, ManualPage.nothing_fits]
+
+pub fn ManualPage.number(self) -> Int {
+  (all_pages.find(self) else panic("every page is in the manual")) + 1
+}
+
+// The page that's so many further on, or none if that's past a cover.
+pub fn ManualPage.turned(self, count: Int) -> ManualPage? { all_pages.get(@number() - 1 + count) }

@@ -1,0 +1,48 @@
+// A page of the manual, and the dialog in which she can leaf through them all.
+import icons { Icon }
+import widgets/dialog
+import ../rules/pages { ManualPage }
+import ../session
+import ../words/manual
+import ./parts { StepHeading }
+
+pub view PageText(page: ManualPage) {
+  entry = manual.entry(page)
+
+  <article class="stack">
+    <header>
+      <p class="eyebrow">"Field manual · {manual.chapter(page)}"</p>
+      <p class="folio">"Page " <b>"{page.number()}"</b></p>
+    </header>
+    <div class="opening">
+      <div>
+        <StepHeading>{manual.title(page)}</StepHeading>
+        <p class="why">{entry.why}</p>
+      </div>
+    </div>
+    <div class="cure">
+      <h3 class="eyebrow">"Remedy"</h3>
+      <p class="remedy">{entry.remedy}</p>
+      <ol>
+        for step in entry.steps { <li>{step}</li> }
+      </ol>
+    </div>
+  </article>
+}
+
+pub view Reader(page: ManualPage) {
+  <dialog.Dialog class="reader" aria-label="Field manual" on.close={session.close_manual()}>
+    <nav class="row" aria-label="Pages">
+      <Turn to={page.turned(-1)} aria-label="Previous page"><Icon name={icons.arrow_left}/></Turn>
+      <Turn to={page.turned(1)} aria-label="Next page"><Icon name={icons.arrow_right}/></Turn>
+      <button class="end" on.click={session.close_manual()}>"Close"</button>
+    </nav>
+    <PageText page={page}/>
+  </dialog.Dialog>
+}
+
+view Turn(to: ManualPage?, children: view(), ...button) {
+  <button ... disabled={to is none} on.click={if to is some(page) { session.open_manual(page) }}>
+    children()
+  </button>
+}

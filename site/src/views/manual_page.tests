@@ -1,0 +1,33 @@
+import test_tabs { css, open_tab }
+import ../steps { heading, start_key }
+
+with test_tabs
+
+test "each suspect opens the page whose number is beside it" {
+  tab = start_key(240)
+  expect tab.texts(css(".suspects .page-number")) == List.filled_by(14, i => "p. {i + 1}")
+  for i, name in tab.texts(css(".suspects .name")) {
+    tab.click(css(".suspects .name", text: name))
+    expect tab.texts(css("dialog .folio, dialog h2")) == ["Page {i + 1}", name]
+    tab.click("Close")
+  }
+}
+
+test "the manual can be read from cover to cover before the key is started" {
+  tab = open_tab("/")
+  tab.click("Read the manual")
+  expect tab.is_disabled("Previous page")
+  for _ in 0..15 { tab.click("Next page") }
+  expect tab.is_disabled("Next page")
+  tab.click("Previous page")
+  expect tab.texts(css("dialog .folio, dialog h2")) == ["Page 15", "Several causes still fit"]
+}
+
+test "reading a page doesn't lose her place in the key" {
+  tab = start_key(240)
+  tab.click("A bulge")
+  tab.click(css(".suspects .name", text: "Dirty V-grooves"))
+  expect tab.is_visible("Clean both V-grooves, and the clamps above them.")
+  tab.press("escape")
+  expect tab.count(css("dialog")) == 0 and heading(tab) == "How did the arc burn?"
+}
