@@ -1,6 +1,8 @@
 // A page of the manual, and the dialog in which she can leaf through them all.
 import icons { Icon }
 import widgets/dialog
+import ../drawings/figures { figure }
+import ../drawings/plate { Plate }
 import ../rules/pages { ManualPage }
 import ../session
 import ../words/manual
@@ -19,6 +21,7 @@ pub view PageText(page: ManualPage) {
         <StepHeading>{manual.title(page)}</StepHeading>
         <p class="why">{entry.why}</p>
       </div>
+      <figure><Plate drawing={figure(page)}/></figure>
     </div>
     <div class="cure">
       <h3 class="eyebrow">"Remedy"</h3>
