@@ -101,3 +101,10 @@ pub fn Evidence.worth_a_second_look(self) -> List<Question> {
   untold = @answers.filter((_, answer) => answer == :cant_tell).keys()
   untold.filter(question => question.cost != :good_fiber and @is_split_by(question))
 }
+
+// The faults that would be suspects, but for this question's answer.
+pub fn Evidence.struck_only_by(self, question: Question) -> List<Fault> {
+  Fault.all.filter(fault => @against(fault) == [question])
+}
+
+pub fn Evidence.has_good_splice(self) -> Bool { @answers.get(:resplice) == some(:saw(:retry_good)) }

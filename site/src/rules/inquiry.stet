@@ -28,14 +28,13 @@ pub fn Inquiry.best_question(self) -> Question? {
 
   Question.all
     .filter(question => @evidence.could_narrow(question))
-    .min_by(question => @rank(question))
+    .min_by(question => (Int(question.cost), @needs_cut(question), @tiebreak(question)))
 }
 
 // Tests take time or fiber, so of two that cost the same, the one that's sure to leave fewer
 // suspects goes first. The looks keep the order of their table.
-fn Inquiry.rank(self, question: Question) -> (Int, Bool, Int) {
-  left_over = if question.cost == :look { 0 } else { @evidence.worst_case(question) }
-  (Int(question.cost), @needs_cut(question), left_over)
+fn Inquiry.tiebreak(self, question: Question) -> Int {
+  if question.cost == :look { 0 } else { @evidence.worst_case(question) }
 }
 
 pub spec fn Inquiry.is_cheapest(self, question: Question) -> Bool {
@@ -66,7 +65,7 @@ pub fn Inquiry.next_step(self) -> Step {
   }
 
   // She's never told to break a splice that came out good.
-  claim if result is :offer_cut(_) { @evidence.answers.get(:resplice) != some(:saw(:retry_good)) }
+  claim if result is :offer_cut(_) { not @evidence.has_good_splice() }
 
   question = @best_question() else return :conclude
   if not @needs_cut(question) { return :ask(question) }

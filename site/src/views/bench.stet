@@ -3,6 +3,7 @@ import ../rules/inquiry { Inquiry, Step }
 import ../session
 import ./answers { Answers }
 import ./asking { Asking }
+import ./ending { Ending }
 import ./gauge { Gauge }
 import ./offer { Offer }
 import ./suspects { Suspects }
@@ -32,6 +33,6 @@ view NextStep(inquiry: Inquiry) {
   match step {
     :ask(question) => <Asking key={question} inquiry={inquiry} question={question}/>
     :offer_cut(question) => <Offer key={question} inquiry={inquiry} question={question}/>
-    :conclude => <p class="leaf">"Nothing more to ask."</p>
+    :conclude => <Ending inquiry={inquiry}/>
   }
 }

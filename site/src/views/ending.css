@@ -1,0 +1,27 @@
+.leads { margin: 0; padding: 0; list-style: none }
+.leads p { color: var(--muted-foreground) }
+
+li {
+  display: grid;
+  grid-template-columns: 1fr auto;
+  gap: 1rem;
+  align-items: center;
+  margin: 0;
+  padding-block: 0.6rem;
+  border-top: 1px solid var(--border);
+}
+
+.held-back { color: var(--signal); font-weight: 600 }
+
+.outlook {
+  display: flex;
+  flex-wrap: wrap;
+  align-items: center;
+  justify-content: space-between;
+  gap: 1rem;
+  padding-top: 1rem;
+  border-top: 3px double var(--foreground);
+}
+
+.outlook strong { color: var(--fiber); font: 700 2rem var(--font-heading) }
+.outlook.low strong { color: var(--signal) }

@@ -1,0 +1,77 @@
+// Where the key ends: a page of the manual, and the retries that she has left.
+import ../rules/evidence { Evidence }
+import ../rules/inquiry { Inquiry }
+import ../rules/pages { ManualPage, page_for }
+import ../session
+import ../words/manual
+import ./gauge { retries_left }
+import ./manual_page { PageText }
+import ./parts { SecondLooks }
+
+pub view Ending(inquiry: Inquiry) {
+  page = page_for(inquiry.evidence)
+
+  <section class="leaf stack">
+    if inquiry.evidence.has_good_splice() {
+      <p class="alert success">
+        "Your careful retry came out good, so keep it. This page is for the next fiber."
+      </p>
+    }
+    <PageText page={page}/>
+    match page {
+      :cause(_) => {}
+      :several_fit => <Shortlist inquiry={inquiry}/>
+      :nothing_fits => <NearMisses evidence={inquiry.evidence}/>
+    }
+    <footer class="outlook" class.low={inquiry.tail.retries() <= 1}>
+      <div>
+        <strong>{retries_left(inquiry.tail)}</strong>
+        if not inquiry.evidence.has_good_splice() { <p>{advice(inquiry.tail.retries())}</p> }
+      </div>
+    </footer>
+  </section>
+}
+
+table advice(retries: Int) -> Str {
+  0    => "Don’t cut. Free more slack from the closure, or call it in."
+  1    => "This is the last one. Prove the remedy on scrap before you use it."
+  else => "Carry out the remedy before you use one."
+}
+
+view Shortlist(inquiry: Inquiry) {
+  <h3 class="eyebrow">"Still suspected"</h3>
+  <ul class="leads">
+    for fault in inquiry.evidence.suspects() {
+      page = ManualPage.cause(fault)
+      <li>
+        <div><strong>{fault.title}</strong><p>{manual.entry(page).remedy}</p></div>
+        <button on.click={session.open_manual(page)}>"Page {page.number()}"</button>
+      </li>
+    }
+  </ul>
+  if inquiry.best_question() is not none {
+    <p class="held-back">
+      "A test on good fiber could narrow these, but you have no retry to spare."
+    </p>
+  }
+  <SecondLooks evidence={inquiry.evidence}/>
+}
+
+view NearMisses(evidence: Evidence) {
+  <ul class="leads">
+    for question, _ in evidence.answers {
+      restored = evidence.struck_only_by(question).map(fault => fault.title)
+      if restored.is_empty() { continue }
+      number = evidence.number_of(question)
+      <li>
+        <div>
+          <strong>"If answer {number} is wrong"</strong>
+          <p>"It could be: {restored.join(", ")}."</p>
+        </div>
+        <button aria-label="Recheck answer {number}" on.click={session.revisit(question)}>
+          "Recheck"
+        </button>
+      </li>
+    }
+  </ul>
+}

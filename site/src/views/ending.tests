@@ -1,0 +1,70 @@
+import test_tabs { BrowserTab, css }
+import ../steps { choose, reach_the_cut, start_key }
+
+with test_tabs
+
+fn ending(tab: BrowserTab) -> List<Text> {
+  tab.texts(css(".step .folio, .step h2, .outlook strong"))
+}
+
+test "a fault in the machine ends on its page, with every retry in hand" {
+  tab = start_key(240)
+  choose(tab, ["A bulge", "It wandered or sputtered"])
+  expect ending(tab) == ["Page 7", "Worn electrodes", "6 retries left"]
+  expect tab.texts(css(".remedy")) == ["Replace both electrodes, and calibrate the arc."]
+  expect tab.is_visible("Carry out the remedy before you use one.")
+}
+
+test "the retries on the last page allow for the fiber that the key cut" {
+  tab = reach_the_cut(70)
+  choose(tab, ["Spend 35 mm", "Flecks cling to it"])
+  expect ending(tab) == ["Page 11", "Clinging coating", "1 retry left"]
+  expect tab.has_text(css(".outlook"), "This is the last one.")
+}
+
+test "the last retry is kept for the remedy, and each remaining suspect gets one" {
+  tab = reach_the_cut(69)
+  expect ending(tab) == ["Page 15", "Several causes still fit", "1 retry left"]
+  expect tab.is_visible(css(".held-back"))
+  expect tab.texts(css(".leads button")) == ["Page 3", "Page 11", "Page 12"]
+  expect tab.texts(css(".leads p")) == [
+    "Clean with a new wipe and fresh alcohol, before you cleave.",
+    "Warm the tail, and strip it right down to the glass.",
+    "Find where the damage ends, and cut back past it once.",
+  ]
+  tab.click("Page 12")
+  expect tab.texts(css("dialog h2")) == ["Cracked glass"]
+}
+
+test "with no retries, the free questions are still asked, and she's told not to cut" {
+  tab = reach_the_cut(10)
+  expect ending(tab) == ["Page 15", "Several causes still fit", "0 retries left"]
+  expect tab.has_text(css(".outlook"), "Don’t cut.")
+}
+
+test "skipping every useful test ends the key, without blaming the tail" {
+  tab = reach_the_cut(240)
+  choose(tab, ["Skip this test", "Skip this test"])
+  expect ending(tab) == ["Page 15", "Several causes still fit", "6 retries left"]
+  expect not tab.is_visible(css(".held-back"))
+}
+
+test "answers that contradict each other end on a page that says which to check" {
+  tab = start_key(240)
+  choose(tab, ["A bulge", "Sparks off the fiber"])
+  expect ending(tab) == ["Page 16", "No single cause fits", "6 retries left"]
+  expect tab.texts(css(".leads p")) == [
+    "It could be: Dirty fiber ends, Clinging coating.",
+    "It could be: Worn electrodes, Arc too cold, Too much overlap.",
+  ]
+  choose(tab, ["Recheck answer 2", "It wandered or sputtered"])
+  expect ending(tab) == ["Page 7", "Worn electrodes", "6 retries left"]
+}
+
+test "when the careful retry comes out good, she's told to keep it" {
+  tab = reach_the_cut(240)
+  choose(tab, ["Change answer 1", "A dark line", "The same width"])
+  choose(tab, ["Spend 35 mm", "It strips clean", "Spend 35 mm", "A good splice"])
+  expect ending(tab) == ["Page 3", "Dirty fiber ends", "4 retries left"]
+  expect tab.has_text(css(".alert"), "so keep it")
+}
