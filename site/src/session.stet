@@ -31,6 +31,15 @@ pub fn skip(question: Question) { change(it => it.skip(question)) }
 
 pub fn unskip(question: Question) { change(it => it.unskip(question)) }
 
+pub fn remeasure(tail: Tail) { change(it => it.remeasure(tail.left, tail.loss_per_retry)) }
+
+pub fn fail_again() { change(it => it.fail_again()) }
+
+pub fn put_away() {
+  @revisiting = none
+  @current = none
+}
+
 fn change(make_change: pure fn(edit Inquiry)) {
   @revisiting = none
   if edit @current is some(inquiry) { make_change(edit inquiry) }

@@ -145,3 +145,20 @@ pub fn Inquiry.unskip(edit self, question: Question) {
 pub fn Inquiry.remeasure(edit self, left: Length, loss_per_retry: Loss) {
   @tail.remeasure(left, loss_per_retry)
 }
+
+// She tried the remedy, and the new splice is bad too. That took a retry, and the answers were
+// about a splice that's gone, so the key starts again on the shorter tail.
+pub fn Inquiry.fail_again(edit self) {
+  claim if old @can_retry() {
+    @tail.spent == old @tail.spent + @tail.loss_per_retry
+      and @tail.left == old @tail.left - @tail.loss_per_retry
+  } else {
+    identical(self, old self)
+  }
+
+  if not @can_retry() { return }
+  @tail.cut()
+  self = Inquiry(@tail)
+}
+
+pub fn Inquiry.can_retry(self) -> Bool { @next_step() == :conclude and @tail.retries() > 0 }

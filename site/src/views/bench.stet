@@ -1,5 +1,7 @@
 // The screen that she works at: the tail on top, and the key's next step beside the suspects.
+import widgets/dialog
 import ../rules/inquiry { Inquiry, Step }
+import ../rules/tail { Tail }
 import ../session
 import ./answers { Answers }
 import ./asking { Asking }
@@ -7,21 +9,53 @@ import ./ending { Ending }
 import ./gauge { Gauge }
 import ./offer { Offer }
 import ./suspects { Suspects }
+import ./tail_form { TailForm }
 
 pub view Bench(inquiry: Inquiry) {
   <div class="bench">
     <header>
       <h1>"Why This Splice " <em>"Failed"</em></h1>
+      <button class="ghost" on.click={ask_to_put_away()}>"New fiber"</button>
     </header>
-    <section class="tail" aria-label="The tail">
-      <Gauge tail={inquiry.tail}/>
-    </section>
+    <TailBar tail={inquiry.tail}/>
     <main>
       <div class="step"><NextStep inquiry={inquiry}/></div>
       <div class="beside"><Suspects evidence={inquiry.evidence}/></div>
       <Answers inquiry={inquiry}/>
     </main>
   </div>
+}
+
+action ask_to_put_away() {
+  skip if running
+
+  detail = "This fiber’s answers and its tail will be forgotten."
+  if await dialog.confirm("Start on a new fiber?", detail: detail, accept: "Start over") {
+    session.put_away()
+  }
+}
+
+view TailBar(tail: Tail) {
+  var is_adjusting = false
+
+  fn save(measured: Tail) {
+    session.remeasure(measured)
+    @is_adjusting = false
+  }
+
+  <section class="tail" aria-label="The tail">
+    <Gauge tail={tail}/>
+    <button on.click={@is_adjusting = true}>"Adjust"</button>
+  </section>
+  if @is_adjusting {
+    <dialog.Dialog aria-label="Adjust the lengths" on.close={@is_adjusting = false}>
+      <h2>"Adjust the lengths"</h2>
+      <TailForm first_left={tail.left} first_loss={tail.loss_per_retry} on.measure={save(value)}>
+        <button type="button" on.click={@is_adjusting = false}>"Cancel"</button>
+        <button class="primary">"Save"</button>
+      </TailForm>
+    </dialog.Dialog>
+  }
 }
 
 view NextStep(inquiry: Inquiry) {

@@ -3,6 +3,7 @@ import ../drawings/plate { Plate }
 import ../drawings/signs
 import ../rules/pages { all_pages }
 import ../rules/questions { Question }
+import ../rules/tail { usual_loss }
 import ../session
 import ./tail_form { TailForm }
 
@@ -18,7 +19,7 @@ pub view Cover() {
     </header>
     <section class="leaf">
       <h2>"How much fiber is left?"</h2>
-      <TailForm before={none} on.measure={session.begin(value)}>
+      <TailForm first_left={none} first_loss={usual_loss} on.measure={session.begin(value)}>
         <button type="button" class="ghost large" on.click={session.open_manual(all_pages[0])}>
           "Read the manual"
         </button>

@@ -1,4 +1,5 @@
 // Where the key ends: a page of the manual, and the retries that she has left.
+import widgets/dialog
 import ../rules/evidence { Evidence }
 import ../rules/inquiry { Inquiry }
 import ../rules/pages { ManualPage, page_for }
@@ -28,8 +29,22 @@ pub view Ending(inquiry: Inquiry) {
         <strong>{retries_left(inquiry.tail)}</strong>
         if not inquiry.evidence.has_good_splice() { <p>{advice(inquiry.tail.retries())}</p> }
       </div>
+      if inquiry.can_retry() and not inquiry.evidence.has_good_splice() {
+        <button class="large" on.click={report_failure(inquiry.tail.loss_per_retry)}>
+          "I retried, and it failed"
+        </button>
+      }
     </footer>
   </section>
+}
+
+action report_failure(loss: Int) {
+  skip if running
+
+  detail = "This takes {loss} mm off the tail, and starts the questions again for the new splice."
+  if await dialog.confirm("Count a failed retry?", detail: detail, accept: "Count it") {
+    session.fail_again()
+  }
 }
 
 table advice(retries: Int) -> Str {

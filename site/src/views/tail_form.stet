@@ -1,10 +1,10 @@
-import ../rules/tail { Length, Loss, Tail, usual_loss }
+import ../rules/tail { Length, Loss, Tail }
 import ./gauge { Gauge }
 
-// Asks for the two lengths, starting from those of `before`. The children are the form's buttons.
-pub view TailForm(before: Tail?, on.measure: Tail, children: view()) {
-  var left: Length? = before?.left
-  var loss: Loss? = before?.loss_per_retry else usual_loss
+// Asks for the two lengths. The children are the form's buttons.
+pub view TailForm(first_left: Length?, first_loss: Loss, on.measure: Tail, children: view()) {
+  var left: Length? = first_left
+  var loss: Loss? = first_loss
 
   live measured = if @left is some(left) and @loss is some(loss) {
     some(Tail(left, loss))

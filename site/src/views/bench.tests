@@ -1,0 +1,65 @@
+import test_tabs { css }
+import ../steps { choose, gauge, heading, reach_the_cut, standing, start_key }
+
+with test_tabs
+
+test "a new loss per retry counts from now on, and what was cut stays spent" {
+  tab = reach_the_cut(240)
+  choose(tab, ["Spend 35 mm", "It snaps", "Adjust"])
+  expect tab.value("Tail left (mm)") == "205"
+  tab.type("Lost per retry (mm)", "60")
+  tab.click("Save")
+  expect gauge(tab) == ["3 retries left", "205 mm of tail, 60 mm a retry", "35 mm spent"]
+  expect tab.texts(css(".outlook strong")) == ["3 retries left"]
+}
+
+test "finding more slack brings back the test that was held back" {
+  tab = reach_the_cut(69)
+  tab.click("Adjust")
+  tab.type("Tail left (mm)", "70")
+  tab.click("Save")
+  expect tab.is_visible("This takes 35 mm for good, and leaves 35 mm, or 1 retry.")
+}
+
+test "an adjustment that's left half made changes nothing" {
+  tab = start_key(240)
+  tab.click("Adjust")
+  tab.type("Tail left (mm)", "9")
+  tab.type("Lost per retry (mm)", "")
+  choose(tab, ["Save", "Cancel"])
+  expect gauge(tab) == ["6 retries left", "240 mm of tail, 35 mm a retry"]
+  tab.click("Adjust")
+  expect tab.value("Tail left (mm)") == "240"
+}
+
+test "a retry that fails is taken off the tail, and the key starts again" {
+  tab = start_key(40)
+  choose(tab, ["A bulge", "It wandered or sputtered", "I retried, and it failed", "Cancel"])
+  expect heading(tab) == "Worn electrodes"
+
+  choose(tab, ["I retried, and it failed", "Count it"])
+  expect gauge(tab) == ["0 retries left", "5 mm of tail, 35 mm a retry", "35 mm spent"]
+  expect standing(tab).size == 14
+
+  choose(tab, ["A bulge", "It wandered or sputtered"])
+  expect not tab.is_visible("I retried, and it failed")
+}
+
+test "a test that was paid for on the last splice has to be paid for on the next" {
+  tab = reach_the_cut(240)
+  choose(tab, ["Spend 35 mm", "It snaps", "I retried, and it failed", "Count it"])
+  while tab.is_visible(css(".choices")) { tab.click("Can’t tell") }
+  expect heading(tab) == "How does the tail itself strip?"
+  expect tab.is_visible("This takes 35 mm for good, and leaves 135 mm, or 3 retries.")
+}
+
+test "a new fiber starts clean, but only once she has agreed" {
+  tab = start_key(240)
+  choose(tab, ["A bulge", "Change answer 1", "New fiber", "Cancel"])
+  expect standing(tab).size == 3
+
+  choose(tab, ["New fiber", "Start over"])
+  tab.type("Tail left (mm)", "100")
+  choose(tab, ["Start the key", "A bubble"])
+  expect tab.is_visible("Question 2") and standing(tab).size == 6
+}
