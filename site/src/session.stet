@@ -1,11 +1,22 @@
-// The fiber that she's working on. There's none until she has measured its tail.
+// The page's state, and the changes that the views can make to it.
+import json { Json }
+import storage
 import ./rules/evidence { Answer }
 import ./rules/inquiry { Inquiry }
 import ./rules/pages { ManualPage }
 import ./rules/questions { Question }
-import ./rules/tail { Tail }
+import ./rules/tail { Loss, Tail, usual_loss }
 
-pub var current: Inquiry? = none
+// The loss per retry comes from her tools, so it carries over from one fiber to the next.
+data Saved { inquiry: Inquiry? = none, last_loss: Loss = usual_loss }
+Saved is Json
+
+// A phone may drop the page while her hands are busy, so every change is saved.
+live saved = storage.slot("splice", Saved {}, on.outside_change: @revisiting = none)
+
+// The fiber that she's working on. There's none until she has measured its tail.
+pub live current = @saved.value.inquiry
+pub live last_loss = @saved.value.last_loss
 
 // An answered question that she has reopened, which shows in place of the next step.
 pub var revisiting: Question? = none
@@ -21,7 +32,7 @@ pub fn revisit(question: Question) { @revisiting = question }
 
 pub fn keep_answer() { @revisiting = none }
 
-pub fn begin(tail: Tail) { @current = Inquiry(tail) }
+pub fn begin(tail: Tail) { @saved.change(it => it.inquiry = Inquiry(tail)) }
 
 pub fn answer(question: Question, given: Answer) { change(it => it.answer(question, given)) }
 
@@ -37,10 +48,10 @@ pub fn fail_again() { change(it => it.fail_again()) }
 
 pub fn put_away() {
   @revisiting = none
-  @current = none
+  @saved.set(Saved { last_loss: @current?.tail.loss_per_retry else @last_loss })
 }
 
 fn change(make_change: pure fn(edit Inquiry)) {
   @revisiting = none
-  if edit @current is some(inquiry) { make_change(edit inquiry) }
+  @saved.change(it => if edit it.inquiry is some(inquiry) { make_change(edit inquiry) })
 }

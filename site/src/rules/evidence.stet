@@ -1,5 +1,6 @@
 // The answers so far, and the suspects that they leave. The suspects are never stored, but worked
 // out from the answers, so an answer that has been changed leaves no trace.
+import json { Json }
 import ./faults { Fault }
 import ./questions { Question, Sign }
 
@@ -17,6 +18,9 @@ pub fn Answer.belongs_to(self, question: Question) -> Bool {
 // The answers are in the order in which they were first given.
 pub type Evidence { pub readonly answers: Map<Question, Answer> }
   claim every question, answer in @answers { answer.belongs_to(question) }
+
+pub Answer is Json
+pub Evidence is Json
 
 pub fn Evidence.new() -> Evidence { Evidence { answers: Map() } }
 

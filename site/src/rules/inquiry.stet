@@ -1,4 +1,5 @@
 // One fiber's way through the key: what to ask next, and when good fiber may be cut.
+import json { Json }
 import ./evidence { Answer, Evidence }
 import ./faults { Fault }
 import ./questions { Question }
@@ -12,6 +13,8 @@ pub type Inquiry {
   pub readonly evidence: Evidence,
   cut_for: Set<Question>,
 }
+
+pub Inquiry is Json
 
 pub fn Inquiry.new(tail: Tail) -> Inquiry { Inquiry { tail, evidence: Evidence(), cut_for: Set() } }
 

@@ -1,4 +1,5 @@
 // What the key can ask, what each question costs, and which faults each answer leaves standing.
+import json { Json }
 import ./faults { Fault }
 
 // From the cheapest to the dearest. Only the last uses up good fiber.
@@ -65,6 +66,9 @@ pub table Sign    | question: Question | label: Str {
   retry_good      | :resplice          | "A good splice"
   retry_bad       | :resplice          | "It fails again"
 }
+
+pub Question is Json
+pub Sign is Json
 
 pub fn Question.signs(self) -> List<Sign> {
   claim every sign: Sign { result.has(sign) == (sign.question == self) }

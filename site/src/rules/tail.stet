@@ -1,4 +1,5 @@
 // The fiber that's left in the tray. All lengths are in whole millimeters.
+import json { Json }
 
 pub type Length = Int where 0 <= it <= 9999, "Enter whole millimeters, from 0 to 9999."
 pub type Loss = Int where 1 <= it <= 999, "Enter whole millimeters, from 1 to 999."
@@ -12,6 +13,8 @@ pub type Tail {
   pub readonly spent: Int,
 }
   claim @spent >= 0
+
+pub Tail is Json
 
 pub fn Tail.new(left: Length, loss_per_retry: Loss) -> Tail {
   Tail { left, loss_per_retry, spent: 0 }

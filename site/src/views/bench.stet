@@ -50,7 +50,14 @@ view TailBar(tail: Tail) {
   if @is_adjusting {
     <dialog.Dialog aria-label="Adjust the lengths" on.close={@is_adjusting = false}>
       <h2>"Adjust the lengths"</h2>
-      <TailForm first_left={tail.left} first_loss={tail.loss_per_retry} on.measure={save(value)}>
+      // If another tab cuts the fiber meanwhile, the key keeps this form from saving the old
+      // length.
+      <TailForm
+        key={tail.left}
+        first_left={tail.left}
+        first_loss={tail.loss_per_retry}
+        on.measure={save(value)}
+      >
         <button type="button" on.click={@is_adjusting = false}>"Cancel"</button>
         <button class="primary">"Save"</button>
       </TailForm>

@@ -3,7 +3,6 @@ import ../drawings/plate { Plate }
 import ../drawings/signs
 import ../rules/pages { all_pages }
 import ../rules/questions { Question }
-import ../rules/tail { usual_loss }
 import ../session
 import ./tail_form { TailForm }
 
@@ -19,7 +18,7 @@ pub view Cover() {
     </header>
     <section class="leaf">
       <h2>"How much fiber is left?"</h2>
-      <TailForm first_left={none} first_loss={usual_loss} on.measure={session.begin(value)}>
+      <TailForm first_left={none} first_loss={session.last_loss} on.measure={session.begin(value)}>
         <button type="button" class="ghost large" on.click={session.open_manual(all_pages[0])}>
           "Read the manual"
         </button>
