@@ -8,6 +8,7 @@
   --card: light-dark(#fffdf7, #211f1c);
   --border: light-dark(#d6cdb9, #423e37);
   --muted-foreground: light-dark(#625b4e, #b0a897);
+  --secondary: light-dark(#e7dfcb, #35322c);
   --signal: light-dark(#bb3e0a, #ff9457);
   --fiber: light-dark(#1d5fa8, #7db7f5);
   --fiber-tint: light-dark(#bcd8f3, #28496e);
@@ -17,9 +18,8 @@
   --radius: 4px;
   --font-size: 16px;
   --font-heading: Charter, "Bitstream Charter", "Sitka Text", Cambria, Georgia, serif;
+  --gutter: clamp(0.875rem, 3vw, 2rem);
 }
-
-:root { --gutter: clamp(0.875rem, 3vw, 2rem) }
 
 /* A leaf of the manual. */
 .leaf {
@@ -39,7 +39,7 @@
 }
 
 /* It's big enough for a thumb. */
-button.large { min-height: 3rem; padding-inline: 1.25rem; font-size: 1rem; white-space: normal }
+button.large { min-height: 3rem; padding-inline: 1.25rem; font-size: 1rem }
 
 @media (prefers-reduced-motion: reduce) {
   * { transition: none !important; animation: none !important }

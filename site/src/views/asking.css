@@ -1,6 +1,6 @@
 .choices { display: grid; grid-template-columns: repeat(3, 1fr); gap: 0.75rem }
-.of-2, .of-4 { grid-template-columns: repeat(2, 1fr) }
-.of-4 { max-width: 31rem }
+.of-2 { grid-template-columns: repeat(2, 1fr) }
+.of-4 { grid-template-columns: repeat(4, 1fr); font-size: 0.95rem }
 
 .choice {
   display: grid;

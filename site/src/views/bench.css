@@ -20,9 +20,9 @@ main {
   align-items: start;
 }
 
-.beside { grid-row: span 2 }
+.beside { position: sticky; top: 1rem; grid-row: span 2 }
 
 @media (max-width: 52rem) {
   main { grid-template: auto / minmax(0, 1fr) }
-  .beside { grid-row: auto }
+  .beside { position: static; grid-row: auto }
 }

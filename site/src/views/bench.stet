@@ -8,7 +8,7 @@ import ./asking { Asking }
 import ./ending { Ending }
 import ./gauge { Gauge }
 import ./offer { Offer }
-import ./suspects { Suspects }
+import ./suspects { Recap, Suspects }
 import ./tail_form { TailForm }
 
 pub view Bench(inquiry: Inquiry) {
@@ -19,7 +19,10 @@ pub view Bench(inquiry: Inquiry) {
     </header>
     <TailBar tail={inquiry.tail}/>
     <main>
-      <div class="step"><NextStep inquiry={inquiry}/></div>
+      <div class="step">
+        <Recap evidence={inquiry.evidence}/>
+        <NextStep inquiry={inquiry}/>
+      </div>
       <div class="beside"><Suspects evidence={inquiry.evidence}/></div>
       <Answers inquiry={inquiry}/>
     </main>

@@ -18,7 +18,7 @@ pub view Ending(inquiry: Inquiry) {
         "Your careful retry came out good, so keep it. This page is for the next fiber."
       </p>
     }
-    <PageText page={page}/>
+    <PageText page={page} is_verdict={page is :cause(_)}/>
     match page {
       :cause(_) => {}
       :several_fit => <Shortlist inquiry={inquiry}/>

@@ -12,3 +12,7 @@ p { display: flex; flex-wrap: wrap; align-items: baseline; gap: 0 0.75rem; margi
 .stub { height: 2px; background: var(--strand) }
 .block { height: 0.55rem; background: linear-gradient(to left, transparent 3px, var(--strand) 0) }
 .offcut { height: 2px; background: repeating-linear-gradient(to right, transparent 0 4px, var(--signal) 0 10px) }
+
+@media (max-width: 36rem) {
+  .lengths { order: 1; width: 100% }
+}

@@ -8,7 +8,7 @@ import ../session
 import ../words/manual
 import ./parts { StepHeading }
 
-pub view PageText(page: ManualPage) {
+pub view PageText(page: ManualPage, is_verdict: Bool = false) {
   entry = manual.entry(page)
 
   <article class="stack">
@@ -18,6 +18,7 @@ pub view PageText(page: ManualPage) {
     </header>
     <div class="opening">
       <div>
+        if is_verdict { <p class="eyebrow verdict">"The likely cause"</p> }
         <StepHeading>{manual.title(page)}</StepHeading>
         <p class="why">{entry.why}</p>
       </div>

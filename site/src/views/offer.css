@@ -12,3 +12,4 @@ li {
 
 small { display: block; color: var(--muted-foreground) }
 .price { padding-top: 1rem; border-top: 2px dashed var(--signal) }
+.price strong { white-space: nowrap }

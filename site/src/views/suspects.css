@@ -3,7 +3,7 @@ ul { display: grid; margin: 0; padding: 0; list-style: none }
 li { margin: 0; font: 600 1.1rem var(--font-heading) }
 
 button { display: flex; align-items: baseline; gap: 0.3rem; width: 100%; padding-block: 0.3rem; font: inherit }
-button:hover .name { color: var(--signal) }
+button:hover .page-number { color: var(--signal) }
 .leader { flex: 1; border-bottom: 1px dotted var(--input) }
 .page-number { color: var(--muted-foreground); font-size: 0.85em; font-weight: 400; white-space: nowrap }
 
@@ -20,7 +20,12 @@ button:hover .name { color: var(--signal) }
   .struck .name { text-decoration: line-through }
 }
 
+.recap { display: none; flex-wrap: wrap; gap: 0 0.6rem; margin-bottom: 0.75rem; font: 0.9rem / 1.3 var(--font-heading) }
+del { color: var(--muted-foreground); text-decoration-color: var(--signal) }
+
 @media (max-width: 52rem) {
-  ul { grid-template-columns: repeat(auto-fill, minmax(10rem, 1fr)); column-gap: 1rem }
+  .recap { display: flex }
+  ul { grid-template-columns: repeat(auto-fill, minmax(9.5rem, 1fr)); column-gap: 0.75rem }
   li { font-size: 1rem }
+  .leader, .page-number { display: none }
 }

@@ -33,3 +33,13 @@ view Suspect(fault: Fault, is_struck: Bool) {
     </button>
   </li>
 }
+
+// On a phone the list is out of sight below the question, so this shows what her last answer did.
+pub view Recap(evidence: Evidence) {
+  latest = evidence.answers.keys().last() else return
+
+  <p class="recap">
+    <strong>"{evidence.suspects().size.with_noun("suspect", "suspects")} left"</strong>
+    for fault in evidence.struck_by(latest) { <del>{fault.title}</del> }
+  </p>
+}

@@ -1,4 +1,5 @@
 .fields { display: grid; grid-template-columns: 1fr 1fr; gap: 1rem; align-items: start }
+label { font-size: 0.95rem; white-space: nowrap }
 input { width: 100%; min-height: 3rem; background: var(--card); font-size: 1.35rem }
 small { display: block; margin-top: 0.35rem; color: var(--muted-foreground) }
 input:user-invalid { border-color: var(--signal) }
