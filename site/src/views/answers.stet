@@ -53,7 +53,11 @@ view AnswerRow(inquiry: Inquiry, question: Question, answer: Answer) {
       "Put back"
     </button>
   } else {
-    <button aria-label="Change answer {number}" on.click={session.revisit(question)}>
+    <button
+      aria-label="Change answer {number}"
+      disabled={session.revisiting == question}
+      on.click={session.revisit(question)}
+    >
       "Change"
     </button>
   }

@@ -4,7 +4,7 @@ import ../drawings/signs
 import ../rules/inquiry { Inquiry }
 import ../rules/questions { Question }
 import ../session
-import ../words/prompts { prompt }
+import ../words/prompts { instructions, prompt }
 import ./parts { Stages, StepHeading }
 
 pub view Asking(inquiry: Inquiry, question: Question) {
@@ -15,10 +15,16 @@ pub view Asking(inquiry: Inquiry, question: Question) {
     <hgroup>
       <p class="eyebrow">
         "Question {inquiry.evidence.number_of(question)}"
-        if question.cost == :good_fiber { ", whose fiber is already spent" }
+        if question.cost == :good_fiber { " · fiber already counted" }
       </p>
       <StepHeading>{prompt(question).asks}</StepHeading>
-      <p class="muted">{prompt(question).method}</p>
+      <p class="muted">
+        if question.cost == :good_fiber and given is not none {
+          "Answer from what you saw at the time. There’s no need to cut again."
+        } else {
+          "{instructions(question)}"
+        }
+      </p>
     </hgroup>
     <div class="choices of-{question.signs().size}">
       for sign in question.signs() {
@@ -40,8 +46,9 @@ pub view Asking(inquiry: Inquiry, question: Question) {
       >
         "Can’t tell"
       </button>
-      <small class="muted">"It rules nothing out, so don’t guess."</small>
-      if given is not none {
+      if given is none {
+        <small class="muted">"It rules nothing out, so don’t guess."</small>
+      } else {
         <button class="large end" on.click={session.keep_answer()}>"Keep my answer"</button>
       }
     </footer>

@@ -6,7 +6,7 @@ import ../rules/evidence { Evidence }
 import ../rules/inquiry { Inquiry }
 import ../rules/questions { Question, Sign }
 import ../session
-import ../words/prompts { prompt }
+import ../words/prompts { instructions, prompt }
 import ./parts { SecondLooks, Stages, StepHeading }
 
 pub view Offer(inquiry: Inquiry, question: Question) {
@@ -18,7 +18,7 @@ pub view Offer(inquiry: Inquiry, question: Question) {
     <hgroup>
       <p class="eyebrow">"Question {inquiry.evidence.number_of(question)} costs good fiber"</p>
       <StepHeading>{prompt(question).asks}</StepHeading>
-      <p class="muted">{prompt(question).method}</p>
+      <p class="muted">{instructions(question)}</p>
     </hgroup>
     <ul class="outcomes">
       for sign in question.signs() { <Outcome evidence={inquiry.evidence} sign={sign}/> }

@@ -77,3 +77,12 @@ test "someone who can't tell anything gets every look, then every scrap test, an
 
   expect stage(tab) == "Break the splice" and standing(tab).size == 14
 }
+
+test "reopening a test on good fiber doesn't tell her to cut again" {
+  tab = reach_the_cut(240)
+  tab.click("Spend 35 mm")
+  expect tab.has_text(css("hgroup"), "Break the splice")
+  choose(tab, ["It snaps", "Change answer 7"])
+  expect not tab.has_text(css("hgroup"), "Break the splice")
+  expect tab.has_text(css("hgroup"), "no need to cut again") and tab.is_disabled("Change answer 7")
+}

@@ -9,6 +9,16 @@ pub table stage_name(cost: Cost) -> Str {
   :good_fiber => "Break the splice"
 }
 
+// What she has to do to answer a question, from whatever state the splice is in.
+pub fn instructions(question: Question) -> Text {
+  method = prompt(question).method
+  match question.cost {
+    :look => method
+    :scrap => "Lay the good fiber aside without breaking it. {method}"
+    :good_fiber => "Break the splice, if it’s still whole. {method}"
+  }
+}
+
 pub fn prompt(question: Question) -> Prompt {
   match question {
     :joint => Prompt {
@@ -44,27 +54,27 @@ pub fn prompt(question: Question) -> Prompt {
     :scrap_splice => Prompt {
       topic: "A scrap splice",
       asks: "Does scrap splice any better?",
-      method: "Lay the failed splice aside, unbroken. Join two offcuts of a fiber that you trust, with the same tools and program.",
+      method: "Join two offcuts of a fiber that you trust, with the same tools and program.",
     }
     :scrap_cleaves => Prompt {
       topic: "Scrap cleaves",
       asks: "How do three cleaves on scrap come out?",
-      method: "Lay the failed splice aside, unbroken. Cleave three offcuts, and check each on the screen.",
+      method: "Cleave three offcuts, and check each on the screen.",
     }
     :seating => Prompt {
       topic: "The grooves",
       asks: "Does scrap sit level in the grooves?",
-      method: "Lay the failed splice aside, unbroken. Load two clean offcuts, and look before the machine aligns them.",
+      method: "Load two clean offcuts, and look before the machine aligns them.",
     }
     :marks => Prompt {
       topic: "Marks on screen",
       asks: "Do marks on the screen follow the fiber?",
-      method: "Lay the failed splice aside, unbroken. Load an offcut, wiped as usual, and nudge it forward.",
+      method: "Load an offcut, wiped as usual, and nudge it forward.",
     }
     :arc_test => Prompt {
       topic: "The arc test",
       asks: "How does scrap melt in an arc test?",
-      method: "Lay the failed splice aside, unbroken. Load two offcuts, and run the machine’s arc test.",
+      method: "Load two offcuts, and run the machine’s arc test.",
     }
     :restrip => Prompt {
       topic: "A fresh strip",
