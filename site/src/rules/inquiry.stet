@@ -60,6 +60,14 @@ pub fn Inquiry.next_step(self) -> Step {
   // A question that uses up good fiber never appears while a free one could narrow the suspects.
   claim if @has_free_question() { result is :ask(question) and question.cost != :good_fiber }
 
+  // No test is asked ahead of its cut, and one that's been cut for comes before another cut.
+  claim if result is :ask(question) { not @needs_cut(question) }
+  claim if result is :offer_cut(_) {
+    every question: Question {
+      if @evidence.could_narrow(question) { @needs_cut(question) }
+    }
+  }
+
   // The key only stops early to keep the last retry for the remedy.
   claim if result is :conclude {
     every question: Question {
@@ -83,6 +91,13 @@ pub fn Inquiry.can_change(self, question: Question) -> Bool {
 }
 
 pub fn Inquiry.accepts(self, question: Question, answer: Answer) -> Bool {
+  // Any answer can be changed. A test that was skipped has none, and has to be cut for first.
+  claim if @evidence.answers.has(question) or @next_step() == :ask(question) {
+    result == (answer.belongs_to(question) and not @needs_cut(question))
+  } else {
+    not result
+  }
+
   answer.belongs_to(question) and (@can_change(question) or @next_step() == :ask(question))
 }
 
@@ -113,7 +128,9 @@ pub fn Inquiry.answer(edit self, question: Question, answer: Answer) {
 // Breaks the splice for the test that's on offer.
 pub fn Inquiry.cut(edit self, question: Question) {
   claim if old @next_step() == :offer_cut(question) {
-    @tail.spent == old @tail.spent + @tail.loss_per_retry and not @needs_cut(question)
+    @tail.spent == old @tail.spent + @tail.loss_per_retry
+      and @tail.left == old @tail.left - @tail.loss_per_retry
+      and not @needs_cut(question)
   } else {
     identical(self, old self)
   }
@@ -146,6 +163,8 @@ pub fn Inquiry.unskip(edit self, question: Question) {
 }
 
 pub fn Inquiry.remeasure(edit self, left: Length, loss_per_retry: Loss) {
+  claim @tail.spent == old @tail.spent
+
   @tail.remeasure(left, loss_per_retry)
 }
 
