@@ -1,5 +1,5 @@
 import test_tabs { css }
-import ./steps { choose, start_key }
+import ./steps { choose, reach_the_cut, start_key }
 
 with test_tabs
 
@@ -30,4 +30,9 @@ test "on a phone, what the last answer struck out shows above the question" {
   tab.resize(390, 800)
   choose(tab, ["A bulge", "An even glow", "Sharp and bright"])
   expect tab.texts(css(".recap > *")) == ["2 suspects left", "Worn electrodes"]
+}
+
+test "pressing things at random breaks nothing" {
+  set_time_limit(120s)
+  simulate(only: [], () => reach_the_cut(240).run_random_steps(30))
 }

@@ -1,5 +1,6 @@
 // What a splicer does on the page, for the page tests to share.
 import test_tabs { BrowserTab, css, open_tab }
+import ./drawings/ink { Drawing }
 
 pub fn start_key(tail: Int, loss: Int = 35) -> BrowserTab {
   tab = open_tab("/")
@@ -29,4 +30,10 @@ pub fn reach_the_cut(tail: Int) -> BrowserTab {
   choose(tab, ["A bubble", "Square and clean", "An even glow", "Sharp and bright"])
   choose(tab, ["The scrap splices well", "There are no marks"])
   tab
+}
+
+pub fn expect_drawing(tab: BrowserTab, place: Str, drawing: Drawing) {
+  for i, stroke in drawing {
+    expect tab.attribute(css("{place} path:nth-child({i + 1})"), "d") == stroke.path
+  }
 }

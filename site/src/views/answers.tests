@@ -1,5 +1,5 @@
 import test_tabs { css }
-import ../steps { choose, heading, standing, start_key }
+import ../steps { choose, expect_drawing, heading, standing, start_key }
 
 with test_tabs
 
@@ -9,6 +9,7 @@ test "each answer is listed with the causes that it was the first to strike out"
   choose(tab, ["A dark line", "Specks on the glass", "Can’t tell"])
   expect tab.texts(css(".answers .eyebrow")) == ["1. The joint", "2. The ends", "3. The arc"]
   expect tab.texts(css(".answers strong")) == ["A dark line", "Specks on the glass", "Can’t tell"]
+  expect_drawing(tab, ".answers li:nth-child(2)", signs.drawing(:specked_ends))
   expect tab.texts(css(".answers small")) == [
     "Struck out: Poor cleave, Tail pulled taut, Dirty V-grooves, Arc too hot, Too much overlap, Clinging coating, Off-center core.",
     "Struck out: Dull cleaver blade, Worn electrodes, Arc too cold, Cracked glass, Mismatched fibers.",

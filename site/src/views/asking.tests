@@ -1,5 +1,5 @@
 import test_tabs { css }
-import ../steps { choose, heading, stage, standing, start_key }
+import ../steps { choose, expect_drawing, heading, stage, standing, start_key }
 
 with test_tabs
 
@@ -22,7 +22,7 @@ test "each label is under its own drawing" {
   for i, sign in Question.joint.signs() {
     choice = ".choice:nth-child({i + 1})"
     expect tab.texts(css(choice)) == [sign.label]
-    expect tab.attribute(css("{choice} path:last-child"), "d") == signs.drawing(sign).last()?.path
+    expect_drawing(tab, choice, signs.drawing(sign))
   }
 }
 

@@ -1,5 +1,6 @@
 import test_tabs { BrowserTab, css }
-import ../steps { choose, reach_the_cut, start_key }
+import ../drawings/figures { figure }
+import ../steps { choose, expect_drawing, reach_the_cut, start_key }
 
 with test_tabs
 
@@ -12,6 +13,7 @@ test "a fault in the machine ends on its page, with every retry in hand" {
   choose(tab, ["A bulge", "It wandered or sputtered"])
   expect ending(tab) == ["Page 7", "Worn electrodes", "6 retries left"]
   expect tab.texts(css(".remedy")) == ["Replace both electrodes, and calibrate the arc."]
+  expect_drawing(tab, ".step figure", figure(:cause(:worn_electrodes)))
   expect tab.is_visible("Carry out the remedy before you use one.")
 }
 

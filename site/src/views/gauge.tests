@@ -1,5 +1,5 @@
 import test_tabs { BrowserTab, css }
-import ../steps { start_key }
+import ../steps { reach_the_cut, start_key }
 
 with test_tabs
 
@@ -16,4 +16,12 @@ test "a tail with no retries has no blocks, and a very long one has just one" {
   (left, loss, words, blocks) = each((0, 35, "0 retries left", 0), (900, 1, "900 retries left", 1))
   tab = start_key(left, loss: loss)
   expect tab.texts(css(".retries")) == [words] and tab.count(css(".block")) == blocks
+}
+
+test "a cut turns one block into a dashed line of the same length" {
+  tab = reach_the_cut(110)
+  tab.set_reduced_motion(true)
+  tab.click("Spend 35 mm")
+  expect tab.count(css(".block")) == 2
+  expect (width(tab, ".offcut") - width(tab, ".stub + .block")).abs() < 1.0
 }

@@ -1,5 +1,7 @@
 import test_tabs { css, wait }
-import ../steps { choose, gauge, heading, reach_the_cut, stage, standing, start_key }
+import ../steps {
+  choose, expect_drawing, gauge, heading, reach_the_cut, stage, standing, start_key,
+}
 
 with test_tabs
 
@@ -7,6 +9,7 @@ test "the offer says what the cut costs and could show, and spends nothing yet" 
   tab = reach_the_cut(240)
   expect stage(tab) == "Break the splice"
   expect tab.is_visible("This takes 35 mm for good, and leaves 205 mm, or 5 retries.")
+  expect_drawing(tab, ".outcomes li:nth-child(3)", signs.drawing(:snaps))
   expect tab.texts(css(".outcomes small")) == [
     "Would leave: Dirty fiber ends.",
     "Would leave: Clinging coating.",
