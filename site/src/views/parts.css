@@ -20,4 +20,3 @@ li[aria-current].costly { color: var(--signal) }
 
 .second-looks { display: grid; gap: 0.5rem; padding: 0.875rem; border-radius: var(--radius); background: var(--background) }
 .second-looks p { margin: 0 }
-.second-looks button { border: 1px solid var(--input); background: var(--card) }
