@@ -8,7 +8,7 @@
   --card: light-dark(#fffdf7, #211f1c);
   --border: light-dark(#d6cdb9, #423e37);
   --muted-foreground: light-dark(#625b4e, #b0a897);
-  --secondary: light-dark(#fffdf7, #35322c);
+  --secondary: light-dark(#fffdf7, #211f1c);
   --input: light-dark(#7d7565, #918a7b);
   --signal: light-dark(#bb3e0a, #ff9457);
   --fiber: light-dark(#1d5fa8, #7db7f5);

@@ -1,5 +1,11 @@
-/* The margin brings the tail's gauge into view along with the heading. */
-h2 { outline: none; font-size: clamp(1.45rem, 4vw, 2.1rem); line-height: 1.15; scroll-margin-top: 20rem }
+/* The scroll margin brings the tail's gauge into view along with the heading. */
+h2 {
+  margin: 0;
+  outline: none;
+  font-size: clamp(1.45rem, 4vw, 2.1rem);
+  line-height: 1.15;
+  scroll-margin-top: 20rem;
+}
 
 .stages { display: flex; gap: 0.35rem; margin: 0 0 0.5rem; padding: 0; list-style: none }
 

@@ -2,7 +2,16 @@ h3.eyebrow { margin: 1rem 0 0.15rem }
 ul { display: grid; margin: 0; padding: 0; list-style: none }
 li { margin: 0; font: 600 1.1rem var(--font-heading) }
 
-button { display: flex; align-items: baseline; gap: 0.3rem; width: 100%; padding-block: 0.3rem; font: inherit }
+button {
+  display: flex;
+  align-items: baseline;
+  justify-content: start;
+  gap: 0.3rem;
+  width: 100%;
+  padding-block: 0.3rem;
+  font: inherit;
+}
+
 button:hover .page-number { color: var(--signal) }
 .leader { flex: 1; border-bottom: 1px dotted var(--input) }
 .page-number { color: var(--muted-foreground); font-size: 0.85em; font-weight: 400; white-space: nowrap }
