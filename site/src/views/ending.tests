@@ -14,6 +14,7 @@ test "a fault in the machine ends on its page, with every retry in hand" {
   expect ending(tab) == ["Page 7", "Worn electrodes", "6 retries left"]
   expect tab.texts(css(".remedy")) == ["Replace both electrodes, and calibrate the arc."]
   expect_drawing(tab, ".step figure", figure(:cause(:worn_electrodes)))
+  expect tab.is_visible("The likely cause")
   expect tab.is_visible("Carry out the remedy before you use one.")
 }
 
@@ -48,7 +49,10 @@ test "skipping every useful test ends the key, without blaming the tail" {
   tab = reach_the_cut(240)
   choose(tab, ["Skip this test", "Skip this test"])
   expect ending(tab) == ["Page 15", "Several causes still fit", "6 retries left"]
-  expect not tab.is_visible(css(".held-back"))
+  expect not tab.is_visible(css(".held-back")) and not tab.is_visible("The likely cause")
+
+  // A skipped test would cost fiber, so it isn't suggested as a free second look.
+  expect tab.count(css(".second-looks")) == 0
 }
 
 test "answers that contradict each other end on a page that says which to check" {
@@ -69,4 +73,5 @@ test "when the careful retry comes out good, she's told to keep it" {
   choose(tab, ["Spend 35 mm", "It strips clean", "Spend 35 mm", "A good splice"])
   expect ending(tab) == ["Page 3", "Dirty fiber ends", "4 retries left"]
   expect tab.has_text(css(".alert"), "so keep it")
+  expect not tab.is_visible("I retried, and it failed")
 }
