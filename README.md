@@ -33,7 +33,7 @@ These are proved of the code in site/src/rules:
 - "Can't tell" rules nothing out, and nor does skipping a test.
 - Any answer can be changed. The suspects are then just the causes that fit the new answer and all the others.
 - Answering, changing an answer and skipping leave the tail as it was. Adjusting the lengths leaves what's spent as it was.
-- A test's cut takes exactly one retry's length, isn't charged twice for the same splice, and leaves at least one retry. No cut is offered while her answer says that the careful retry came out good.
+- A test's cut takes exactly one retry's length, isn't charged again when an answer is changed, and leaves at least one retry. No cut is offered while her answer says that the careful retry came out good.
 - The count of retries is as many as fit in the tail, and no more.
 - The key ends on a cause's page only if that's the one suspect left.
 
