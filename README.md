@@ -13,7 +13,7 @@ A question key that traces a bad fusion splice to its likely cause, and gathers 
 2. Pick the drawing that matches what you see, or "Can't tell". The 14 suspects are struck through as you go. Looks come first, then tests on scrap, then tests on good fiber, each of which shows its price and can be skipped.
 3. The key ends on a numbered page of the manual, with a remedy and your retries. Page 15 is for several suspects, and page 16 for answers that contradict each other.
 
-You can change any answer, adjust either length, or press a suspect to read its page. If the remedy fails, "I retried, and it failed" counts that retry and starts the questions again. Your place is kept in the browser, and after one visit the page opens with no signal.
+You can change any answer, adjust either length, or press a suspect to read its page. If the remedy fails, "I retried, and it failed" counts that retry and starts the questions again. Your place is kept in the browser, and after one visit the page opens with no signal. If a tab has missed what you did in another, your first change there only brings it up to date.
 
 The key assumes one fault at a time. Its faults, signs and remedies come from general splicing practice, and no working splicer has reviewed them, so your machine's own manual comes first.
 

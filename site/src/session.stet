@@ -32,7 +32,7 @@ pub fn revisit(question: Question) { @revisiting = question }
 
 pub fn keep_answer() { @revisiting = none }
 
-pub fn begin(tail: Tail) { @saved.change(it => it.inquiry = Inquiry(tail)) }
+pub fn begin(tail: Tail) { save(it => it.inquiry = Inquiry(tail)) }
 
 pub fn answer(question: Question, given: Answer) { change(it => it.answer(question, given)) }
 
@@ -47,11 +47,17 @@ pub fn remeasure(tail: Tail) { change(it => it.remeasure(tail.left, tail.loss_pe
 pub fn fail_again() { change(it => it.fail_again()) }
 
 pub fn put_away() {
-  @revisiting = none
-  @saved.set(Saved { last_loss: @current?.tail.loss_per_retry else @last_loss })
+  save(it => it = Saved { last_loss: it.inquiry?.tail.loss_per_retry else it.last_loss })
 }
 
 fn change(make_change: pure fn(edit Inquiry)) {
+  save(it => if edit it.inquiry is some(inquiry) { make_change(edit inquiry) })
+}
+
+// A tab that was asleep may have missed another's cut. A press there was made on lengths that are
+// no longer true, so it only brings the tab up to date.
+fn save(make_change: pure fn(edit Saved)) {
+  shown = @current
   @revisiting = none
-  @saved.change(it => if edit it.inquiry is some(inquiry) { make_change(edit inquiry) })
+  @saved.change(it => if it.inquiry == shown { make_change(edit it) })
 }

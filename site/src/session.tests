@@ -1,4 +1,4 @@
-import test_tabs { css, open_blank_tab, open_tab }
+import test_tabs { BrowserTab, css, open_blank_tab, open_tab }
 import ./steps { choose, gauge, heading, reach_the_cut, standing, start_key }
 
 with test_tabs
@@ -31,20 +31,70 @@ test "a form that's open in one tab doesn't give back fiber that another tab cut
   expect gauge(first) == ["5 retries left", "205 mm of tail, 35 mm a retry", "35 mm spent"]
 }
 
-test "a tab that hasn't heard of a cut doesn't make it again" {
-  tab = reach_the_cut(240)
+// Saves a 240 mm tail with one cut in it, as another tab would while this one was asleep.
+fn miss_a_cut(tab: BrowserTab) {
   before = tab.stored(:local, "splice")
-  tab.click("Spend 35 mm")
-  after = tab.stored(:local, "splice")
+  tab.store(:local, "splice", none)
+  other = reach_the_cut(240)
+  other.click("Spend 35 mm")
+  after = other.stored(:local, "splice")
+  other.close()
   tab.store(:local, "splice", before)
   tab.store(:local, "splice", after, is_heard: false)
+}
+
+test "a tab that hasn't heard of a cut doesn't make it again" {
+  tab = reach_the_cut(240)
+  miss_a_cut(tab)
   tab.click("Spend 35 mm")
   expect tab.is_visible("35 mm spent")
 }
 
-test "saved text that can't be read leads to the cover" {
+test "a tab that hasn't heard of a cut doesn't save its old length over it" {
+  tab = reach_the_cut(240)
+  miss_a_cut(tab)
+  tab.click("Adjust")
+  expect tab.value("Tail left (mm)") == "240"
+  tab.click("Save")
+  expect gauge(tab) == ["5 retries left", "205 mm of tail, 35 mm a retry", "35 mm spent"]
+
+  // It has caught up, so the next press counts.
+  tab.click("It snaps")
+  expect heading(tab) == "Cracked glass"
+}
+
+test "a tab that was left on the cover doesn't start over a fiber that has been cut" {
+  tab = open_tab("/")
+  miss_a_cut(tab)
+  tab.type("Tail left (mm)", "240")
+  tab.click("Start the key")
+  expect gauge(tab) == ["5 retries left", "205 mm of tail, 35 mm a retry", "35 mm spent"]
+}
+
+test "a tab that still shows the last fiber doesn't put away the one that she's on" {
+  tab = start_key(100)
+  miss_a_cut(tab)
+  expect gauge(tab) == ["2 retries left", "100 mm of tail, 35 mm a retry"]
+  choose(tab, ["New fiber", "Start over"])
+  expect gauge(tab) == ["5 retries left", "205 mm of tail, 35 mm a retry", "35 mm spent"]
+}
+
+test "when nothing can be saved, she's told so, and the key still counts her cut" {
+  tab = reach_the_cut(240)
+  tab.set_storage_full(true)
+  choose(tab, ["Spend 35 mm", "It snaps"])
+  expect tab.is_visible("Your changes couldn't be saved on this device.")
+  expect heading(tab) == "Cracked glass"
+  expect gauge(tab) == ["5 retries left", "205 mm of tail, 35 mm a retry", "35 mm spent"]
+}
+
+test "saved text that can't be read leads to the cover, from which she can start again" {
   tab = open_blank_tab()
   tab.store(:local, "splice", `{"inquiry": 7}`)
   tab.visit("/")
   expect tab.is_visible("Start the key")
+
+  tab.type("Tail left (mm)", "240")
+  tab.click("Start the key")
+  expect gauge(tab) == ["6 retries left", "240 mm of tail, 35 mm a retry"]
 }
