@@ -1,5 +1,5 @@
 import test_tabs { css }
-import ./steps { choose, reach_the_cut, start_key }
+import ./steps { choose, gauge, heading, reach_the_cut, start_key }
 
 with test_tabs
 
@@ -30,6 +30,22 @@ test "on a phone, what the last answer struck out shows above the question" {
   tab.resize(390, 800)
   choose(tab, ["A bulge", "An even glow", "Sharp and bright"])
   expect tab.texts(css(".recap > *")) == ["2 suspects left", "Worn electrodes"]
+}
+
+test "after one visit, the page opens with no signal, and she can finish the key" {
+  tab = reach_the_cut(240)
+  tab.set_network(:offline)
+  tab.reload()
+  choose(tab, ["Spend 35 mm", "It snaps"])
+  expect heading(tab) == "Cracked glass"
+  expect gauge(tab) == ["5 retries left", "205 mm of tail, 35 mm a retry", "35 mm spent"]
+}
+
+const public_files = embed "../public/"
+
+test "every file in public/ is kept for when there's no signal" {
+  kept = config.offline?.files else []
+  for (name, _) in public_files { expect kept.has(name) }
 }
 
 test "pressing things at random breaks nothing" {
