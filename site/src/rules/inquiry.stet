@@ -13,10 +13,41 @@ pub type Inquiry {
   pub readonly evidence: Evidence,
   cut_for: Set<Question>,
 }
+  // Fiber that has been cut stays spent.
+  claim every method { @tail.spent >= old @tail.spent }
+  claim every method except [cut, remeasure, fail_again] { @tail == old @tail }
+
+  // Unless she measures again, what comes off the tail is just what's counted as spent.
+  claim every method except [remeasure] {
+    @tail.left + @tail.spent == old @tail.left + old @tail.spent
+      and @tail.loss_per_retry == old @tail.loss_per_retry
+  }
+
+  // She never pays twice for a test on the same splice, and only a cut pays for one.
+  claim every method except [fail_again] {
+    every test: Question {
+      if @needs_cut(test) { old @needs_cut(test) }
+    }
+  }
+  claim every method except [cut] {
+    every test: Question {
+      if old @needs_cut(test) { @needs_cut(test) }
+    }
+  }
 
 pub Inquiry is Json
 
-pub fn Inquiry.new(tail: Tail) -> Inquiry { Inquiry { tail, evidence: Evidence(), cut_for: Set() } }
+pub fn Inquiry.new(tail: Tail) -> Inquiry {
+  claim result.tail == tail and result.is_fresh()
+
+  Inquiry { tail, evidence: Evidence(), cut_for: Set() }
+}
+
+// Nothing has been answered, and each test on good fiber has yet to be paid for.
+pub spec fn Inquiry.is_fresh(self) -> Bool {
+  @evidence.answers.is_empty()
+    and every question: Question { @needs_cut(question) == (question.cost == :good_fiber) }
+}
 
 pub fn Inquiry.needs_cut(self, question: Question) -> Bool {
   question.cost == :good_fiber and not @cut_for.has(question)
@@ -135,6 +166,13 @@ pub fn Inquiry.cut(edit self, question: Question) {
     identical(self, old self)
   }
 
+  // It pays for this test alone, and answers nothing.
+  claim every other: Question {
+    other == question or @needs_cut(other) == old @needs_cut(other)
+  }
+
+  claim identical(@evidence, old @evidence)
+
   // No fiber is cut too soon, twice for one test, or from the last retry.
   claim if @tail != old @tail {
     not old @has_free_question() and old @needs_cut(question) and @tail.left >= @tail.loss_per_retry
@@ -163,7 +201,9 @@ pub fn Inquiry.unskip(edit self, question: Question) {
 }
 
 pub fn Inquiry.remeasure(edit self, left: Length, loss_per_retry: Loss) {
+  claim @tail.left == left and @tail.loss_per_retry == loss_per_retry
   claim @tail.spent == old @tail.spent
+  claim identical(self, Inquiry { ..old self, tail: @tail })
 
   @tail.remeasure(left, loss_per_retry)
 }
@@ -174,6 +214,7 @@ pub fn Inquiry.fail_again(edit self) {
   claim if old @can_retry() {
     @tail.spent == old @tail.spent + @tail.loss_per_retry
       and @tail.left == old @tail.left - @tail.loss_per_retry
+      and @is_fresh()
   } else {
     identical(self, old self)
   }

@@ -66,6 +66,23 @@ test "a cut is paid for once, however often it's pressed or its answer is change
   expect (inquiry.tail.left, inquiry.tail.spent) == (165, 35)
 }
 
+test "a second cut leaves the first test paid for" {
+  var inquiry = out_of_free_questions(Tail(200, 35))
+  inquiry.cut(:restrip)
+  see(edit inquiry, :strips_clean)
+  inquiry.cut(:resplice)
+  see(edit inquiry, :snaps)
+  expect inquiry.evidence.suspects() == [Fault.cracked_glass]
+  expect (inquiry.tail.left, inquiry.tail.spent) == (130, 70)
+}
+
+test "a test that's paid for is still asked if she then measures no tail at all" {
+  var inquiry = out_of_free_questions(Tail(200, 35))
+  inquiry.cut(:restrip)
+  inquiry.remeasure(0, 50)
+  expect inquiry.next_step() == :ask(:restrip)
+}
+
 test "a skipped test is offered again once it's put back" {
   var inquiry = out_of_free_questions(Tail(200, 35))
   inquiry.skip(:restrip)

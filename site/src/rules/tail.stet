@@ -17,6 +17,8 @@ pub type Tail {
 pub Tail is Json
 
 pub fn Tail.new(left: Length, loss_per_retry: Loss) -> Tail {
+  claim result.left == left and result.loss_per_retry == loss_per_retry and result.spent == 0
+
   Tail { left, loss_per_retry, spent: 0 }
 }
 
