@@ -98,3 +98,15 @@ test "saved text that can't be read leads to the cover, from which she can start
   tab.click("Start the key")
   expect gauge(tab) == ["6 retries left", "240 mm of tail, 35 mm a retry"]
 }
+
+test "a saved result of a test on good fiber is only believed along with its cut" {
+  tab = reach_the_cut(240)
+  choose(tab, ["Spend 35 mm", "It snaps"])
+  tab.reload()
+  expect heading(tab) == "Cracked glass"
+
+  text = tab.stored(:local, "splice") else panic("every change is saved")
+  tab.store(:local, "splice", text.replace(`"cut_for":["restrip"]`, `"cut_for":[]`))
+  tab.reload()
+  expect tab.is_visible("Start the key")
+}

@@ -43,6 +43,13 @@ pub spec fn Evidence.is_suspect_without(self, question: Question, fault: Fault) 
   every other, answer in @answers { other == question or not answer.rules_out(fault) }
 }
 
+// Whether the two have the same answer, or none, to every question but this one.
+pub spec fn Evidence.agrees_except(self, question: Question, earlier: Evidence) -> Bool {
+  every other: Question {
+    other == question or @answers.get(other) == earlier.answers.get(other)
+  }
+}
+
 // Gives a question its first answer, or a different one.
 pub fn Evidence.record(edit self, question: Question, answer: Answer) {
   require answer.belongs_to(question)

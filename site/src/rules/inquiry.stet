@@ -13,6 +13,18 @@ pub type Inquiry {
   pub readonly evidence: Evidence,
   cut_for: Set<Question>,
 }
+  // No result of a test on good fiber is recorded without its cut.
+  claim every question, answer in @evidence.answers {
+    answer == :cant_tell or question.cost != :good_fiber or @cut_for.has(question)
+  }
+
+  // An answer stands until she changes it or the splice is gone. Only a skip can be withdrawn.
+  claim every method except [answer, fail_again] {
+    every question, given in old @evidence.answers {
+      @evidence.answers.get(question) == given or (given == :cant_tell and old @needs_cut(question))
+    }
+  }
+
   // Fiber that has been cut stays spent.
   claim every method { @tail.spent >= old @tail.spent }
   claim every method except [cut, remeasure, fail_again] { @tail == old @tail }
@@ -149,6 +161,13 @@ pub fn Inquiry.answer(edit self, question: Question, answer: Answer) {
     }
   }
 
+  // It sets this answer and no other.
+  claim if old @accepts(question, answer) {
+    @evidence.answers.get(question) == answer and @evidence.agrees_except(question, old @evidence)
+  } else {
+    identical(self, old self)
+  }
+
   // Fiber that has been cut stays spent, and doesn't have to be cut again.
   claim @tail == old @tail
   claim every other: Question { @needs_cut(other) == old @needs_cut(other) }
@@ -190,12 +209,28 @@ pub fn Inquiry.skip(edit self, question: Question) {
     @evidence.is_suspect(fault) == old @evidence.is_suspect(fault)
   }
 
+  claim if old @next_step() == :offer_cut(question) {
+    @evidence.answers.get(question) == some(:cant_tell)
+      and @evidence.agrees_except(question, old @evidence)
+  } else {
+    identical(self, old self)
+  }
+
   if @next_step() == :offer_cut(question) { @evidence.record(question, :cant_tell) }
 }
 
 // Puts a skipped test back, to be offered in its turn.
 pub fn Inquiry.unskip(edit self, question: Question) {
   claim @tail == old @tail
+  claim every fault: Fault {
+    @evidence.is_suspect(fault) == old @evidence.is_suspect(fault)
+  }
+
+  claim if old @needs_cut(question) {
+    not @evidence.answers.has(question) and @evidence.agrees_except(question, old @evidence)
+  } else {
+    identical(self, old self)
+  }
 
   if @needs_cut(question) { @evidence.withdraw(question) }
 }

@@ -90,3 +90,12 @@ test "a skipped test is offered again once it's put back" {
   inquiry.unskip(:restrip)
   expect inquiry.next_step() == :offer_cut(:restrip)
 }
+
+test "only a skipped test can be put back, and not a free answer or one that she paid for" {
+  var inquiry = out_of_free_questions(Tail(200, 35))
+  inquiry.cut(:restrip)
+  inquiry.answer(:restrip, each(Answer.saw(:snaps), Answer.cant_tell))
+  before = copy inquiry
+  for question in Question.all { inquiry.unskip(question) }
+  expect inquiry == before
+}
