@@ -31,6 +31,14 @@ test "a form that's open in one tab doesn't give back fiber that another tab cut
   expect gauge(first) == ["5 retries left", "205 mm of tail, 35 mm a retry", "35 mm spent"]
 }
 
+test "a reopened question closes when another tab moves on" {
+  first = reach_the_cut(240)
+  first.click("Change answer 1")
+  expect heading(first) == "What does the splice look like?"
+  open_tab("/").click("Spend 35 mm")
+  expect heading(first) == "How does the tail itself strip?"
+}
+
 // Saves a 240 mm tail with one cut in it, as another tab would while this one was asleep.
 fn miss_a_cut(tab: BrowserTab) {
   before = tab.stored(:local, "splice")

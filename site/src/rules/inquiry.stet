@@ -2,7 +2,7 @@
 import json { Json }
 import ./evidence { Answer, Evidence }
 import ./faults { Fault }
-import ./questions { Question }
+import ./questions { Question, Sign }
 import ./tail { Length, Loss, Tail }
 
 // A question that uses good fiber is first offered, and only asked once she has made the cut.
@@ -126,10 +126,39 @@ pub fn Inquiry.next_step(self) -> Step {
   if @tail.retries() > 1 { :offer_cut(question) } else { :conclude }
 }
 
+// The step that's on her screen: a question that she has reopened, or else the next one.
+pub fn Inquiry.step_to_show(self, reopened: Question?) -> Step {
+  claim match reopened {
+    some(question) if @evidence.answers.has(question) and not @needs_cut(question) =>
+      result == :ask(question)
+    else => result == @next_step()
+  }
+
+  // Whatever she reopens, she's never asked for good fiber while a free question could help, or for
+  // her last retry, or to break a good splice.
+  claim if result is :offer_cut(_) {
+    not @has_free_question()
+      and @tail.left >= 2 * @tail.loss_per_retry
+      and every _, answer in @evidence.answers { answer != :saw(:retry_good) }
+  }
+
+  // A question that she's asked is free or paid for, and each of its answers will be taken.
+  claim if result is :ask(question) {
+    (question.cost != :good_fiber or @cut_for.has(question))
+      and @accepts(question, :cant_tell)
+      and every sign: Sign { sign.question != question or @accepts(question, :saw(sign)) }
+  }
+
+  match reopened {
+    some(question) if @can_change(question) => :ask(question)
+    else => @next_step()
+  }
+}
+
 // Each change below names its question, and does nothing if that's out of turn. So a press that's
 // repeated, or made in a tab that's out of date, can't land on some other question.
 
-pub fn Inquiry.can_change(self, question: Question) -> Bool {
+fn Inquiry.can_change(self, question: Question) -> Bool {
   @evidence.answers.has(question) and not @needs_cut(question)
 }
 

@@ -1,5 +1,3 @@
-import ./questions { Sign }
-
 fn see(edit inquiry: Inquiry, sign: Sign) { inquiry.answer(sign.question, :saw(sign)) }
 
 // Sees a bubble, and can't tell anything else that's free.
@@ -98,4 +96,12 @@ test "only a skipped test can be put back, and not a free answer or one that she
   before = copy inquiry
   for question in Question.all { inquiry.unskip(question) }
   expect inquiry == before
+}
+
+test "reopening a test that was skipped, or never reached, doesn't get around its cut" {
+  var inquiry = out_of_free_questions(Tail(200, 35))
+  inquiry.skip(:restrip)
+  expect inquiry.step_to_show(:joint) == :ask(:joint)
+  expect inquiry.step_to_show(:restrip) == :offer_cut(:resplice)
+  expect inquiry.step_to_show(:roll) == :offer_cut(:resplice)
 }

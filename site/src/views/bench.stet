@@ -1,6 +1,6 @@
 // The screen that she works at: the tail on top, and the key's next step beside the suspects.
 import widgets/dialog
-import ../rules/inquiry { Inquiry, Step }
+import ../rules/inquiry { Inquiry }
 import ../rules/tail { Tail }
 import ../session
 import ./answers { Answers }
@@ -69,12 +69,7 @@ view TailBar(tail: Tail) {
 }
 
 view NextStep(inquiry: Inquiry) {
-  step = match session.revisiting {
-    some(question) if inquiry.can_change(question) => Step.ask(question)
-    else => inquiry.next_step()
-  }
-
-  match step {
+  match inquiry.step_to_show(session.revisiting) {
     :ask(question) => <Asking key={question} inquiry={inquiry} question={question}/>
     :offer_cut(question) => <Offer key={question} inquiry={inquiry} question={question}/>
     :conclude => <Ending inquiry={inquiry}/>
