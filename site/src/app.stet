@@ -1,12 +1,34 @@
 import site
 import widgets/dialog
+import ./rules/inquiry { Inquiry }
 import ./session
 import ./views/bench { Bench }
 import ./views/cover { Cover }
 import ./views/manual_page { Reader }
+import ./views/offer { Offer }
 
 // A van is often parked where there's no signal, so the page keeps a copy of itself.
 const config = site.Config { offline: site.Offline { files: ["icon.svg"] } }
+
+// These cover every handler on the page. Nothing is saved but by the session's own changes.
+claim never uses Storage.set except [session.save]
+claim never uses session.save except [session.begin, session.put_away, session.change]
+claim never uses session.change except [
+  session.answer, session.skip, session.unskip, session.cut, session.remeasure, session.fail_again,
+]
+
+// Only five of them change the tail. Any other method of an Inquiry is proved to leave it alone.
+claim never uses Inquiry.new except [session.begin, Inquiry.fail_again]
+claim never uses Inquiry.cut except [session.cut]
+claim never uses Inquiry.remeasure except [session.remeasure]
+claim never uses Inquiry.fail_again except [session.fail_again]
+
+// Each of those is reached only from its own part of the screen, or after she has agreed to it.
+claim never uses session.begin except [Cover]
+claim never uses session.cut except [Offer]
+claim never uses session.remeasure except [bench.TailBar]
+claim before session.fail_again() { dialog.confirm returned true }
+claim before session.put_away() { dialog.confirm returned true }
 
 view Page() {
   if session.current is some(inquiry) { <Bench inquiry={inquiry}/> } else { <Cover/> }
