@@ -70,6 +70,8 @@ pub fn Evidence.withdraw(edit self, question: Question) {
 // A question could narrow the suspects if it's still open, and one of its drawings would rule out
 // some of them but not all.
 pub fn Evidence.could_narrow(self, question: Question) -> Bool {
+  claim result == (@answers.get(question) is none and @is_split_by(question))
+
   not @answers.has(question) and @is_split_by(question)
 }
 
@@ -86,6 +88,15 @@ pub fn Evidence.is_split_by(self, question: Question) -> Bool {
   )
 }
 
+// The suspects that would be left if she saw this sign, at a question that's still open.
+pub fn Evidence.left_by(self, sign: Sign) -> List<Fault> {
+  claim every fault: Fault {
+    result.has(fault) == (@is_suspect(fault) and sign.fits(fault))
+  }
+
+  @suspects().filter(fault => sign.fits(fault))
+}
+
 // How many suspects would be left by the question's least helpful drawing.
 pub fn Evidence.worst_case(self, question: Question) -> Int {
   suspects = @suspects()
@@ -99,6 +110,10 @@ pub fn Evidence.number_of(self, question: Question) -> Int {
 
 // The questions whose answers rule a fault out, from the earliest.
 pub fn Evidence.against(self, fault: Fault) -> List<Question> {
+  claim every question: Question {
+    result.has(question) == (@answers.get(question) is some(answer) and answer.rules_out(fault))
+  }
+
   @answers.filter((_, answer) => answer.rules_out(fault)).keys()
 }
 
@@ -109,13 +124,27 @@ pub fn Evidence.struck_by(self, question: Question) -> List<Fault> {
 
 // The free questions that she couldn't tell, and whose drawings would still split the suspects.
 pub fn Evidence.worth_a_second_look(self) -> List<Question> {
+  claim every question: Question {
+    result.has(question)
+      == (@answers.get(question) == some(:cant_tell)
+        and question.cost != :good_fiber
+        and @is_split_by(question))
+  }
+
   untold = @answers.filter((_, answer) => answer == :cant_tell).keys()
   untold.filter(question => question.cost != :good_fiber and @is_split_by(question))
 }
 
 // The faults that would be suspects, but for this question's answer.
 pub fn Evidence.struck_only_by(self, question: Question) -> List<Fault> {
-  Fault.all.filter(fault => @against(fault) == [question])
+  claim every fault: Fault {
+    result.has(fault) == (not @is_suspect(fault) and @is_suspect_without(question, fault))
+  }
+
+  Fault.all.filter(
+    fault => not @is_suspect(fault)
+      and @answers.all((other, answer) => other == question or not answer.rules_out(fault))
+  )
 }
 
 pub fn Evidence.has_good_splice(self) -> Bool { @answers.get(:resplice) == some(:saw(:retry_good)) }

@@ -288,4 +288,8 @@ pub fn Inquiry.fail_again(edit self) {
   self = Inquiry(@tail)
 }
 
-pub fn Inquiry.can_retry(self) -> Bool { @next_step() == :conclude and @tail.retries() > 0 }
+pub fn Inquiry.can_retry(self) -> Bool {
+  claim result == (@next_step() == :conclude and @tail.left >= @tail.loss_per_retry)
+
+  @next_step() == :conclude and @tail.retries() > 0
+}

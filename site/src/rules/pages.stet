@@ -22,6 +22,14 @@ pub fn page_for(evidence: Evidence) -> ManualPage {
     :several_fit => evidence.suspects().size > 1
   }
 
+  claim if result is :several_fit {
+    any one: Fault {
+      any other: Fault {
+        one != other and evidence.is_suspect(one) and evidence.is_suspect(other)
+      }
+    }
+  }
+
   match evidence.suspects() {
     [] => :nothing_fits
     [fault] => :cause(fault)

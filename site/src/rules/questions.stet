@@ -5,6 +5,8 @@ import ./faults { Fault }
 // From the cheapest to the dearest. Only the last uses up good fiber.
 pub type Cost = look | scrap | good_fiber
 
+claim Int(Cost.look) < Int(Cost.scrap) < Int(Cost.good_fiber)
+
 // The looks are asked in this order, which reads the screen before the machine is switched off.
 pub table Question | cost: Cost {
   joint            | :look

@@ -2,6 +2,13 @@ import ./faults { Fault }
 
 expect Question.seating.signs() == [Sign.sits_level, Sign.rides_high]
 
+// The proofs about the order of cost take each question's cost on trust.
+test "the questions that need scrap, or a fresh end of the tail, are priced that way" {
+  expect Question.all.filter(it => it.cost == :scrap)
+    == [Question.scrap_splice, :scrap_cleaves, :seating, :marks, :arc_test]
+  expect Question.all.filter(it => it.cost == :good_fiber) == [Question.restrip, :roll, :resplice]
+}
+
 test "every question offers a choice" {
   for question in Question.all { expect question.signs().size >= 2 }
 }

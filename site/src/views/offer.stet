@@ -41,7 +41,7 @@ pub view Offer(inquiry: Inquiry, question: Question) {
 }
 
 view Outcome(evidence: Evidence, sign: Sign) {
-  left = evidence.suspects().filter(fault => sign.fits(fault)).map(fault => fault.title)
+  left = evidence.left_by(sign).map(fault => fault.title)
 
   <li>
     <Plate drawing={signs.drawing(sign)}/>
