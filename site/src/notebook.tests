@@ -1,0 +1,164 @@
+// A splicer works through the key in two tabs, and keeps her own notes. After each move, the page
+// has to agree with them. The notes use the tables of signs and words, but none of the rules' code.
+import random
+import test_tabs { BrowserTab, css, open_tab }
+import ./rules/faults { Fault }
+import ./rules/questions { Question, Sign }
+import ./steps { choose, gauge, heading, standing, start_key }
+import ./words/prompts { prompt }
+
+with test_tabs
+
+data Note { question: Question, seen: Sign? }
+
+data Notebook {
+  left: Int,
+  loss: Int,
+  spent: Int = 0,
+  notes: List<Note> = [],
+  paid: List<Question> = [],
+}
+
+fn Notebook.suspects(self) -> List<Fault> {
+  Fault.all.filter(fault => @notes.all(note => note.seen?.fits(fault) else true))
+}
+
+fn Notebook.is_unpaid(self, question: Question) -> Bool {
+  question.cost == :good_fiber and not @paid.has(question)
+}
+
+fn Notebook.would_help(self, question: Question) -> Bool {
+  suspects = @suspects()
+  @notes.all(note => note.question != question)
+    and Sign.all.any(
+      sign => sign.question == question and 0 < suspects.count(it => sign.fits(it)) < suspects.size
+    )
+}
+
+// The questions that may come next. If there are none, the key has to end.
+fn Notebook.allowed(self) -> List<Question> {
+  helpful = Question.all.filter(question => @would_help(question))
+  by_cost = [
+    helpful.filter(question => question.cost == :look),
+    helpful.filter(question => question.cost == :scrap),
+    helpful.filter(question => @paid.has(question)),
+    helpful.filter(_ => @left >= 2 * @loss),
+  ]
+  by_cost.first_where(questions => not questions.is_empty()) else []
+}
+
+fn Notebook.label(self, note: Note) -> Text {
+  if note.seen is some(sign) { return sign.label }
+  if @is_unpaid(note.question) { "Skipped" } else { "Can’t tell" }
+}
+
+fn Notebook.retries_in(self, length: Int) -> Text { (length / @loss).with_noun("retry", "retries") }
+
+fn question_on(tab: BrowserTab) -> Question? {
+  shown = heading(tab)
+  Question.all.first_where(question => prompt(question).asks == shown)
+}
+
+fn Notebook.compare_with(self, tab: BrowserTab) {
+  retries = "{@retries_in(@left)} left"
+  var figures: List<Text> = [retries, "{@left} mm of tail, {@loss} mm a retry"]
+  if @spent > 0 { figures.push("{@spent} mm spent") }
+  expect gauge(tab) == figures
+  expect standing(tab) == @suspects().map(fault => "{fault.title}")
+  expect tab.texts(css(".answers strong")) == @notes.map(note => @label(note))
+
+  if question_on(tab) is some(question) {
+    expect @allowed().has(question)
+    rest = @left - @loss
+    price = "This takes {@loss} mm for good, and leaves {rest} mm, or {@retries_in(rest)}."
+    expect tab.texts(css(".price p")).join("") == if @is_unpaid(question) { price } else { "" }
+  } else {
+    expect @allowed().is_empty()
+    page = match @suspects() {
+      [] => 16
+      [fault] => Int(fault) + 1
+      else => 15
+    }
+
+    expect tab.texts(css(".step .folio, .outlook strong")) == ["Page {page}", retries]
+  }
+}
+
+// She often can't tell, and otherwise picks a sign that leaves some suspect, so that most fibers
+// get as far as a cut.
+fn Notebook.go_on(edit self, tab: BrowserTab, edit rng: random.Rng) {
+  question = question_on(tab) else return
+  if not @is_unpaid(question) {
+    signs = question.signs().filter(sign => @suspects().any(fault => sign.fits(fault)))
+    note = Note { question, seen: signs.get(rng.below(3 * signs.size)) }
+    tab.click(@label(note))
+    @notes.push(note)
+  } else if rng.below(3) == 0 {
+    tab.click("Skip this test")
+    @notes.push(Note { question, seen: none })
+  } else {
+    tab.click("Spend {@loss} mm")
+    @paid.push(question)
+    @left -= @loss
+    @spent += @loss
+  }
+}
+
+// Goes back to an answer, and more often to a recent one, since those are the ones that cost fiber.
+fn Notebook.go_back(edit self, tab: BrowserTab, edit rng: random.Rng) {
+  if @notes.is_empty() { return }
+  at = max(rng.below(@notes.size), rng.below(@notes.size))
+  question = @notes[at].question
+  if @is_unpaid(question) {
+    tab.click("Put back test {at + 1}")
+    @notes.remove(at)
+    return
+  }
+
+  tab.click("Change answer {at + 1}")
+  expect question_on(tab) == question
+  @notes[at].seen = question.signs().get(rng.below(2 * question.signs().size))
+  tab.click(@label(@notes[at]))
+}
+
+// The new tail is within a millimeter of a whole number of retries.
+fn Notebook.adjust(edit self, tab: BrowserTab, edit rng: random.Rng) {
+  @loss = 1 + rng.below(999)
+  @left = @loss * (1 + rng.below(6)) + rng.below(3) - 1
+  tab.click("Adjust")
+  tab.type("Tail left (mm)", "{@left}")
+  tab.type("Lost per retry (mm)", "{@loss}")
+  tab.click("Save")
+}
+
+fn Notebook.fail_again(edit self, tab: BrowserTab) {
+  is_good = @notes.any(note => note.seen == some(:retry_good))
+  may_retry = @allowed().is_empty() and @left >= @loss and not is_good
+  expect tab.is_visible("I retried, and it failed") == may_retry
+  if not may_retry { return }
+
+  choose(tab, ["I retried, and it failed", "Count it"])
+  self = Notebook { left: @left - @loss, loss: @loss, spent: @spent + @loss }
+}
+
+// Each takes several seconds. Raise this for a longer search.
+const sessions = 12
+
+test "whatever she does, and in whichever tab, the page agrees with her notes" {
+  set_time_limit(120s)
+  var rng = random.new(u64(each(0..sessions)))
+  var notebook = Notebook { left: 240, loss: 35 }
+  tabs = [start_key(240), open_tab("/")]
+  for _ in 0..60 {
+    tab = tabs[rng.below(2)]
+    match rng.below(20) {
+      0 => tab.reload()
+      1 => notebook.adjust(tab, edit rng)
+      2..=3 => notebook.fail_again(tab)
+      4..=8 => notebook.go_back(tab, edit rng)
+      else => notebook.go_on(tab, edit rng)
+    }
+
+    notebook.compare_with(tabs[rng.below(2)])
+  }
+}
