@@ -21,34 +21,62 @@ The key assumes one fault at a time. Its faults, signs and remedies come from ge
 
 - **A question that she couldn't tell counts as asked.** Otherwise the key could never get past it. Before a cut, the page lists those that would still help.
 - **Changing an answer keeps the later ones,** since some were paid for in fiber. So a cause stays struck out if another answer rules it out too.
+- **A test that's paid for can be reopened at any time,** even while a free question could help, since that uses up no more fiber.
 - **Each test on good fiber costs one whole retry, and never the last,** which is kept for the remedy.
 - **The tail is the length that can be lost** while still reaching the splicer, from 0 to 9999 mm. A retry takes from 1 to 999 mm, and 35 unless she says otherwise.
 
 ## The rules
 
+### Proved
+
 These are proved of the code in site/src/rules:
 
-- A question that uses up good fiber is never the next step while an unasked free one could narrow the suspects. To narrow is to have a drawing that would rule out some of them but not all.
+- A cut is never the step to show while an unasked free question could narrow the suspects, whatever she has reopened. To narrow is to have a drawing that would rule out some of them but not all.
 - The next question always could narrow them, and none that could is cheaper. The key ends only when there's no such question, or when each needs a cut and there's no retry to spare.
-- "Can't tell" rules nothing out, and nor does skipping a test.
-- Any answer can be changed. The suspects are then just the causes that fit the new answer and all the others.
-- Answering, changing an answer and skipping leave the tail as it was. Adjusting the lengths leaves what's spent as it was.
-- A test's cut takes exactly one retry's length, isn't charged again when an answer is changed, and leaves at least one retry. No cut is offered while her answer says that the careful retry came out good.
+- A reopened question takes the next step's place just when it has been answered and needs no cut. A question that's asked is free or paid for, and each of its answers is taken.
+- "Can't tell" rules nothing out. Skipping a test or putting it back leaves the suspects as they were.
+- Any answer can be changed, and that changes no other. The suspects are then just the causes that fit them all.
+- An answer stands until she changes it or counts a failed retry. Only a skip can be withdrawn.
+- A test's cut takes exactly one retry's length, pays for that test alone, and leaves at least one retry. The test stays paid for until she counts a failed retry. No cut is offered while her answer says that the careful retry came out good.
+- A failed retry is counted only at the key's end, with a retry left. It takes exactly one retry's length, and leaves nothing answered or paid for.
+- Only a cut, a failed retry and an adjustment change a fiber's tail, and what's spent never goes down. An adjustment sets the two lengths and nothing else.
 - The count of retries is as many as fit in the tail, and no more.
-- The key ends on a cause's page only if that's the one suspect left.
+- The key ends on a cause's page if that's the one suspect left, on the page for several if there are more, and on the page for contradictions if there are none.
+- Three lists hold just what they say: the suspects that each result of a cut would leave, the free questions that are worth a second look, and the causes that only one answer rules out.
 
-These are only tested:
+The rules about keeping answers, paid tests and spent fiber are claims on the type `Inquiry`, so a method that's added later has to keep them too.
 
-- The table of which faults fit which signs. Given enough tail, every truthful way through the key finds its fault, and a fault in the machine costs no good fiber. That shows that the table is consistent, and not that it's true of real splices.
-- All that the page shows and does: its figures, lists and drawings, the second looks and near misses, double clicks, half-filled forms, reloads, two tabs, and the fit on a phone.
+The claims in app.stet cover every handler, as far as Stet's experimental model of a page is right:
 
-Opening with no signal was tried by hand in Chromium, and has no test. How the drawings and the strike-through look was checked by eye.
+- It's proved that a fiber is put away, or a failed retry counted, only after a yes in a dialog.
+- The compiler checks that nothing is saved but by the session's eight changes, that only the cover starts a fiber, that only the offer makes a test's cut, and that only the tail's bar adjusts the lengths.
+
+### Where the proofs stop
+
+- No claim says what a view draws, or that a button passes on the right question or lengths. That includes `NextStep` drawing the step that the rules chose.
+- The claims in app.stet say who may call what. That each of the session's changes does no more than call its rule is only tested.
+- The proofs take on trust the tables of what each question costs and which faults fit which signs.
+
+### Checked as the page runs
+
+- A length that she types has to be in its range.
+- Saved text has to have lengths in range, each answer under its own question, and a cut for each result on good fiber. Otherwise the page opens on the cover.
+- A change is only made if the saved fiber is the one that the tab was showing. A browser has no lock on its storage, so one of two saves within a few milliseconds could still be lost.
+
+### Only tested
+
+- Those two tables. Given enough tail, every truthful way through the key finds its fault, and a fault in the machine costs no good fiber. That shows that they're consistent, and not that they're true of real splices.
+- That the page follows the rules. notebook.tests makes 12 sessions of 60 random moves in two tabs, and after each move compares the step, the price, the suspects, the answers and the tail with a plain model.
+- All else that the page shows and does: its figures, page numbers and drawings, the order of the answers and what each struck out, double clicks, half-filled forms, reloads, a tab that's out of date, full storage, and the fit on a phone.
+- Opening with no signal, in the simulated browser. That fails if the offline setting is dropped, but runs no real service worker, which was only tried by hand in Chromium.
+
+How the drawings and the strike-through look was checked by eye.
 
 ## The code
 
 | In site/src | What's there |
 |-|-|
-| rules/ | The faults, the questions, the evidence and the tail. inquiry.stet decides the next step |
+| rules/ | The faults, the questions, the evidence and the tail. inquiry.stet decides which step she sees |
 | words/ | The questions' wording, and the manual |
 | drawings/ | The line drawings, as lists of strokes |
 | session.stet | The page's state, and its saving |

@@ -13,8 +13,14 @@ const config = site.Config { offline: site.Offline { files: ["icon.svg"] } }
 // These cover every handler on the page. Nothing is saved but by the session's own changes.
 claim never uses Storage.set except [session.save]
 claim never uses session.save except [session.begin, session.put_away, session.change]
+
 claim never uses session.change except [
-  session.answer, session.skip, session.unskip, session.cut, session.remeasure, session.fail_again,
+  session.answer,
+  session.skip,
+  session.unskip,
+  session.cut,
+  session.remeasure,
+  session.fail_again,
 ]
 
 // Only five of them change the tail. Any other method of an Inquiry is proved to leave it alone.
