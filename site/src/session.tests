@@ -107,14 +107,20 @@ test "saved text that can't be read leads to the cover, from which she can start
   expect gauge(tab) == ["6 retries left", "240 mm of tail, 35 mm a retry"]
 }
 
-test "a saved result of a test on good fiber is only believed along with its cut" {
+test "saved text isn't believed with an unpaid result, a misplaced answer or a bad length" {
+  (sound, damaged) = each(
+    (`"cut_for":["restrip"]`, `"cut_for":[]`),
+    (`"bubble"`, `"snaps"`),
+    (`"loss_per_retry":35`, `"loss_per_retry":0`),
+    (`"spent":35`, `"spent":-35`),
+  )
   tab = reach_the_cut(240)
   choose(tab, ["Spend 35 mm", "It snaps"])
   tab.reload()
   expect heading(tab) == "Cracked glass"
 
   text = tab.stored(:local, "splice") else panic("every change is saved")
-  tab.store(:local, "splice", text.replace(`"cut_for":["restrip"]`, `"cut_for":[]`))
+  tab.store(:local, "splice", text.replace(sound, damaged))
   tab.reload()
   expect tab.is_visible("Start the key")
 }
