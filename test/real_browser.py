@@ -1,0 +1,129 @@
+#!/usr/bin/env python3
+"""Tries the built site in a real Chromium, for what a test tab can't do: be killed, or restart."""
+import contextlib, functools, http.server, json, os, shutil, signal, subprocess, sys
+import tempfile, threading, time, unittest
+
+CHROMIUM = (
+    os.environ.get("CHROME_PATH") or shutil.which("chromium") or shutil.which("google-chrome")
+)
+PATIENCE = 30  # seconds
+
+UP_TO_THE_CUT = [
+    "A bubble", "Square and clean", "An even glow", "Sharp and bright",
+    "The scrap splices well", "There are no marks", "Spend 35 mm",
+]
+GAUGE = ".tail .gauge p > *"
+AFTER_THE_CUT = ["5 retries left", "205 mm of tail, 35 mm a retry", "35 mm spent"]
+
+
+class QuietHandler(http.server.SimpleHTTPRequestHandler):
+    def log_message(self, *_):
+        pass
+
+
+@contextlib.contextmanager
+def served_site():
+    handler = functools.partial(QuietHandler, directory=os.environ["SITE"])
+    with http.server.ThreadingHTTPServer(("127.0.0.1", 0), handler) as server:
+        threading.Thread(target=server.serve_forever, daemon=True).start()
+        try:
+            yield f"http://127.0.0.1:{server.server_port}/"
+        finally:
+            server.shutdown()
+
+
+class Browser:
+    """One tab, driven over the DevTools pipe. Leaving its `with` block kills the browser."""
+
+    def __init__(self, profile):
+        # Chromium takes commands on descriptor 3, and replies on 4.
+        self.process = subprocess.Popen(
+            ["sh", "-c", 'exec "$@" 3<&0 4>&1 </dev/null >/dev/null 2>&1', "sh", CHROMIUM,
+             "--headless", "--no-sandbox", "--disable-background-networking",
+             "--remote-debugging-pipe", f"--user-data-dir={profile}"],
+            stdin=subprocess.PIPE, stdout=subprocess.PIPE, start_new_session=True,
+        )
+        self.calls = 0
+        self.tab = {}
+
+    def __enter__(self):
+        target = self.call("Target.createTarget", url="about:blank")
+        self.tab = self.call("Target.attachToTarget", flatten=True, **target)
+        return self
+
+    def __exit__(self, *_):
+        os.killpg(self.process.pid, signal.SIGKILL)
+        self.process.communicate()
+
+    def call(self, method, **params):
+        self.calls += 1
+        command = {"id": self.calls, "method": method, "params": params, **self.tab}
+        self.process.stdin.write(json.dumps(command).encode() + b"\0")
+        self.process.stdin.flush()
+        while (reply := self.next_message()).get("id") != self.calls:
+            pass
+        return reply.get("result", {})
+
+    def next_message(self):
+        message = bytearray()
+        while (byte := self.process.stdout.read(1)) != b"\0":
+            assert byte, "Chromium has stopped"
+            message += byte
+        return json.loads(message)
+
+    def wait_for(self, script, expected=True):
+        deadline = time.monotonic() + PATIENCE
+        while True:
+            reply = self.call("Runtime.evaluate", expression=script, returnByValue=True)
+            found = reply.get("result", {}).get("value")
+            if found == expected:
+                return
+            assert time.monotonic() < deadline, f"{script} gave {found}, and not {expected}"
+            time.sleep(0.1)
+
+    def visit(self, address):
+        self.call("Page.navigate", url=address)
+
+    def expect_texts(self, selector, texts):
+        self.wait_for(f"[...document.querySelectorAll('{selector}')].map(e => e.textContent)", texts)
+
+    def click(self, label):
+        self.wait_for(f"""[...document.querySelectorAll('button')]
+            .some(button => button.textContent == '{label}' && (button.click(), true))""")
+
+    def start_key(self):
+        self.wait_for("""document.querySelector('input').select(),
+            document.execCommand('insertText', false, '240')""")
+        self.click("Start the key")
+
+    def make_a_cut(self):
+        for label in UP_TO_THE_CUT:
+            self.click(label)
+        self.expect_texts(GAUGE, AFTER_THE_CUT)
+
+
+class RealBrowser(unittest.TestCase):
+    def setUp(self):
+        self.profile = tempfile.mkdtemp()
+        self.addCleanup(shutil.rmtree, self.profile, ignore_errors=True)
+
+    def test_a_cut_outlasts_a_browser_that_is_killed_five_seconds_later(self):
+        with served_site() as address:
+            with Browser(self.profile) as browser:
+                browser.visit(address)
+                browser.start_key()
+                # Chromium writes a first save to disk in five seconds, and then holds later ones.
+                time.sleep(7)
+                browser.make_a_cut()
+                time.sleep(5)
+            with Browser(self.profile) as browser:
+                browser.visit(address)
+                browser.expect_texts(GAUGE, AFTER_THE_CUT)
+
+
+if __name__ == "__main__":
+    if not CHROMIUM:
+        with open(os.environ["SKIP_FILE"], "w") as skip:
+            skip.write("There's no Chromium here.")
+        sys.exit()
+    unittest.main()
