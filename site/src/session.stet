@@ -11,8 +11,14 @@ import ./rules/tail { Loss, Tail, usual_loss }
 data Saved { inquiry: Inquiry? = none, last_loss: Loss = usual_loss }
 Saved is Json
 
-// A phone may drop the page while her hands are busy, so every change is saved.
-live saved = storage.slot("splice", Saved {}, on.outside_change: @revisiting = none)
+// Older builds saved here. It stands in until the first change, and is then removed, so that its
+// lengths can't come back.
+live older = storage.slot("splice", Saved {})
+
+// A phone may drop the page or die while her hands are busy, so every change is saved, in the one
+// area that outlasts a killed browser.
+live saved =
+  storage.slot("splice", @older.value, area: :unsent, on.outside_change: @revisiting = none)
 
 // The fiber that she's working on. There's none until she has measured its tail.
 pub live current = @saved.value.inquiry
@@ -60,4 +66,5 @@ fn save(make_change: pure fn(edit Saved)) {
   shown = @current
   @revisiting = none
   @saved.change(it => if it.inquiry == shown { make_change(edit it) })
+  if Storage.get(:unsent, "splice") is not none { _ = Storage.set(:local, "splice", none) }
 }

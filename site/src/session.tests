@@ -41,14 +41,14 @@ test "a reopened question closes when another tab moves on" {
 
 // Saves a 240 mm tail with one cut in it, as another tab would while this one was asleep.
 fn miss_a_cut(tab: BrowserTab) {
-  before = tab.stored(:local, "splice")
-  tab.store(:local, "splice", none)
+  before = tab.stored(:unsent, "splice")
+  tab.store(:unsent, "splice", none)
   other = reach_the_cut(240)
   other.click("Spend 35 mm")
-  after = other.stored(:local, "splice")
+  after = other.stored(:unsent, "splice")
   other.close()
-  tab.store(:local, "splice", before)
-  tab.store(:local, "splice", after, is_heard: false)
+  tab.store(:unsent, "splice", before)
+  tab.store(:unsent, "splice", after, is_heard: false)
 }
 
 test "a tab that hasn't heard of a cut doesn't make it again" {
@@ -97,9 +97,9 @@ test "when nothing can be saved, she's told so, and the key still counts her cut
 }
 
 test "saved text that can't be read leads to the cover, from which she can start again" {
-  tab = open_blank_tab()
-  tab.store(:local, "splice", `{"inquiry": 7}`)
-  tab.visit("/")
+  tab = open_tab("/")
+  tab.store(:unsent, "splice", `{"inquiry": 7}`)
+  tab.reload()
   expect tab.is_visible("Start the key")
 
   tab.type("Tail left (mm)", "240")
@@ -119,8 +119,37 @@ test "saved text isn't believed with an unpaid result, a misplaced answer or a b
   tab.reload()
   expect heading(tab) == "Cracked glass"
 
-  text = tab.stored(:local, "splice") else panic("every change is saved")
-  tab.store(:local, "splice", text.replace(sound, damaged))
+  text = tab.stored(:unsent, "splice") else panic("every change is saved")
+  tab.store(:unsent, "splice", text.replace(sound, damaged))
+  tab.reload()
+  expect tab.is_visible("Start the key")
+}
+
+fn open_with_an_older_builds_cut() -> BrowserTab {
+  tail = `"tail":{"left":205,"loss_per_retry":35,"spent":35}`
+  evidence = `"evidence":{"answers":[["joint",{"saw":"bubble"}],["restrip",{"saw":"snaps"}]]}`
+  tab = open_blank_tab()
+  tab.store(:local, "splice", `{"inquiry":{` + "{tail},{evidence}" + `,"cut_for":["restrip"]}}`)
+  tab.visit("/")
+  tab
+}
+
+test "a fiber that an older build saved is kept, even by a save that changes nothing or fails" {
+  tab = open_with_an_older_builds_cut()
+  tab.set_storage_full(each(false, true))
+  choose(tab, ["Adjust", "Save"])
+  tab.reload()
+  expect heading(tab) == "Cracked glass"
+  expect gauge(tab) == ["5 retries left", "205 mm of tail, 35 mm a retry", "35 mm spent"]
+}
+
+test "an older build's lengths don't come back once she has cut again" {
+  tab = open_with_an_older_builds_cut()
+  choose(tab, ["I retried, and it failed", "Count it"])
+  tab.reload()
+  expect gauge(tab) == ["4 retries left", "170 mm of tail, 35 mm a retry", "70 mm spent"]
+
+  tab.store(:unsent, "splice", "damaged")
   tab.reload()
   expect tab.is_visible("Start the key")
 }
