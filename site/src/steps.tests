@@ -14,6 +14,12 @@ pub fn choose(tab: BrowserTab, labels: [Str]) {
   for label in labels { tab.click(label) }
 }
 
+pub fn set_length(tab: BrowserTab, field: Str, length: Int) {
+  tab.click("Adjust")
+  tab.type(field, "{length}")
+  tab.click("Save")
+}
+
 pub fn heading(tab: BrowserTab) -> Text { tab.texts(css(".step h2")).join(" | ") }
 
 pub fn stage(tab: BrowserTab) -> Text { tab.texts(css(".stages [aria-current]")).join(" | ") }
