@@ -1,5 +1,5 @@
 // She decides on a change from what one tab shows, and another tab changes the fiber first.
-import test_tabs { open_tab }
+import test_tabs { BrowserTab, open_tab }
 import ./steps { choose, gauge, reach_the_cut, set_length, start_key }
 
 with test_tabs
@@ -29,4 +29,50 @@ test "a form that's open in one tab doesn't undo another's loss per retry" {
   set_length(open_tab("/"), "Lost per retry (mm)", 100)
   first.click("Save")
   expect gauge(first) == ["2 retries left", "240 mm of tail, 100 mm a retry"]
+}
+
+fn saved_text(tab: BrowserTab) -> Text? { tab.stored(:unsent, "splice") }
+
+// Takes some steps on a copy of the fiber, and saves the result as another tab would. This tab
+// hears of it all at once, as on waking, or not at all.
+fn meanwhile(tab: BrowserTab, is_heard: Bool, take_steps: fn(BrowserTab)) {
+  other = open_tab("/", browser: "other")
+  other.store(:unsent, "splice", saved_text(tab))
+  take_steps(other)
+  expect saved_text(other) != saved_text(tab)
+  tab.store(:unsent, "splice", saved_text(other), is_heard: is_heard)
+}
+
+type Change = tail | loss | answer | retry
+
+test "no dialog changes a fiber that's no longer as it was when the dialog opened" {
+  (opening, closing) =
+    each(("New fiber", "Start over"), ("I retried, and it failed", "Count it"), ("Adjust", "Save"))
+  change = each(Change.tail, Change.loss, Change.answer, Change.retry)
+  is_heard = each(true, false)
+
+  tab = start_key(240)
+  choose(tab, ["A bulge", "It wandered or sputtered", opening])
+  meanwhile(tab, is_heard, other => match change {
+    :tail => set_length(other, "Tail left (mm)", 100)
+    :loss => set_length(other, "Lost per retry (mm)", 100)
+    :answer => choose(other, ["Change answer 1", "A bubble"])
+    :retry =>
+      choose(other, ["I retried, and it failed", "Count it", "A bulge", "It wandered or sputtered"])
+  })
+
+  newest = saved_text(tab)
+  tab.click(closing)
+  expect saved_text(tab) == newest
+}
+
+test "a cover that was left open offers the loss per retry from her latest fiber" {
+  tab = open_tab("/")
+  meanwhile(tab, true, other => {
+    other.type("Tail left (mm)", "240")
+    other.type("Lost per retry (mm)", "100")
+    choose(other, ["Start the key", "New fiber", "Start over"])
+  })
+
+  expect tab.value("Lost per retry (mm)") == "100"
 }
