@@ -33,8 +33,8 @@ claim never uses Inquiry.fail_again except [session.fail_again]
 claim never uses session.begin except [Cover]
 claim never uses session.cut except [Offer]
 claim never uses session.remeasure except [bench.TailBar]
-claim before session.fail_again() { dialog.confirm returned true }
-claim before session.put_away() { dialog.confirm returned true }
+claim before session.fail_again(_) { dialog.confirm returned true }
+claim before session.put_away(_) { dialog.confirm returned true }
 
 view Page() {
   if session.current is some(inquiry) { <Bench inquiry={inquiry}/> } else { <Cover/> }

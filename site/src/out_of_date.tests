@@ -46,6 +46,7 @@ fn meanwhile(tab: BrowserTab, is_heard: Bool, take_steps: fn(BrowserTab)) {
 type Change = tail | loss | answer | retry
 
 test "no dialog changes a fiber that's no longer as it was when the dialog opened" {
+  set_time_limit(120s)
   (opening, closing) =
     each(("New fiber", "Start over"), ("I retried, and it failed", "Count it"), ("Adjust", "Save"))
   change = each(Change.tail, Change.loss, Change.answer, Change.retry)

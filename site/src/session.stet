@@ -38,33 +38,37 @@ pub fn revisit(question: Question) { @revisiting = question }
 
 pub fn keep_answer() { @revisiting = none }
 
-pub fn begin(tail: Tail) { save(it => it.inquiry = Inquiry(tail)) }
+pub fn begin(tail: Tail) { save(none, it => it.inquiry = Inquiry(tail)) }
 
-pub fn answer(question: Question, given: Answer) { change(it => it.answer(question, given)) }
-
-pub fn cut(question: Question) { change(it => it.cut(question)) }
-
-pub fn skip(question: Question) { change(it => it.skip(question)) }
-
-pub fn unskip(question: Question) { change(it => it.unskip(question)) }
-
-pub fn remeasure(tail: Tail) { change(it => it.remeasure(tail.left, tail.loss_per_retry)) }
-
-pub fn fail_again() { change(it => it.fail_again()) }
-
-pub fn put_away() {
-  save(it => it = Saved { last_loss: it.inquiry?.tail.loss_per_retry else it.last_loss })
+pub fn answer(question: Question, given: Answer) {
+  change(@current, it => it.answer(question, given))
 }
 
-fn change(make_change: pure fn(edit Inquiry)) {
-  save(it => if edit it.inquiry is some(inquiry) { make_change(edit inquiry) })
+pub fn cut(question: Question) { change(@current, it => it.cut(question)) }
+
+pub fn skip(question: Question) { change(@current, it => it.skip(question)) }
+
+pub fn unskip(question: Question) { change(@current, it => it.unskip(question)) }
+
+pub fn remeasure(tail: Tail) {
+  change(@current, it => it.remeasure(tail.left, tail.loss_per_retry))
 }
 
-// A tab that was asleep may have missed another's cut. A press there was made on lengths that are
-// no longer true, so it only brings the tab up to date.
-fn save(make_change: pure fn(edit Saved)) {
-  shown = @current
+// These two wait for her yes, so they take the fiber as it was when she was asked.
+pub fn fail_again(seen: Inquiry) { change(seen, it => it.fail_again()) }
+
+pub fn put_away(seen: Inquiry) {
+  save(seen, it => it = Saved { last_loss: it.inquiry?.tail.loss_per_retry else it.last_loss })
+}
+
+fn change(seen: read Inquiry?, make_change: pure fn(edit Inquiry)) {
+  save(seen, it => if edit it.inquiry is some(inquiry) { make_change(edit inquiry) })
+}
+
+// A change is made only to the fiber that she saw when she chose it. Another tab may have moved on
+// while this one was asleep or had a dialog open, and then her press only brings it up to date.
+fn save(seen: read Inquiry?, make_change: pure fn(edit Saved)) {
   @revisiting = none
-  @saved.change(it => if it.inquiry == shown { make_change(edit it) })
+  @saved.change(it => if it.inquiry == seen { make_change(edit it) })
   if Storage.get(:unsent, "splice") is not none { _ = Storage.set(:local, "splice", none) }
 }

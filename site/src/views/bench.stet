@@ -15,7 +15,7 @@ pub view Bench(inquiry: Inquiry) {
   <div class="bench">
     <header>
       <h1>"Why This Splice " <em>"Failed"</em></h1>
-      <button class="ghost" on.click={ask_to_put_away()}>"New fiber"</button>
+      <button class="ghost" on.click={ask_to_put_away(inquiry)}>"New fiber"</button>
     </header>
     <TailBar tail={inquiry.tail}/>
     <main>
@@ -29,12 +29,12 @@ pub view Bench(inquiry: Inquiry) {
   </div>
 }
 
-action ask_to_put_away() {
+action ask_to_put_away(inquiry: Inquiry) {
   skip if running
 
   detail = "This fiber’s answers and its tail will be forgotten."
   if await dialog.confirm("Start on a new fiber?", detail: detail, accept: "Start over") {
-    session.put_away()
+    session.put_away(inquiry)
   }
 }
 
@@ -53,10 +53,9 @@ view TailBar(tail: Tail) {
   if @is_adjusting {
     <dialog.Dialog aria-label="Adjust the lengths" on.close={@is_adjusting = false}>
       <h2>"Adjust the lengths"</h2>
-      // If another tab cuts the fiber meanwhile, the key keeps this form from saving the old
-      // length.
+      // If another tab changes a length meanwhile, the key keeps this form from saving the old one.
       <TailForm
-        key={tail.left}
+        key={(tail.left, tail.loss_per_retry)}
         first_left={tail.left}
         first_loss={tail.loss_per_retry}
         on.measure={save(value)}

@@ -18,7 +18,12 @@ pub view Cover() {
     </header>
     <section class="leaf">
       <h2>"How much fiber is left?"</h2>
-      <TailForm first_left={none} first_loss={session.last_loss} on.measure={session.begin(value)}>
+      <TailForm
+        key={session.last_loss}
+        first_left={none}
+        first_loss={session.last_loss}
+        on.measure={session.begin(value)}
+      >
         <button type="button" class="ghost large" on.click={session.open_manual(all_pages[0])}>
           "Read the manual"
         </button>

@@ -30,20 +30,19 @@ pub view Ending(inquiry: Inquiry) {
         if not inquiry.evidence.has_good_splice() { <p>{advice(inquiry.tail.retries())}</p> }
       </div>
       if inquiry.can_retry() and not inquiry.evidence.has_good_splice() {
-        <button class="large" on.click={report_failure(inquiry.tail.loss_per_retry)}>
-          "I retried, and it failed"
-        </button>
+        <button class="large" on.click={report_failure(inquiry)}>"I retried, and it failed"</button>
       }
     </footer>
   </section>
 }
 
-action report_failure(loss: Int) {
+action report_failure(inquiry: Inquiry) {
   skip if running
 
+  loss = inquiry.tail.loss_per_retry
   detail = "This takes {loss} mm off the tail, and starts the questions again for the new splice."
   if await dialog.confirm("Count a failed retry?", detail: detail, accept: "Count it") {
-    session.fail_again()
+    session.fail_again(inquiry)
   }
 }
 
