@@ -77,3 +77,14 @@ test "a cover that was left open offers the loss per retry from her latest fiber
 
   expect tab.value("Lost per retry (mm)") == "100"
 }
+
+const warning =
+  "Another tab changed this fiber first, so that wasn’t done. Check it, and try again."
+
+test "she's told if the length that she typed wasn't saved" {
+  tab = start_key(240)
+  meanwhile(tab, false, other => other.click("A bulge"))
+  set_length(tab, "Tail left (mm)", 100)
+  expect gauge(tab) == ["6 retries left", "240 mm of tail, 35 mm a retry"]
+  expect tab.is_visible(warning)
+}
