@@ -41,6 +41,7 @@ fn meanwhile(tab: BrowserTab, is_heard: Bool, take_steps: fn(BrowserTab)) {
   take_steps(other)
   expect saved_text(other) != saved_text(tab)
   tab.store(:unsent, "splice", saved_text(other), is_heard: is_heard)
+  other.close()
 }
 
 type Change = tail | loss | answer | retry
@@ -87,4 +88,26 @@ test "she's told if the length that she typed wasn't saved" {
   set_length(tab, "Tail left (mm)", 100)
   expect gauge(tab) == ["6 retries left", "240 mm of tail, 35 mm a retry"]
   expect tab.is_visible(warning)
+}
+
+test "each change is either saved, or refused with a warning" {
+  set_time_limit(120s)
+  changes: List<List<Text>> = [
+    ["Skip this test"],
+    ["Put back test 7"],
+    ["Spend 35 mm"],
+    ["It snaps"],
+    ["I retried, and it failed", "Count it"],
+    ["New fiber", "Start over"],
+  ]
+  tab = reach_the_cut(240)
+  for i, labels in changes {
+    meanwhile(tab, false, other => set_length(other, "Tail left (mm)", 300 + i))
+    newest = saved_text(tab)
+    for label in labels { tab.click(label) }
+    expect saved_text(tab) == newest and tab.is_visible(warning)
+
+    for label in labels { tab.click(label) }
+    expect saved_text(tab) != newest and not tab.is_visible(warning)
+  }
 }
