@@ -6,6 +6,7 @@ import ./views/bench { Bench }
 import ./views/cover { Cover }
 import ./views/manual_page { Reader }
 import ./views/offer { Offer }
+import ./views/parts { Refusal }
 
 // A van is often parked where there's no signal, so the page keeps a copy of itself.
 const config = site.Config { offline: site.Offline { files: ["icon.svg"] } }
@@ -37,6 +38,7 @@ claim before session.fail_again(_) { dialog.confirm returned true }
 claim before session.put_away(_) { dialog.confirm returned true }
 
 view Page() {
+  if session.was_refused { <Refusal/> }
   if session.current is some(inquiry) { <Bench inquiry={inquiry}/> } else { <Cover/> }
   if session.reading is some(page) { <Reader page={page}/> }
   <dialog.ConfirmDialog/>

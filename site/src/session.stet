@@ -30,6 +30,9 @@ pub var revisiting: Question? = none
 // The page at which the manual lies open, over whatever else is showing.
 pub var reading: ManualPage? = none
 
+// Whether her latest change was refused, because another tab had got there first.
+pub var was_refused = false
+
 pub fn open_manual(page: ManualPage) { @reading = page }
 
 pub fn close_manual() { @reading = none }
@@ -69,6 +72,11 @@ fn change(seen: read Inquiry?, make_change: pure fn(edit Inquiry)) {
 // while this one was asleep or had a dialog open, and then her press only brings it up to date.
 fn save(seen: read Inquiry?, make_change: pure fn(edit Saved)) {
   @revisiting = none
-  @saved.change(it => if it.inquiry == seen { make_change(edit it) })
+  @was_refused = @saved.change(it => {
+    is_out_of_date = it.inquiry != seen
+    if not is_out_of_date { make_change(edit it) }
+    is_out_of_date
+  })
+
   if Storage.get(:unsent, "splice") is not none { _ = Storage.set(:local, "splice", none) }
 }

@@ -26,3 +26,6 @@ li[aria-current].costly { color: var(--signal) }
 
 .second-looks { display: grid; gap: 0.5rem; padding: 0.875rem; border-radius: var(--radius); background: var(--background) }
 .second-looks p { margin: 0 }
+
+/* It has to be in view wherever she pressed. */
+.refusal { position: sticky; top: 0; z-index: 1; margin: 0 }

@@ -42,3 +42,9 @@ pub view SecondLooks(evidence: Evidence) {
     </div>
   </aside>
 }
+
+pub view Refusal() {
+  <p class="alert warning refusal" role="alert">
+    "Another tab changed this fiber first, so that wasn’t done. Check it, and try again."
+  </p>
+}
