@@ -32,6 +32,14 @@ test "on a phone, what the last answer struck out shows above the question" {
   expect tab.texts(css(".recap > *")) == ["2 suspects left", "Worn electrodes"]
 }
 
+test "on a phone, a changed answer shows what it struck out, and not what a later one did" {
+  tab = reach_the_cut(240)
+  tab.resize(390, 800)
+  choose(tab, ["Change answer 3", "Sparks off the fiber"])
+  expect tab.texts(css(".recap > *"))
+    == ["2 suspects left", "Dull cleaver blade", "Worn electrodes", "Cracked glass"]
+}
+
 test "after one visit, the page opens with no signal, and she can finish the key" {
   tab = reach_the_cut(240)
   tab.set_network(:offline)
