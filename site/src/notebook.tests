@@ -84,6 +84,14 @@ fn Notebook.compare_with(self, tab: BrowserTab) {
   }
 }
 
+// The line above the question has every suspect that her move struck out, and none that stands.
+fn Notebook.compare_with_recap(self, tab: BrowserTab, before: [Fault]) {
+  shown = tab.texts(css(".recap del"))
+  suspects = @suspects()
+  expect before.filter(fault => not suspects.has(fault) and not shown.has(fault.title)) == []
+  expect suspects.filter(fault => shown.has(fault.title)) == []
+}
+
 // She often can't tell, and otherwise picks a sign that leaves some suspect, so that most fibers
 // get as far as a cut.
 fn Notebook.go_on(edit self, tab: BrowserTab, edit rng: random.Rng) {
@@ -149,8 +157,11 @@ test "whatever she does, and in whichever tab, the page agrees with her notes" {
   var rng = random.new(u64(each(0..sessions)))
   var notebook = Notebook { left: 240, loss: 35 }
   tabs = [start_key(240), open_tab("/")]
+  phone = tabs[1]
+  phone.resize(390, 800)
   for _ in 0..60 {
     tab = tabs[rng.below(2)]
+    before = notebook.suspects()
     match rng.below(20) {
       0 => tab.reload()
       1 => notebook.adjust(tab, edit rng)
@@ -159,6 +170,7 @@ test "whatever she does, and in whichever tab, the page agrees with her notes" {
       else => notebook.go_on(tab, edit rng)
     }
 
+    if tab == phone { notebook.compare_with_recap(tab, before) }
     notebook.compare_with(tabs[rng.below(2)])
   }
 }
