@@ -18,7 +18,7 @@ live older = storage.slot("splice", Saved {})
 // A phone may drop the page or die while her hands are busy, so every change is saved, in the one
 // area that outlasts a killed browser.
 live saved =
-  storage.slot("splice", @older.value, area: :unsent, on.outside_change: @revisiting = none)
+  storage.slot("splice", @older.value, area: :unsent, on.outside_change: move_on())
 
 // The fiber that she's working on. There's none until she has measured its tail.
 pub live current = @saved.value.inquiry
@@ -26,6 +26,9 @@ pub live last_loss = @saved.value.last_loss
 
 // An answered question that she has reopened, which shows in place of the next step.
 pub var revisiting: Question? = none
+
+// The question that she answered last, which after a change isn't the last in the list.
+pub var just_answered: Question? = none
 
 // The page at which the manual lies open, over whatever else is showing.
 pub var reading: ManualPage? = none
@@ -41,10 +44,16 @@ pub fn revisit(question: Question) { @revisiting = question }
 
 pub fn keep_answer() { @revisiting = none }
 
+fn move_on() {
+  @revisiting = none
+  @just_answered = none
+}
+
 pub fn begin(tail: Tail) { save(none, it => it.inquiry = Inquiry(tail)) }
 
 pub fn answer(question: Question, given: Answer) {
   change(@current, it => it.answer(question, given))
+  if not @was_refused { @just_answered = question }
 }
 
 pub fn cut(question: Question) { change(@current, it => it.cut(question)) }
@@ -71,7 +80,7 @@ fn change(seen: read Inquiry?, make_change: pure fn(edit Inquiry)) {
 // A change is made only to the fiber that she saw when she chose it. Another tab may have moved on
 // while this one was asleep or had a dialog open, and then her press only brings it up to date.
 fn save(seen: read Inquiry?, make_change: pure fn(edit Saved)) {
-  @revisiting = none
+  move_on()
   @was_refused = @saved.change(it => {
     is_out_of_date = it.inquiry != seen
     if not is_out_of_date { make_change(edit it) }

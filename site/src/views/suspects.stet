@@ -36,7 +36,7 @@ view Suspect(fault: Fault, is_struck: Bool) {
 
 // On a phone the list is out of sight below the question, so this shows what her last answer did.
 pub view Recap(evidence: Evidence) {
-  latest = evidence.answers.keys().last() else return
+  latest = session.just_answered else evidence.answers.keys().last() else return
 
   <p class="recap">
     <strong>"{evidence.suspects().size.with_noun("suspect", "suspects")} left"</strong>
