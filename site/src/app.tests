@@ -40,6 +40,18 @@ test "on a phone, a changed answer shows what it struck out, and not what a late
     == ["2 suspects left", "Dull cleaver blade", "Worn electrodes", "Cracked glass"]
 }
 
+test "whatever the window's size, each control that she tabs to comes into view" {
+  set_time_limit(120s)
+  (width, height) = each((960, 460), (844, 390), (1280, 560), (1280, 640), (390, 800))
+  tab = reach_the_cut(240)
+  tab.resize(width, height)
+  for _ in 0..tab.count(css("main button")) {
+    tab.press("tab")
+    box = tab.bounding_box(css("button:focus"))
+    expect 0.0 < box.y + box.height / 2.0 < F64(height)
+  }
+}
+
 test "after one visit, the page opens with no signal, and she can finish the key" {
   tab = reach_the_cut(240)
   tab.set_network(:offline)
