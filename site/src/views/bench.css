@@ -22,6 +22,11 @@ main {
 
 .beside { position: sticky; top: 1rem; grid-row: span 2 }
 
+/* A list that's taller than the window has to scroll with the page. */
+@media (height < 40rem) {
+  .beside { position: static }
+}
+
 @media (max-width: 52rem) {
   main { grid-template: auto / minmax(0, 1fr) }
   .beside { position: static; grid-row: auto }
