@@ -105,3 +105,12 @@ test "reopening a test that was skipped, or never reached, doesn't get around it
   expect inquiry.step_to_show(:restrip) == :offer_cut(:resplice)
   expect inquiry.step_to_show(:roll) == :offer_cut(:resplice)
 }
+
+test "no failed retry is counted against a splice that came out good" {
+  var inquiry = out_of_free_questions(Tail(200, 35))
+  inquiry.skip(:restrip)
+  inquiry.cut(:resplice)
+  see(edit inquiry, :retry_good)
+  inquiry.fail_again()
+  expect (inquiry.tail.left, inquiry.tail.spent) == (165, 35)
+}
