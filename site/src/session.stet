@@ -17,8 +17,7 @@ live older = storage.slot("splice", Saved {})
 
 // A phone may drop the page or die while her hands are busy, so every change is saved, in the one
 // area that outlasts a killed browser.
-live saved =
-  storage.slot("splice", @older.value, area: :unsent, on.outside_change: move_on())
+live saved = storage.slot("splice", @older.value, area: :unsent, on.outside_change: move_on())
 
 // The fiber that she's working on. There's none until she has measured its tail.
 pub live current = @saved.value.inquiry

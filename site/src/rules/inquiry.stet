@@ -35,6 +35,13 @@ pub type Inquiry {
       and @tail.loss_per_retry == old @tail.loss_per_retry
   }
 
+  // Once a splice has come out good, it costs her no more fiber.
+  claim every method {
+    if old @evidence.answers.get(:resplice) == some(:saw(:retry_good)) {
+      @tail.spent == old @tail.spent
+    }
+  }
+
   // She never pays twice for a test on the same splice, and only a cut pays for one.
   claim every method except [fail_again] {
     every test: Question {
