@@ -296,7 +296,10 @@ pub fn Inquiry.fail_again(edit self) {
 }
 
 pub fn Inquiry.can_retry(self) -> Bool {
-  claim result == (@next_step() == :conclude and @tail.left >= @tail.loss_per_retry)
+  claim result
+    == (@next_step() == :conclude
+      and @tail.left >= @tail.loss_per_retry
+      and not @evidence.has_good_splice())
 
-  @next_step() == :conclude and @tail.retries() > 0
+  @next_step() == :conclude and @tail.retries() > 0 and not @evidence.has_good_splice()
 }

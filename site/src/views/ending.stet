@@ -29,7 +29,7 @@ pub view Ending(inquiry: Inquiry) {
         <strong>{retries_left(inquiry.tail)}</strong>
         if not inquiry.evidence.has_good_splice() { <p>{advice(inquiry.tail.retries())}</p> }
       </div>
-      if inquiry.can_retry() and not inquiry.evidence.has_good_splice() {
+      if inquiry.can_retry() {
         <button class="large" on.click={report_failure(inquiry)}>"I retried, and it failed"</button>
       }
     </footer>
