@@ -1,5 +1,5 @@
 #!/usr/bin/env python3
-"""Tries the built site in a real Chromium, for what a test tab can't do: be killed, or restart."""
+"""Tries the built site in a real Chromium, which can be killed and has a service worker."""
 import contextlib, functools, http.server, json, os, shutil, signal, subprocess, sys
 import tempfile, threading, time, unittest
 
@@ -119,6 +119,17 @@ class RealBrowser(unittest.TestCase):
             with Browser(self.profile) as browser:
                 browser.visit(address)
                 browser.expect_texts(GAUGE, AFTER_THE_CUT)
+
+    def test_after_one_visit_the_key_works_with_its_server_gone(self):
+        with Browser(self.profile) as browser:
+            with served_site() as address:
+                browser.visit(address)
+                browser.wait_for("navigator.serviceWorker.controller?.state", "activated")
+            browser.visit("about:blank")
+            browser.call("Network.clearBrowserCache")
+            browser.visit(address)
+            browser.start_key()
+            browser.make_a_cut()
 
 
 if __name__ == "__main__":
