@@ -39,7 +39,7 @@ pub fn Tail.cut(edit self) {
 
 // New measurements apply from here on, and give back nothing that has been cut.
 pub fn Tail.remeasure(edit self, left: Length, loss_per_retry: Loss) {
-  claim @spent == old @spent
+  claim @left == left and @loss_per_retry == loss_per_retry and @spent == old @spent
 
   @left = left
   @loss_per_retry = loss_per_retry
