@@ -4,8 +4,18 @@ A question key that traces a bad fusion splice to its likely cause, and gathers 
 
     stet run --watch    # serves it at http://127.0.0.1:8080, with Node 22.15 or later
     stet prove          # proves the rules
-    stet test           # runs the tests, some of them in Chromium
+    stet test           # runs the tests, some of them in Chromium; --scripts adds test/
     stet release        # writes the site to site/dist
+
+## Questions for the owner
+
+The brief doesn't settle these. The first four can cost her fiber with every claim still true, so they need an answer before a release.
+
+1. **Should the key ask the free checks that its own manual gives?** Page 14 says to read the cables' jackets, and that an OTDR may pass a splice that's still whole. Page 12 finds a crack with a fault locator. None of those is a question. So "No flaw, but high loss", square ends, like cores and good scrap lead to two cuts, and then to page 14, with a splice that may have been sound already broken. The alternative is to ask them before any cut.
+2. **Should a cut be offered while a question that she couldn't tell would still help?** It is now, below a list of those questions. The alternative is to hold the offer back until she has turned that list down.
+3. **Does "Spend" mean that she has cut, or that she's about to?** The page counts the fiber, and then says "Break the splice" until she answers. It still says so if she comes back to that test later, or has since measured too little tail for a retry. The alternative is to ask her then whether she made the cut.
+4. **Who will check the faults, signs and remedies?** No working splicer has.
+5. **Does a lost change matter if two tabs save within a few milliseconds?** Neither tab is warned. It's left so, since one person can't press that fast. The alternative is to let only one tab make changes.
 
 ## Using it
 
@@ -13,7 +23,7 @@ A question key that traces a bad fusion splice to its likely cause, and gathers 
 2. Pick the drawing that matches what you see, or "Can't tell". The 14 suspects are struck through as you go. Looks come first, then tests on scrap, then tests on good fiber, each of which shows its price and can be skipped.
 3. The key ends on a numbered page of the manual, with a remedy and your retries. Page 15 is for several suspects, and page 16 for answers that contradict each other.
 
-You can change any answer, adjust either length, or press a suspect to read its page. If the remedy fails, "I retried, and it failed" counts that retry and starts the questions again. Your place is kept in the browser, and after one visit the page opens with no signal. If a tab has missed what you did in another, your first change there only brings it up to date.
+You can change any answer, adjust either length, or press a suspect to read its page. If the remedy fails, "I retried, and it failed" counts that retry and starts the questions again. Your place is kept in the browser, even if that's killed, and after one visit the page opens with no signal. If a tab has missed what you did in another, or had asked for your yes before you did it, your change there is refused with a warning, and the tab catches up. An open form starts over if another tab changes its lengths.
 
 The key assumes one fault at a time. Its faults, signs and remedies come from general splicing practice, and no working splicer has reviewed them, so your machine's own manual comes first.
 
@@ -37,7 +47,8 @@ These are proved of the code in site/src/rules:
 - "Can't tell" rules nothing out. Skipping a test or putting it back leaves the suspects as they were.
 - Any answer can be changed, and that changes no other. The suspects are then just the causes that fit them all.
 - An answer stands until she changes it or counts a failed retry. Only a skip can be withdrawn.
-- A test's cut takes exactly one retry's length, pays for that test alone, and leaves at least one retry. The test stays paid for until she counts a failed retry. No cut is offered while her answer says that the careful retry came out good.
+- A test's cut takes exactly one retry's length, pays for that test alone, and leaves at least one retry. The test stays paid for until she counts a failed retry.
+- While her answer says that the careful retry came out good, no cut is offered and no more fiber is counted as spent.
 - A failed retry is counted only at the key's end, with a retry left. It takes exactly one retry's length, and leaves nothing answered or paid for.
 - Only a cut, a failed retry and an adjustment change a fiber's tail, and what's spent never goes down. An adjustment sets the two lengths and nothing else.
 - The count of retries is as many as fit in the tail, and no more.
@@ -54,21 +65,23 @@ The claims in app.stet cover every handler, as far as Stet's experimental model 
 ### Where the proofs stop
 
 - No claim says what a view draws, or that a button passes on the right question or lengths. That includes `NextStep` drawing the step that the rules chose.
-- The claims in app.stet say who may call what. That each of the session's changes does no more than call its rule is only tested.
+- The claims in app.stet say who may call what. That each of the session's changes does no more than call its rule is only tested. So is that a yes applies to the fiber that she was asked about.
+- The claims on `Inquiry` about what may change bind its methods. They don't bind a plain function in its file, or code that replaces the whole value.
 - The proofs take on trust the tables of what each question costs and which faults fit which signs.
 
 ### Checked as the page runs
 
 - A length that she types has to be in its range.
 - Saved text has to have lengths in range, each answer under its own question, and a cut for each result on good fiber. Otherwise the page opens on the cover.
-- A change is only made if the saved fiber is the one that the tab was showing. A browser has no lock on its storage, so one of two saves within a few milliseconds could still be lost.
+- A change is only made if the saved fiber is the one that she saw when she chose it. A browser has no lock on its storage, so one of two saves within a few milliseconds could still be lost.
 
 ### Only tested
 
 - Those two tables. Given enough tail, every truthful way through the key finds its fault, and a fault in the machine costs no good fiber. That shows that they're consistent, and not that they're true of real splices.
-- That the page follows the rules. notebook.tests makes 12 sessions of 60 random moves in two tabs, and after each move compares the step, the price, the suspects, the answers and the tail with a plain model.
-- All else that the page shows and does: its figures, page numbers and drawings, the order of the answers and what each struck out, double clicks, half-filled forms, reloads, a tab that's out of date, full storage, and the fit on a phone.
-- Opening with no signal, in the simulated browser. That fails if the offline setting is dropped, but runs no real service worker, which was only tried by hand in Chromium.
+- That the page follows the rules. notebook.tests makes 12 sessions of 60 random moves in two tabs, and after each move compares the step, the price, the suspects, the answers and the tail with a plain model. One tab is a phone, which has to show each suspect that a move strikes out.
+- That an out-of-date tab changes nothing, and says so. out_of_date.tests tries each dialog against a new tail, loss, answer and retry from another tab.
+- All else that the page shows and does: its figures, page numbers and drawings, the order of the answers and what each struck out, double clicks, half-filled forms, reloads, full storage, a fiber that an older build saved, the fit on a phone, and that Tab keeps the focus in view.
+- Opening with no signal, and keeping a cut when the browser is killed five seconds later. test/real_browser.py tries both on the built site in Chromium, and needs Python 3. No other browser has been tried.
 
 How the drawings and the strike-through look was checked by eye.
 
@@ -82,4 +95,4 @@ How the drawings and the strike-through look was checked by eye.
 | session.stet | The page's state, and its saving |
 | views/ | The screens, each beside its styles and its tests |
 
-The page uses Stet's look, dialogs and icons. It leaves out extra/data_table, since the suspects and the answers are short lists in a fixed order, with nothing to sort or select. It leaves out toasts and tooltips, since what an answer did should stay on the screen and a phone can't hover. It leaves out tabs, since the key chooses the stage, and shortcuts, since a stray key shouldn't answer a question.
+The page uses Stet's look, dialogs and icons. It leaves out extra/data_table, since the suspects and the answers are short lists in a fixed order, with nothing to sort or select. It leaves out toasts and tooltips, since what an answer did should stay on the screen, a warning should go once she has tried again, and a phone can't hover. It leaves out tabs, since the key chooses the stage, and shortcuts, since a stray key shouldn't answer a question.
