@@ -7,16 +7,6 @@ A question key that traces a bad fusion splice to its likely cause, and gathers 
     stet test           # runs the tests, some of them in Chromium; --scripts adds test/
     stet release        # writes the site to site/dist
 
-## Questions for the owner
-
-The brief doesn't settle these. The first four can cost her fiber with every claim still true, so they need an answer before a release.
-
-1. **Should the key ask the free checks that its own manual gives?** Page 14 says to read the cables' jackets, and that an OTDR may pass a splice that's still whole. Page 12 finds a crack with a fault locator. None of those is a question. So "No flaw, but high loss", square ends, like cores and good scrap lead to two cuts, and then to page 14, with a splice that may have been sound already broken. The alternative is to ask them before any cut.
-2. **Should a cut be offered while a question that she couldn't tell would still help?** It is now, below a list of those questions. The alternative is to hold the offer back until she has turned that list down.
-3. **Does "Spend" mean that she has cut, or that she's about to?** The page counts the fiber, and then says "Break the splice" until she answers. It still says so if she comes back to that test later, or has since measured too little tail for a retry. The alternative is to ask her then whether she made the cut.
-4. **Who will check the faults, signs and remedies?** No working splicer has.
-5. **Does a lost change matter if two tabs save within a few milliseconds?** Neither tab is warned. It's left so, since one person can't press that fast. The alternative is to let only one tab make changes.
-
 ## Using it
 
 1. Enter the tail that you can spare, and what a retry takes off it.
@@ -26,6 +16,25 @@ The brief doesn't settle these. The first four can cost her fiber with every cla
 You can change any answer, adjust either length, or press a suspect to read its page. If the remedy fails, "I retried, and it failed" counts that retry and starts the questions again. Your place is kept in the browser, even if that's killed, and after one visit the page opens with no signal. If a tab has missed what you did in another, or had asked for your yes before you did it, your change there is refused with a warning, and the tab catches up. An open form starts over if another tab changes its lengths.
 
 The key assumes one fault at a time. Its faults, signs and remedies come from general splicing practice, and no working splicer has reviewed them, so your machine's own manual comes first.
+
+## What the owner has decided
+
+- **The manual's free checks come before any cut.** The jackets are a look, straight after the cores. A fault locator and then an OTDR make the stage "Test with light", which follows scrap. Like the other questions, each is asked only when it could narrow the suspects.
+
+  | Question | Answer | What it does |
+  |-|-|-|
+  | Do the jackets name the same fiber? | The same type | Strikes Mismatched fibers |
+  | | Different types | Strikes nothing, since unlike fibers can have other faults |
+  | Does a fault locator glow along the tail? | It glows | Leaves only Cracked glass |
+  | | No glow | Strikes nothing, since a nick may leak no light |
+  | What loss does an OTDR show? | Within the limit | Leaves only Dirty lens and Mismatched fibers |
+  | | Over the limit | Strikes nothing |
+
+- **A splice counts as whole until she spends fiber on a test.** A failed retry starts a new whole one.
+- **A whole splice that's within the limit is kept.** No failed retry can be counted, and every ending but page 16 tells her to keep it.
+- **A broken splice can't be measured.** The OTDR is then neither asked nor listed for a second look, and holds back no cut. An earlier answer to it can still be changed and still strikes suspects, but never means "keep it".
+- **The key says that no working splicer has checked it,** on the cover and on every manual page.
+- **One of two saves within a few milliseconds can be lost,** and neither tab is warned. That limit stays, since one person can't press that fast.
 
 ## How the brief was read
 
