@@ -22,6 +22,11 @@ pub fn set_length(tab: BrowserTab, field: Str, length: Int) {
 
 pub fn heading(tab: BrowserTab) -> Text { tab.texts(css(".step h2")).join(" | ") }
 
+pub fn instructions_on(tab: BrowserTab) -> Text { tab.texts(css("hgroup .muted")).join(" | ") }
+
+pub const dont_cut =
+  "If you’ve already made this cut, answer from what you saw. If not, don’t cut: choose Can’t tell."
+
 pub fn stage(tab: BrowserTab) -> Text { tab.texts(css(".stages [aria-current]")).join(" | ") }
 
 // The suspects that aren't struck through.

@@ -1,6 +1,7 @@
 import test_tabs { css, wait }
 import ../steps {
-  choose, expect_drawing, gauge, heading, reach_the_cut, stage, standing, start_key,
+  choose, dont_cut, expect_drawing, gauge, heading, instructions_on, reach_the_cut, set_length,
+  stage, standing, start_key,
 }
 
 with test_tabs
@@ -88,4 +89,12 @@ test "reopening a test on good fiber doesn't tell her to cut again" {
   choose(tab, ["It snaps", "Change answer 7"])
   expect not tab.has_text(css("hgroup"), "Break the splice")
   expect tab.has_text(css("hgroup"), "no need to cut again") and tab.is_disabled("Change answer 7")
+}
+
+test "a test that's paid for doesn't tell her to cut once she has measured no retry" {
+  tab = reach_the_cut(240)
+  tab.click("Spend 35 mm")
+  set_length(tab, "Tail left (mm)", 10)
+  expect gauge(tab) == ["0 retries left", "10 mm of tail, 35 mm a retry", "35 mm spent"]
+  expect instructions_on(tab) == dont_cut
 }
