@@ -8,6 +8,10 @@ import ./tail { Length, Loss, Tail }
 // A question that uses good fiber is first offered, and only asked once she has made the cut.
 pub type Step = ask(Question) | offer_cut(Question) | conclude
 
+// What a question's instructions tell her to do: make a free check, make a cut, or recall what a
+// cut showed.
+pub type Direction = check | cut | recall
+
 pub type Inquiry {
   pub readonly tail: Tail,
   pub readonly evidence: Evidence,
@@ -160,6 +164,19 @@ pub fn Inquiry.step_to_show(self, reopened: Question?) -> Step {
     some(question) if @can_change(question) => :ask(question)
     else => @next_step()
   }
+}
+
+pub fn Inquiry.direction(self, question: Question) -> Direction {
+  // With no retry left, no question tells her to cut.
+  claim if result == :cut { @tail.left >= @tail.loss_per_retry }
+
+  // While she has one, a test that's paid for and unanswered does.
+  claim if question.cost == :good_fiber and @cut_for.has(question) {
+    (result == :cut) == (not @evidence.answers.has(question) and @tail.retries() > 0)
+  }
+
+  if question.cost != :good_fiber { return :check }
+  if @evidence.answers.has(question) { :recall } else { :cut }
 }
 
 // Each change below names its question, and does nothing if that's out of turn. So a press that's

@@ -18,13 +18,7 @@ pub view Asking(inquiry: Inquiry, question: Question) {
         if question.cost == :good_fiber { " · fiber already counted" }
       </p>
       <StepHeading>{prompt(question).asks}</StepHeading>
-      <p class="muted">
-        if question.cost == :good_fiber and given is not none {
-          "Answer from what you saw at the time. There’s no need to cut again."
-        } else {
-          "{instructions(question)}"
-        }
-      </p>
+      <p class="muted">{instructions(inquiry, question)}</p>
     </hgroup>
     <div class="choices of-{question.signs().size}">
       for sign in question.signs() {

@@ -18,7 +18,7 @@ pub view Offer(inquiry: Inquiry, question: Question) {
     <hgroup>
       <p class="eyebrow">"Question {inquiry.evidence.number_of(question)} costs good fiber"</p>
       <StepHeading>{prompt(question).asks}</StepHeading>
-      <p class="muted">{instructions(question)}</p>
+      <p class="muted">{instructions(inquiry, question)}</p>
     </hgroup>
     <ul class="outcomes">
       for sign in question.signs() { <Outcome evidence={inquiry.evidence} sign={sign}/> }

@@ -1,4 +1,4 @@
-import test_tabs { css, wait }
+import test_tabs { BrowserTab, css, wait }
 import ../steps {
   choose, dont_cut, expect_drawing, gauge, heading, instructions_on, reach_the_cut, set_length,
   stage, standing, start_key,
@@ -97,4 +97,36 @@ test "a test that's paid for doesn't tell her to cut once she has measured no re
   set_length(tab, "Tail left (mm)", 10)
   expect gauge(tab) == ["0 retries left", "10 mm of tail, 35 mm a retry", "35 mm spent"]
   expect instructions_on(tab) == dont_cut
+}
+
+// She can't tell anything, and skips each test on good fiber until this one is offered.
+fn reach_the_offer(question: Question) -> BrowserTab {
+  tab = start_key(240)
+  while heading(tab) != prompt(question).asks {
+    tab.click(if tab.is_visible("Skip this test") { "Skip this test" } else { "Can’t tell" })
+  }
+
+  tab
+}
+
+const costly_tests: List<Question> = Question.all.filter(it => it.cost == :good_fiber)
+
+test "each paid test has its instructions just while a retry is left, whichever length changes" {
+  set_time_limit(120s)
+  question = costly_tests[each(0..costly_tests.size)]
+  tab = reach_the_offer(question)
+  tab.click("Spend 35 mm")
+  make_the_cut = "Break the splice, if it’s still whole. {prompt(question).method}"
+  adjustments = [
+    ("Lost per retry (mm)", 206, false),
+    ("Lost per retry (mm)", 205, true),
+    ("Tail left (mm)", 204, false),
+    ("Tail left (mm)", 9999, true),
+    ("Tail left (mm)", 0, false),
+  ]
+  for (field, length, has_retry) in adjustments {
+    set_length(tab, field, length)
+    expect instructions_on(tab) == if has_retry { make_the_cut } else { dont_cut }
+    expect tab.is_visible("35 mm spent")
+  }
 }

@@ -1,4 +1,5 @@
 // How each question is put to her.
+import ../rules/inquiry { Inquiry }
 import ../rules/questions { Cost, Question }
 
 pub data Prompt { topic: Text, asks: Text, method: Text }
@@ -10,12 +11,13 @@ pub table stage_name(cost: Cost) -> Str {
 }
 
 // What she has to do to answer a question, from whatever state the splice is in.
-pub fn instructions(question: Question) -> Text {
+pub fn instructions(inquiry: Inquiry, question: Question) -> Text {
   method = prompt(question).method
-  match question.cost {
-    :look => method
-    :scrap => "Lay the good fiber aside without breaking it. {method}"
-    :good_fiber => "Break the splice, if it’s still whole. {method}"
+  match inquiry.direction(question) {
+    :check if question.cost == :scrap => "Lay the good fiber aside without breaking it. {method}"
+    :check => method
+    :cut => "Break the splice, if it’s still whole. {method}"
+    :recall => "Answer from what you saw at the time. There’s no need to cut again."
   }
 }
 
