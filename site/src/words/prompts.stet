@@ -17,6 +17,8 @@ pub fn instructions(inquiry: Inquiry, question: Question) -> Text {
     :check if question.cost == :scrap => "Lay the good fiber aside without breaking it. {method}"
     :check => method
     :cut => "Break the splice, if it’s still whole. {method}"
+    :dont_cut =>
+      "If you’ve already made this cut, answer from what you saw. If not, don’t cut: choose Can’t tell."
     :recall => "Answer from what you saw at the time. There’s no need to cut again."
   }
 }
