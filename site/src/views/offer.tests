@@ -130,3 +130,10 @@ test "each paid test has its instructions just while a retry is left, whichever 
     expect tab.is_visible("35 mm spent")
   }
 }
+
+test "the offer says what the test would involve, and not to cut yet" {
+  tab = reach_the_cut(240)
+  expect instructions_on(tab)
+    == "Don’t cut yet. This test would mean breaking the splice, if it’s still whole, and then "
+      + "stripping each side afresh, flexing the bare glass and looking it over with a loupe."
+}
