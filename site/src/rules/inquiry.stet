@@ -170,7 +170,10 @@ pub fn Inquiry.direction(self, question: Question) -> Direction {
   // With no retry left, no question tells her to cut.
   claim if result == :cut { @tail.left >= @tail.loss_per_retry }
 
-  // While she has one, a test that's paid for and unanswered does.
+  // Nor does one before its fiber is counted.
+  claim if result == :cut { question.cost == :good_fiber and @cut_for.has(question) }
+
+  // Otherwise, a test that's unanswered does.
   claim if question.cost == :good_fiber and @cut_for.has(question) {
     (result == :cut) == (not @evidence.answers.has(question) and @tail.retries() > 0)
   }

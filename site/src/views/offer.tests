@@ -137,3 +137,15 @@ test "the offer says what the test would involve, and not to cut yet" {
     == "Don’t cut yet. This test would mean breaking the splice, if it’s still whole, and then "
       + "stripping each side afresh, flexing the bare glass and looking it over with a loupe."
 }
+
+test "each test on good fiber gives its orders after she has pressed Spend, and none before" {
+  set_time_limit(120s)
+  tab = reach_the_offer(costly_tests[each(0..costly_tests.size)])
+  offer = tab.screen()
+  expect instructions_on(tab).starts_with("Don’t cut yet. This test would mean breaking the splice")
+
+  tab.click("Spend 35 mm")
+  orders = instructions_on(tab)
+  expect orders.starts_with("Break the splice")
+  for order in orders.split_text(". ") { expect not offer.contains(order) }
+}
