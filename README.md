@@ -33,6 +33,7 @@ The key assumes one fault at a time. Its faults, signs and remedies come from ge
 - **A splice counts as whole until she spends fiber on a test.** A failed retry starts a new whole one.
 - **A whole splice that's within the limit is kept.** No failed retry can be counted, and every ending but page 16 tells her to keep it.
 - **A broken splice can't be measured.** The OTDR is then neither asked nor listed for a second look, and holds back no cut. An earlier answer to it can still be changed and still strikes suspects, but never means "keep it".
+- **Until she presses "Spend", the offer says "Don't cut yet",** and what the test would involve. Its stage is still named "Break the splice".
 - **With no retry left, she isn't told to cut.** A test that's paid for and unanswered then has her answer from a cut that she has already made, or else choose "Can't tell". Nothing is refunded.
 - **A length entered after "Spend" counts as measured after that cut.** That's a limit: if she measures first and cuts afterward, the page counts one retry too many until she adjusts the tail again.
 - **The key says that no working splicer has checked it,** on the cover and on every manual page.

@@ -8,9 +8,9 @@ import ./tail { Length, Loss, Tail }
 // A question that uses good fiber is first offered, and only asked once she has made the cut.
 pub type Step = ask(Question) | offer_cut(Question) | conclude
 
-// What a question's instructions tell her to do: make a free check, make a cut, leave it unmade if
-// she hasn't made it yet, or recall what she saw.
-pub type Direction = check | cut | dont_cut | recall
+// What a question's instructions tell her to do: make a free check, wait until a cut is paid for,
+// make it, leave it unmade if she hasn't made it yet, or recall what she saw.
+pub type Direction = check | wait | cut | dont_cut | recall
 
 pub type Inquiry {
   pub readonly tail: Tail,
@@ -179,6 +179,7 @@ pub fn Inquiry.direction(self, question: Question) -> Direction {
   }
 
   if question.cost != :good_fiber { return :check }
+  if @needs_cut(question) { return :wait }
   if @evidence.answers.has(question) { return :recall }
   if @tail.retries() > 0 { :cut } else { :dont_cut }
 }

@@ -2,7 +2,8 @@
 import ../rules/inquiry { Inquiry }
 import ../rules/questions { Cost, Question }
 
-pub data Prompt { topic: Text, asks: Text, method: Text }
+// A test on good fiber also says what it `involves`, in words that can't be taken for an order.
+pub data Prompt { topic: Text, asks: Text, method: Text, involves: Text? = none }
 
 pub table stage_name(cost: Cost) -> Str {
   :look       => "Look now"
@@ -16,6 +17,10 @@ pub fn instructions(inquiry: Inquiry, question: Question) -> Text {
   match inquiry.direction(question) {
     :check if question.cost == :scrap => "Lay the good fiber aside without breaking it. {method}"
     :check => method
+    :wait => {
+      involves = prompt(question).involves else panic("a test on good fiber says what it involves")
+      "Don’t cut yet. This test would mean breaking the splice, if it’s still whole, and then {involves}."
+    }
     :cut => "Break the splice, if it’s still whole. {method}"
     :dont_cut =>
       "If you’ve already made this cut, answer from what you saw. If not, don’t cut: choose Can’t tell."
@@ -84,16 +89,19 @@ pub fn prompt(question: Question) -> Prompt {
       topic: "A fresh strip",
       asks: "How does the tail itself strip?",
       method: "Strip each side afresh and wipe it once. Flex the bare glass gently, and look it over with a loupe.",
+      involves: "stripping each side afresh, flexing the bare glass and looking it over with a loupe",
     }
     :roll => Prompt {
       topic: "A half turn",
       asks: "Does the core move when you roll the fiber?",
       method: "Cleave and load each side afresh. Note where its core sits, roll it half a turn and look again.",
+      involves: "cleaving each side afresh and rolling it half a turn, to watch its core",
     }
     :resplice => Prompt {
       topic: "A careful retry",
       asks: "What does one careful retry give?",
       method: "Use a new wipe and fresh alcohol, lay each fiber dead straight in the cleaver, and splice.",
+      involves: "splicing once more, with a new wipe and fresh alcohol",
     }
   }
 }
