@@ -23,6 +23,9 @@ pub fn drawing(sign: Sign) -> Drawing {
     :like_cores => splice() + draw(:guide, "M100 22V98")
     :unlike_cores => unlike_cores()
 
+    :like_jackets => jacket(18, printed_two) + jacket(68, printed_two)
+    :unlike_jackets => jacket(18, printed_two) + jacket(68, printed_seven)
+
     :steady_arc => fusing(arc(36))
     :wandering_arc => fusing([]) + draw(:mark, "M100 18l22 9l-26 9l9 14l-10 14l10 16l-28 12l23 10")
     :flaring_arc => fusing(arc(36)) + sparks()
@@ -90,6 +93,19 @@ fn unlike_cores() -> Drawing {
     + core(left_edge, 100)
     + core(right_edge, 100, width: 18)
     + draw(:guide, "M100 22V98")
+}
+
+const printed_two = "m0 4c1 -6 11 -5 11 1c0 4 -8 8 -11 13h11"
+const printed_seven = "h11l-7 18"
+
+// A cable that's printed with "G.65" and one more digit, whose path starts at its top left corner.
+fn jacket(y: Int, last_digit: Str) -> Drawing {
+  top = y + 8
+  draw(:metal, "M-4 {y}H204v34H-4")
+    + draw(:line, "M73 {top + 3}a8 9 0 1 0 2 7h-6m13 7v1")
+    + draw(:line, "M99 {top}q-9 2 -9 12a5.5 5.5 0 1 0 0 -1")
+    + draw(:line, "M118 {top}h-9l-1 8c13 -5 15 13 -1 9")
+    + draw(:mark, "M126 {top}{last_digit}")
 }
 
 fn fusing(glow: Drawing) -> Drawing { glow + electrodes(42) + both_ends() }

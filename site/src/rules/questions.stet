@@ -12,6 +12,7 @@ pub table Question | cost: Cost {
   joint            | :look
   ends             | :look
   cores            | :look
+  jackets          | :look
   arc              | :look
   slack            | :look
   electrodes       | :look
@@ -39,6 +40,8 @@ pub table Sign    | question: Question | label: Str {
   specked_ends    | :ends              | "Specks on the glass"
   like_cores      | :cores             | "The same width"
   unlike_cores    | :cores             | "One is wider"
+  like_jackets    | :jackets           | "The same type"
+  unlike_jackets  | :jackets           | "Different types"
   steady_arc      | :arc               | "An even glow"
   wandering_arc   | :arc               | "It wandered or sputtered"
   flaring_arc     | :arc               | "Sparks off the fiber"
@@ -99,6 +102,9 @@ pub fn Sign.fits(self, fault: Fault) -> Bool {
 
     :like_cores => true
     :unlike_cores => fault == :mismatch
+
+    :like_jackets => fault != :mismatch
+    :unlike_jackets => true  // Unlike fibers can have other faults.
 
     :steady_arc => true
     :wandering_arc => fault == :worn_electrodes

@@ -53,3 +53,12 @@ test "a double click answers one question, and not the next one too" {
   tab.double_click("A bubble")
   expect tab.is_visible("Question 2") and tab.is_visible("6 of 14 left")
 }
+
+test "the jackets are a look, straight after the cores" {
+  tab = start_key(240)
+  choose(tab, ["A dark line", "Square and clean", "The same width"])
+  expect heading(tab) == "Do the jackets name the same fiber?" and stage(tab) == "Look now"
+  tab.click("The same type")
+  expect tab.texts(css(".answers small")).last() == "Struck out: Mismatched fibers."
+  expect heading(tab) == "How did the arc burn?"
+}

@@ -39,13 +39,14 @@ test "changing an answer after a cut restores its causes, and the fiber stays sp
 
   // A free question helps again, so it comes before the next cut.
   expect heading(tab) == "Do the two cores match?"
-  tab.click("The same width")
+  choose(tab, ["The same width", "Different types"])
   expect heading(tab) == "What does one careful retry give?" and tab.is_visible("Spend 35 mm")
 }
 
 test "a cut that she leaves unanswered isn't charged again when she comes back to it" {
   tab = reach_the_cut(240)
-  choose(tab, ["Spend 35 mm", "Change answer 1", "A dark line", "The same width", "It snaps"])
+  choose(tab, ["Spend 35 mm", "Change answer 1", "A dark line", "The same width"])
+  choose(tab, ["Different types", "It snaps"])
   expect standing(tab) == ["Cracked glass"] and tab.is_visible("35 mm spent")
 }
 
@@ -56,7 +57,7 @@ test "a skipped test costs nothing, and comes back only after the free questions
 
   choose(tab, ["Change answer 1", "A dark line", "Put back test 7"])
   expect stage(tab) == "Look now" and not tab.is_visible("Spend 35 mm")
-  tab.click("The same width")
+  choose(tab, ["The same width", "Different types"])
   expect heading(tab) == "How does the tail itself strip?" and tab.is_visible("Spend 35 mm")
   expect gauge(tab) == ["6 retries left", "240 mm of tail, 35 mm a retry"]
 }
@@ -74,7 +75,7 @@ test "before a cut, she's pointed back to just those unanswered questions that w
 
 test "someone who can't tell anything gets every look, then every scrap test, and then a cut" {
   tab = start_key(240)
-  for expected in List.filled(6, "Look now") + List.filled(5, "Test on scrap") {
+  for expected in List.filled(7, "Look now") + List.filled(5, "Test on scrap") {
     expect stage(tab) == expected
     tab.click("Can’t tell")
   }

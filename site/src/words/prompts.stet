@@ -22,8 +22,7 @@ pub fn instructions(inquiry: Inquiry, question: Question) -> Text {
       "Don’t cut yet. This test would mean breaking the splice, if it’s still whole, and then {involves}."
     }
     :cut => "Break the splice, if it’s still whole. {method}"
-    :dont_cut =>
-      "If you’ve already made this cut, answer from what you saw. If not, don’t cut: choose Can’t tell."
+    :dont_cut => "If you’ve already made this cut, answer from what you saw. If not, don’t cut: choose Can’t tell."
     :recall => "Answer from what you saw at the time. There’s no need to cut again."
   }
 }
@@ -44,6 +43,11 @@ pub fn prompt(question: Question) -> Prompt {
       topic: "The cores",
       asks: "Do the two cores match?",
       method: "In the image of the splice, compare the bright center lines, away from the joint.",
+    }
+    :jackets => Prompt {
+      topic: "The jackets",
+      asks: "Do the jackets name the same fiber?",
+      method: "Read the print along both cables for the fiber’s type, such as G.652 or G.657.",
     }
     :arc => Prompt {
       topic: "The arc",
