@@ -10,7 +10,7 @@ PATIENCE = 30  # seconds
 
 UP_TO_THE_CUT = [
     "A bubble", "Square and clean", "An even glow", "Sharp and bright",
-    "The scrap splices well", "There are no marks", "Spend 35 mm",
+    "The scrap splices well", "There are no marks", "No glow", "Spend 35 mm",
 ]
 GAUGE = ".tail .gauge p > *"
 AFTER_THE_CUT = ["5 retries left", "205 mm of tail, 35 mm a retry", "35 mm spent"]

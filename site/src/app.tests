@@ -14,14 +14,31 @@ test "on a small phone, every step fits and has its heading in view" {
     "Sharp and bright",
     "The scrap splices well",
     "There are no marks",
+    "No glow",
     "Spend 35 mm",
     "It snaps",
-    "Change answer 7",
+    "Change answer 8",
   ]
   for label in path {
     tab.click(label)
     expect not tab.overflows_horizontally(css("html"))
     expect 0.0 <= tab.bounding_box(css(".step h2")).y < 500.0
+  }
+}
+
+test "all four stages fit side by side on a phone" {
+  set_time_limit(120s)
+  tab = reach_the_cut(240)
+  expect tab.texts(css(".stages li"))
+    == ["Look now", "Test on scrap", "Test with light", "Break the splice"]
+  for width in [320, 360, 390, 600] {
+    tab.resize(width, 800)
+    expect not tab.overflows_horizontally(css(".stages"))
+    for place in 1..=4 {
+      stage = css(".stages li:nth-child({place})")
+      expect not tab.overflows_horizontally(stage)
+      expect tab.bounding_box(stage).y == tab.bounding_box(css(".stages")).y
+    }
   }
 }
 

@@ -41,6 +41,7 @@ fn Notebook.allowed(self) -> List<Question> {
   by_cost = [
     helpful.filter(question => question.cost == :look),
     helpful.filter(question => question.cost == :scrap),
+    helpful.filter(question => question == :locator),
     helpful.filter(question => @paid.has(question)),
     helpful.filter(_ => @left >= 2 * @loss),
   ]

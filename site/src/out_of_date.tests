@@ -94,7 +94,7 @@ test "each change is either saved, or refused with a warning" {
   set_time_limit(120s)
   changes: List<List<Text>> = [
     ["Skip this test"],
-    ["Put back test 7"],
+    ["Put back test 8"],
     ["Spend 35 mm"],
     ["It snaps"],
     ["I retried, and it failed", "Count it"],

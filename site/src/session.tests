@@ -8,7 +8,7 @@ test "a reload keeps the answers in their order, and a cut that's waiting for it
   tab.click("Spend 35 mm")
   answers = tab.texts(css(".answers li"))
   tab.reload()
-  expect answers.size == 6 and tab.texts(css(".answers li")) == answers
+  expect answers.size == 7 and tab.texts(css(".answers li")) == answers
 
   tab.click("It snaps")
   expect standing(tab) == ["Cracked glass"]

@@ -34,12 +34,12 @@ pub fn standing(tab: BrowserTab) -> List<Text> { tab.texts(css(".suspects li:not
 
 pub fn gauge(tab: BrowserTab) -> List<Text> { tab.texts(css(".tail .gauge p > *")) }
 
-// Six free answers that leave dirty ends, clinging coating and cracked glass, which only a fresh
+// Seven free answers that leave dirty ends, clinging coating and cracked glass, which only a fresh
 // strip of the tail can tell apart.
 pub fn reach_the_cut(tail: Int) -> BrowserTab {
   tab = start_key(tail)
   choose(tab, ["A bubble", "Square and clean", "An even glow", "Sharp and bright"])
-  choose(tab, ["The scrap splices well", "There are no marks"])
+  choose(tab, ["The scrap splices well", "There are no marks", "No glow"])
   tab
 }
 

@@ -55,6 +55,9 @@ pub fn drawing(sign: Sign) -> Drawing {
     :melts_barely => barely_melted()
     :melts_lopsided => balled_left() + right_end()
 
+    :glows => leak() + lit_tail()
+    :no_glow => lit_tail()
+
     :strips_clean => stripped_tail()
     :strips_flecked =>
       stripped_tail() + specks([(78, 48), (96, 70), (110, 53), (134, 47), (148, 71)])
@@ -167,6 +170,19 @@ fn balled_left() -> Drawing { fiber(left_edge, 16, face: "a26 26 0 1 1 0 44") }
 fn barely_melted() -> Drawing {
   fiber(left_edge, 91, face: "q4 0 4 4v36q0 4 -4 4")
     + fiber(right_edge, 109, face: "q-4 0 -4 4v36q0 4 4 4")
+}
+
+// A fault locator, shining into a slack tail.
+fn lit_tail() -> Drawing {
+  draw(:coating, "M56 46C92 46 92 72 128 72S170 52 204 52v8C172 60 166 80 128 80S90 54 56 54z")
+    + draw(:metal, "M6 38h42v24h-42zM48 44h10v12h-10z")
+    + disc(:mark, 20, 50, 4)
+    + arrow(62, 88, 32, pen: :line)
+}
+
+fn leak() -> Drawing {
+  disc(:glow, 128, 76, 16)
+    + draw(:mark, "M128 54v-12M113 59l-8 -9M143 59l8 -9M128 98v12M113 93l-8 9M143 93l8 9")
 }
 
 fn stripped_tail() -> Drawing { draw(:glass, "M50 49H176v22H50") + coating(52) }

@@ -3,9 +3,9 @@ import json { Json }
 import ./faults { Fault }
 
 // From the cheapest to the dearest. Only the last uses up good fiber.
-pub type Cost = look | scrap | good_fiber
+pub type Cost = look | scrap | light | good_fiber
 
-claim Int(Cost.look) < Int(Cost.scrap) < Int(Cost.good_fiber)
+claim Int(Cost.look) < Int(Cost.scrap) < Int(Cost.light) < Int(Cost.good_fiber)
 
 // The looks are asked in this order, which reads the screen before the machine is switched off.
 pub table Question | cost: Cost {
@@ -21,6 +21,7 @@ pub table Question | cost: Cost {
   seating          | :scrap
   marks            | :scrap
   arc_test         | :scrap
+  locator          | :light
   restrip          | :good_fiber
   roll             | :good_fiber
   resplice         | :good_fiber
@@ -63,6 +64,8 @@ pub table Sign    | question: Question | label: Str {
   melts_far       | :arc_test          | "Balled up, far apart"
   melts_barely    | :arc_test          | "Barely melted"
   melts_lopsided  | :arc_test          | "One side only"
+  glows           | :locator           | "It glows"
+  no_glow         | :locator           | "No glow"
   strips_clean    | :restrip           | "It strips clean"
   strips_flecked  | :restrip           | "Flecks cling to it"
   snaps           | :restrip           | "It snaps"
@@ -134,6 +137,9 @@ pub fn Sign.fits(self, fault: Fault) -> Bool {
     :melts_far => fault is :worn_electrodes | :hot_arc
     :melts_barely => fault is :worn_electrodes | :cold_arc
     :melts_lopsided => fault == :worn_electrodes
+
+    :glows => fault == :cracked_glass
+    :no_glow => true  // A nick may leak no light.
 
     :strips_clean => fault is not :clinging_coating | :cracked_glass
     :strips_flecked => fault == :clinging_coating

@@ -35,8 +35,12 @@ test "any two faults are told apart by some question, whichever of their signs t
   }
 }
 
+fn left_by(sign: Sign) -> List<Fault> { Fault.all.filter(fault => sign.fits(fault)) }
+
 fn struck_by(sign: Sign) -> List<Fault> { Fault.all.filter(fault => not sign.fits(fault)) }
 
 // The owner gave these rows of the table.
 expect struck_by(:like_jackets) == [Fault.mismatch]
 expect struck_by(:unlike_jackets).is_empty()
+expect left_by(:glows) == [Fault.cracked_glass]
+expect struck_by(:no_glow).is_empty()

@@ -12,8 +12,8 @@ pub view Cover() {
       <p class="eyebrow">"A field key for fusion splicers"</p>
       <h1>"Why This Splice " <em>"Failed"</em></h1>
       <p class="lede">
-        "Don’t break it yet. This key starts with what you can see now, goes on to tests on scrap, "
-        "and asks for good fiber only when nothing free is left to learn."
+        "Don’t break it yet. This key starts with what you can see now, goes on to tests on scrap "
+        "and with light, and asks for good fiber only when nothing free is left to learn."
       </p>
     </header>
     <section class="leaf">

@@ -33,7 +33,7 @@ test "changing an answer after a cut restores its causes, and the fiber stays sp
   choose(tab, ["Spend 35 mm", "It snaps"])
   expect standing(tab) == ["Cracked glass"]
 
-  choose(tab, ["Change answer 7", "It strips clean", "Change answer 1", "A dark line"])
+  choose(tab, ["Change answer 8", "It strips clean", "Change answer 1", "A dark line"])
   expect standing(tab) == ["Dirty fiber ends", "Mismatched fibers"]
   expect gauge(tab) == ["5 retries left", "205 mm of tail, 35 mm a retry", "35 mm spent"]
 
@@ -55,7 +55,7 @@ test "a skipped test costs nothing, and comes back only after the free questions
   tab.click("Skip this test")
   expect tab.is_visible("Skipped") and standing(tab).size == 3
 
-  choose(tab, ["Change answer 1", "A dark line", "Put back test 7"])
+  choose(tab, ["Change answer 1", "A dark line", "Put back test 8"])
   expect stage(tab) == "Look now" and not tab.is_visible("Spend 35 mm")
   choose(tab, ["The same width", "Different types"])
   expect heading(tab) == "How does the tail itself strip?" and tab.is_visible("Spend 35 mm")
@@ -73,9 +73,10 @@ test "before a cut, she's pointed back to just those unanswered questions that w
   expect standing(tab) == ["Dirty fiber ends", "Clinging coating"]
 }
 
-test "someone who can't tell anything gets every look, then every scrap test, and then a cut" {
+test "someone who can't tell anything gets every look, then every free test, and then a cut" {
   tab = start_key(240)
-  for expected in List.filled(7, "Look now") + List.filled(5, "Test on scrap") {
+  free_tests = List.filled(5, "Test on scrap") + List.filled(1, "Test with light")
+  for expected in List.filled(7, "Look now") + free_tests {
     expect stage(tab) == expected
     tab.click("Can’t tell")
   }
@@ -87,9 +88,9 @@ test "reopening a test on good fiber doesn't tell her to cut again" {
   tab = reach_the_cut(240)
   tab.click("Spend 35 mm")
   expect tab.has_text(css("hgroup"), "Break the splice")
-  choose(tab, ["It snaps", "Change answer 7"])
+  choose(tab, ["It snaps", "Change answer 8"])
   expect not tab.has_text(css("hgroup"), "Break the splice")
-  expect tab.has_text(css("hgroup"), "no need to cut again") and tab.is_disabled("Change answer 7")
+  expect tab.has_text(css("hgroup"), "no need to cut again") and tab.is_disabled("Change answer 8")
 }
 
 test "a test that's paid for doesn't tell her to cut once she has measured no retry" {

@@ -29,3 +29,7 @@ li[aria-current].costly { color: var(--signal) }
 
 /* It has to be in view wherever she pressed. */
 .refusal { position: sticky; top: 0; z-index: 1; margin: 0 }
+
+@media (max-width: 36rem) {
+  li { flex: 1; flex-direction: column; gap: 0.2rem; line-height: 1.2; text-align: center }
+}

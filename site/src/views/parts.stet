@@ -17,6 +17,7 @@ pub view Stages(current: Cost) {
         match cost {
           :look => <Icon name={icons.eye}/>
           :scrap => <Icon name={icons.flask_conical}/>
+          :light => <Icon name={icons.flashlight}/>
           :good_fiber => <Icon name={icons.scissors}/>
         }
         {stage_name(cost)}

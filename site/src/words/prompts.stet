@@ -8,6 +8,7 @@ pub data Prompt { topic: Text, asks: Text, method: Text, involves: Text? = none 
 pub table stage_name(cost: Cost) -> Str {
   :look       => "Look now"
   :scrap      => "Test on scrap"
+  :light      => "Test with light"
   :good_fiber => "Break the splice"
 }
 
@@ -88,6 +89,11 @@ pub fn prompt(question: Question) -> Prompt {
       topic: "The arc test",
       asks: "How does scrap melt in an arc test?",
       method: "Load two offcuts, and run the machine’s arc test.",
+    }
+    :locator => Prompt {
+      topic: "The fault locator",
+      asks: "Does a fault locator glow along the tail?",
+      method: "Never look into the fiber. Lay the tail slack, send a visual fault locator down it, and look along its side for a red glow. Ignore a glow at the joint. If you have no locator, choose Can’t tell.",
     }
     :restrip => Prompt {
       topic: "A fresh strip",
