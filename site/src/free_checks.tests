@@ -8,7 +8,9 @@ with test_tabs
 
 const jackets = "Do the jackets name the same fiber?"
 const locator = "Does a fault locator glow along the tail?"
+const otdr = "What loss does an OTDR show?"
 const fresh_strip = "How does the tail itself strip?"
+const half_turn = "Does the core move when you roll the fiber?"
 
 const three_suspects: List<Text> = ["Cracked glass", "Off-center core", "Mismatched fibers"]
 const nothing_spent: List<Text> = ["6 retries left", "240 mm of tail, 35 mm a retry"]
@@ -27,6 +29,12 @@ fn after_the_opening(types: Str = "Different types") -> BrowserTab {
 
 fn page(tab: BrowserTab) -> Text { tab.texts(css(".step .folio")).join(" | ") }
 
+fn is_offered(tab: BrowserTab, question: Str) -> Bool {
+  heading(tab) == question
+    and tab.is_visible("Spend 35 mm")
+    and instructions_on(tab).starts_with("Don’t cut yet.")
+}
+
 test "the locator follows scrap, and says how to use it safely" {
   tab = after_the_opening()
   expect standing(tab) == three_suspects
@@ -44,6 +52,52 @@ test "a glow finds cracked glass, with no fiber spent" {
   tab = after_the_opening()
   tab.click("It glows")
   expect page(tab) == "Page 12" and gauge(tab) == nothing_spent
+}
+
+test "the OTDR follows the locator, and can end the key with no fiber spent" {
+  tab = after_the_opening()
+  tab.click("No glow")
+  expect heading(tab) == otdr and stage(tab) == "Test with light"
+  for words in ["both directions", "average", "the job’s limit", "Can’t tell"] {
+    expect instructions_on(tab).contains(words)
+  }
+
+  tab.click("Within the limit")
+  expect page(tab) == "Page 14" and gauge(tab) == nothing_spent
+
+  choose(tab, ["Change answer 7", "Over the limit"])
+  expect standing(tab) == three_suspects and is_offered(tab, fresh_strip)
+}
+
+test "the OTDR isn't asked once the splice is broken, and holds back no cut" {
+  tab = after_the_opening(types: "The same type")
+  tab.click("No glow")
+  expect is_offered(tab, fresh_strip)
+  choose(tab, ["Spend 35 mm", "It strips clean"])
+  expect page(tab) == "Page 13" and gauge(tab) == one_cut
+
+  choose(tab, ["Change answer 4", "Different types"])
+  expect standing(tab) == ["Off-center core", "Mismatched fibers"] and is_offered(tab, half_turn)
+}
+
+test "a broken splice's OTDR answer can only be changed, and the next splice is measured afresh" {
+  tab = after_the_opening()
+  choose(tab, ["Can’t tell", "Can’t tell"])
+  expect is_offered(tab, fresh_strip)
+  expect tab.texts(css(".second-looks button")) == ["The fault locator", "The OTDR"]
+  choose(tab, ["Spend 35 mm", "It strips clean"])
+  expect is_offered(tab, half_turn) and tab.count(css(".second-looks")) == 0
+
+  tab.click("Change answer 7")
+  expect instructions_on(tab).starts_with("Answer from what you saw at the time.")
+  tab.click("Within the limit")
+  expect page(tab) == "Page 14" and gauge(tab) == one_cut
+
+  choose(tab, ["I retried, and it failed", "Count it"])
+  expect gauge(tab) == ["4 retries left", "170 mm of tail, 35 mm a retry", "70 mm spent"]
+  give_the_opening(tab)
+  tab.click("No glow")
+  expect heading(tab) == otdr
 }
 
 test "a paid test says not to cut for as long as there's no retry, and refunds nothing" {

@@ -17,6 +17,7 @@ data Notebook {
   spent: Int = 0,
   notes: List<Note> = [],
   paid: List<Question> = [],
+  is_broken: Bool = false,
 }
 
 fn Notebook.suspects(self) -> List<Fault> {
@@ -28,6 +29,7 @@ fn Notebook.is_unpaid(self, question: Question) -> Bool {
 }
 
 fn Notebook.would_help(self, question: Question) -> Bool {
+  if question == :otdr and @is_broken { return false }
   suspects = @suspects()
   @notes.all(note => note.question != question)
     and Sign.all.any(
@@ -42,6 +44,7 @@ fn Notebook.allowed(self) -> List<Question> {
     helpful.filter(question => question.cost == :look),
     helpful.filter(question => question.cost == :scrap),
     helpful.filter(question => question == :locator),
+    helpful.filter(question => question == :otdr),
     helpful.filter(question => @paid.has(question)),
     helpful.filter(_ => @left >= 2 * @loss),
   ]
@@ -108,6 +111,7 @@ fn Notebook.go_on(edit self, tab: BrowserTab, edit rng: random.Rng) {
   } else {
     tab.click("Spend {@loss} mm")
     @paid.push(question)
+    @is_broken = true
     @left -= @loss
     @spent += @loss
   }

@@ -58,6 +58,9 @@ pub fn drawing(sign: Sign) -> Drawing {
     :glows => leak() + lit_tail()
     :no_glow => lit_tail()
 
+    :within_limit => otdr_trace(10)
+    :over_limit => otdr_trace(46)
+
     :strips_clean => stripped_tail()
     :strips_flecked =>
       stripped_tail() + specks([(78, 48), (96, 70), (110, 53), (134, 47), (148, 71)])
@@ -183,6 +186,14 @@ fn lit_tail() -> Drawing {
 fn leak() -> Drawing {
   disc(:glow, 128, 76, 16)
     + draw(:mark, "M128 54v-12M113 59l-8 -9M143 59l8 -9M128 98v12M113 93l-8 9M143 93l8 9")
+}
+
+// An OTDR's screen, where the trace steps down at the splice. The dashed line is the job's limit.
+fn otdr_trace(step: Int) -> Drawing {
+  draw(:glass, "M14 10H186V110H14z")
+    + draw(:guide, "M76 58L186 69")
+    + draw(:line, "M20 26L100 34m0 {step}l80 8")
+    + draw(:mark, "M100 34v{step}")
 }
 
 fn stripped_tail() -> Drawing { draw(:glass, "M50 49H176v22H50") + coating(52) }

@@ -122,19 +122,6 @@ pub fn Evidence.struck_by(self, question: Question) -> List<Fault> {
   Fault.all.filter(fault => @against(fault).first() == question)
 }
 
-// The free questions that she couldn't tell, and whose drawings would still split the suspects.
-pub fn Evidence.worth_a_second_look(self) -> List<Question> {
-  claim every question: Question {
-    result.has(question)
-      == (@answers.get(question) == some(:cant_tell)
-        and question.cost != :good_fiber
-        and @is_split_by(question))
-  }
-
-  untold = @answers.filter((_, answer) => answer == :cant_tell).keys()
-  untold.filter(question => question.cost != :good_fiber and @is_split_by(question))
-}
-
 // The faults that would be suspects, but for this question's answer.
 pub fn Evidence.struck_only_by(self, question: Question) -> List<Fault> {
   claim every fault: Fault {

@@ -58,6 +58,9 @@ pub type Inquiry {
     }
   }
 
+  // Only a test's cut breaks the splice, and only a failed retry starts a whole one.
+  claim every method except [cut, fail_again] { @is_whole() == old @is_whole() }
+
 pub Inquiry is Json
 
 pub fn Inquiry.new(tail: Tail) -> Inquiry {
@@ -66,9 +69,10 @@ pub fn Inquiry.new(tail: Tail) -> Inquiry {
   Inquiry { tail, evidence: Evidence(), cut_for: Set() }
 }
 
-// Nothing has been answered, and each test on good fiber has yet to be paid for.
+// The splice is whole, nothing has been answered, and no test on good fiber has been paid for.
 pub spec fn Inquiry.is_fresh(self) -> Bool {
-  @evidence.answers.is_empty()
+  @is_whole()
+    and @evidence.answers.is_empty()
     and every question: Question { @needs_cut(question) == (question.cost == :good_fiber) }
 }
 
@@ -76,39 +80,64 @@ pub fn Inquiry.needs_cut(self, question: Question) -> Bool {
   question.cost == :good_fiber and not @cut_for.has(question)
 }
 
-// The cheapest question that could narrow the suspects.
+// A splice counts as whole until she spends fiber on a test.
+fn Inquiry.is_whole(self) -> Bool { @cut_for.is_empty() }
+
+// An OTDR has nothing to measure once the splice is broken.
+fn Inquiry.can_still_check(self, question: Question) -> Bool { question != :otdr or @is_whole() }
+
+fn Inquiry.is_worth_asking(self, question: Question) -> Bool {
+  claim result == (@evidence.could_narrow(question) and (question != :otdr or @is_whole()))
+
+  @can_still_check(question) and @evidence.could_narrow(question)
+}
+
+// The free questions that she couldn't tell but can still check, and whose drawings would still
+// split the suspects.
+pub fn Inquiry.worth_a_second_look(self) -> List<Question> {
+  claim every question: Question {
+    result.has(question)
+      == (@evidence.answers.get(question) == some(:cant_tell)
+        and question.cost != :good_fiber
+        and (question != :otdr or @is_whole())
+        and @evidence.is_split_by(question))
+  }
+
+  untold = @evidence.answers.filter((_, answer) => answer == :cant_tell).keys()
+  untold.filter(it => it.cost != :good_fiber and @can_still_check(it) and @evidence.is_split_by(it))
+}
+
+// The cheapest question that she can still check, and that could narrow the suspects.
 pub fn Inquiry.best_question(self) -> Question? {
   claim match result {
-    some(best) => @evidence.could_narrow(best) and @is_cheapest(best)
-    none => every question: Question { not @evidence.could_narrow(question) }
+    some(best) => @is_worth_asking(best) and @is_cheapest(best)
+    none => every question: Question { not @is_worth_asking(question) }
   }
 
   Question.all
-    .filter(question => @evidence.could_narrow(question))
+    .filter(question => @is_worth_asking(question))
     .min_by(question => (Int(question.cost), @needs_cut(question), @tiebreak(question)))
 }
 
 // Tests take time or fiber, so of two that cost the same, the one that's sure to leave fewer
-// suspects goes first. The looks keep the order of their table.
+// suspects goes first. The looks and the tests with light keep the order of their table.
 fn Inquiry.tiebreak(self, question: Question) -> Int {
-  if question.cost == :look { 0 } else { @evidence.worst_case(question) }
+  if question.cost is :look | :light { 0 } else { @evidence.worst_case(question) }
 }
 
 pub spec fn Inquiry.is_cheapest(self, question: Question) -> Bool {
   every other: Question {
-    if @evidence.could_narrow(other) { Int(question.cost) <= Int(other.cost) }
+    if @is_worth_asking(other) { Int(question.cost) <= Int(other.cost) }
   }
 }
 
 pub spec fn Inquiry.has_free_question(self) -> Bool {
-  any question: Question {
-    question.cost != :good_fiber and @evidence.could_narrow(question)
-  }
+  any question: Question { question.cost != :good_fiber and @is_worth_asking(question) }
 }
 
 pub fn Inquiry.next_step(self) -> Step {
   claim if result is :ask(question) | :offer_cut(question) {
-    @evidence.could_narrow(question) and @is_cheapest(question)
+    @is_worth_asking(question) and @is_cheapest(question)
   }
 
   // A question that uses up good fiber never appears while a free one could narrow the suspects.
@@ -118,14 +147,14 @@ pub fn Inquiry.next_step(self) -> Step {
   claim if result is :ask(question) { not @needs_cut(question) }
   claim if result is :offer_cut(_) {
     every question: Question {
-      if @evidence.could_narrow(question) { @needs_cut(question) }
+      if @is_worth_asking(question) { @needs_cut(question) }
     }
   }
 
   // The key only stops early to keep the last retry for the remedy.
   claim if result is :conclude {
     every question: Question {
-      if @evidence.could_narrow(question) { @needs_cut(question) and @tail.retries() <= 1 }
+      if @is_worth_asking(question) { @needs_cut(question) and @tail.retries() <= 1 }
     }
   }
 
@@ -153,6 +182,11 @@ pub fn Inquiry.step_to_show(self, reopened: Question?) -> Step {
       and every _, answer in @evidence.answers { answer != :saw(:retry_good) }
   }
 
+  // Nor is she asked to break a splice that an OTDR might pass, until she's been asked to try one.
+  claim if result is :offer_cut(_) and @is_whole() and not @evidence.answers.has(:otdr) {
+    not @evidence.is_suspect(:dirty_lens) and not @evidence.is_suspect(:mismatch)
+  }
+
   // A question that she's asked is free or paid for, and each of its answers will be taken.
   claim if result is :ask(question) {
     (question.cost != :good_fiber or @cut_for.has(question))
@@ -178,6 +212,7 @@ pub fn Inquiry.direction(self, question: Question) -> Direction {
     (result == :cut) == (not @evidence.answers.has(question) and @tail.retries() > 0)
   }
 
+  if not @can_still_check(question) { return :recall }
   if question.cost != :good_fiber { return :check }
   if @needs_cut(question) { return :wait }
   if @evidence.answers.has(question) { return :recall }
@@ -239,6 +274,7 @@ pub fn Inquiry.cut(edit self, question: Question) {
     @tail.spent == old @tail.spent + @tail.loss_per_retry
       and @tail.left == old @tail.left - @tail.loss_per_retry
       and not @needs_cut(question)
+      and not @is_whole()
   } else {
     identical(self, old self)
   }

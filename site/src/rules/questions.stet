@@ -8,6 +8,7 @@ pub type Cost = look | scrap | light | good_fiber
 claim Int(Cost.look) < Int(Cost.scrap) < Int(Cost.light) < Int(Cost.good_fiber)
 
 // The looks are asked in this order, which reads the screen before the machine is switched off.
+// So are the tests with light.
 pub table Question | cost: Cost {
   joint            | :look
   ends             | :look
@@ -22,6 +23,7 @@ pub table Question | cost: Cost {
   marks            | :scrap
   arc_test         | :scrap
   locator          | :light
+  otdr             | :light
   restrip          | :good_fiber
   roll             | :good_fiber
   resplice         | :good_fiber
@@ -66,6 +68,8 @@ pub table Sign    | question: Question | label: Str {
   melts_lopsided  | :arc_test          | "One side only"
   glows           | :locator           | "It glows"
   no_glow         | :locator           | "No glow"
+  within_limit    | :otdr              | "Within the limit"
+  over_limit      | :otdr              | "Over the limit"
   strips_clean    | :restrip           | "It strips clean"
   strips_flecked  | :restrip           | "Flecks cling to it"
   snaps           | :restrip           | "It snaps"
@@ -140,6 +144,9 @@ pub fn Sign.fits(self, fault: Fault) -> Bool {
 
     :glows => fault == :cracked_glass
     :no_glow => true  // A nick may leak no light.
+
+    :within_limit => fault is :dirty_lens | :mismatch
+    :over_limit => true
 
     :strips_clean => fault is not :clinging_coating | :cracked_glass
     :strips_flecked => fault == :clinging_coating

@@ -3,9 +3,10 @@ import ./faults { Fault }
 expect Question.seating.signs() == [Sign.sits_level, Sign.rides_high]
 
 // The proofs about the order of cost take each question's cost on trust.
-test "the questions that need scrap, or a fresh end of the tail, are priced that way" {
+test "the questions that need scrap, light or a fresh end of the tail are priced that way" {
   expect Question.all.filter(it => it.cost == :scrap)
     == [Question.scrap_splice, :scrap_cleaves, :seating, :marks, :arc_test]
+  expect Question.all.filter(it => it.cost == :light) == [Question.locator, :otdr]
   expect Question.all.filter(it => it.cost == :good_fiber) == [Question.restrip, :roll, :resplice]
 }
 
@@ -44,3 +45,5 @@ expect struck_by(:like_jackets) == [Fault.mismatch]
 expect struck_by(:unlike_jackets).is_empty()
 expect left_by(:glows) == [Fault.cracked_glass]
 expect struck_by(:no_glow).is_empty()
+expect left_by(:within_limit) == [Fault.dirty_lens, :mismatch]
+expect struck_by(:over_limit).is_empty()

@@ -68,7 +68,7 @@ view Shortlist(inquiry: Inquiry) {
       "A test on good fiber could narrow these, but you have no retry to spare."
     </p>
   }
-  <SecondLooks evidence={inquiry.evidence}/>
+  <SecondLooks inquiry={inquiry}/>
 }
 
 view NearMisses(evidence: Evidence) {

@@ -70,7 +70,7 @@ test "answers that contradict each other end on a page that says which to check"
 test "when the careful retry comes out good, she's told to keep it" {
   tab = reach_the_cut(240)
   choose(tab, ["Change answer 1", "A dark line", "The same width", "Different types"])
-  choose(tab, ["Spend 35 mm", "It strips clean", "Spend 35 mm", "A good splice"])
+  choose(tab, ["Over the limit", "Spend 35 mm", "It strips clean", "Spend 35 mm", "A good splice"])
   expect ending(tab) == ["Page 3", "Dirty fiber ends", "4 retries left"]
   expect tab.has_text(css(".alert"), "so keep it")
   expect not tab.is_visible("I retried, and it failed")

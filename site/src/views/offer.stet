@@ -23,7 +23,7 @@ pub view Offer(inquiry: Inquiry, question: Question) {
     <ul class="outcomes">
       for sign in question.signs() { <Outcome evidence={inquiry.evidence} sign={sign}/> }
     </ul>
-    <SecondLooks evidence={inquiry.evidence}/>
+    <SecondLooks inquiry={inquiry}/>
     <div class="price stack">
       <p>
         "This takes {tail.loss_per_retry} mm for good, and leaves "

@@ -57,7 +57,7 @@ test "a skipped test costs nothing, and comes back only after the free questions
 
   choose(tab, ["Change answer 1", "A dark line", "Put back test 8"])
   expect stage(tab) == "Look now" and not tab.is_visible("Spend 35 mm")
-  choose(tab, ["The same width", "Different types"])
+  choose(tab, ["The same width", "Different types", "Over the limit"])
   expect heading(tab) == "How does the tail itself strip?" and tab.is_visible("Spend 35 mm")
   expect gauge(tab) == ["6 retries left", "240 mm of tail, 35 mm a retry"]
 }
@@ -75,7 +75,7 @@ test "before a cut, she's pointed back to just those unanswered questions that w
 
 test "someone who can't tell anything gets every look, then every free test, and then a cut" {
   tab = start_key(240)
-  free_tests = List.filled(5, "Test on scrap") + List.filled(1, "Test with light")
+  free_tests = List.filled(5, "Test on scrap") + List.filled(2, "Test with light")
   for expected in List.filled(7, "Look now") + free_tests {
     expect stage(tab) == expected
     tab.click("Can’t tell")

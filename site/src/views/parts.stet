@@ -1,6 +1,6 @@
 // Small pieces that each step of the key uses.
 import icons { Icon }
-import ../rules/evidence { Evidence }
+import ../rules/inquiry { Inquiry }
 import ../rules/questions { Cost }
 import ../session
 import ../words/prompts { prompt, stage_name }
@@ -27,8 +27,8 @@ pub view Stages(current: Cost) {
 }
 
 // The questions that she couldn't tell, where an answer would still help and would cost nothing.
-pub view SecondLooks(evidence: Evidence) {
-  questions = evidence.worth_a_second_look()
+pub view SecondLooks(inquiry: Inquiry) {
+  questions = inquiry.worth_a_second_look()
 
   if questions.is_empty() { return }
 

@@ -95,6 +95,11 @@ pub fn prompt(question: Question) -> Prompt {
       asks: "Does a fault locator glow along the tail?",
       method: "Never look into the fiber. Lay the tail slack, send a visual fault locator down it, and look along its side for a red glow. Ignore a glow at the joint. If you have no locator, choose Can’t tell.",
     }
+    :otdr => Prompt {
+      topic: "The OTDR",
+      asks: "What loss does an OTDR show?",
+      method: "Measure the splice in both directions, and compare their average with the job’s limit. If you have no OTDR, choose Can’t tell.",
+    }
     :restrip => Prompt {
       topic: "A fresh strip",
       asks: "How does the tail itself strip?",
