@@ -1,7 +1,8 @@
 // The owner's cases for the jackets, the fault locator and the OTDR, from start to finish.
 import test_tabs { BrowserTab, css, open_tab }
 import ./steps {
-  choose, dont_cut, gauge, heading, instructions_on, set_length, stage, standing, start_key,
+  choose, dont_cut, gauge, heading, instructions_on, keep_it, set_length, stage, standing,
+  start_key,
 }
 
 with test_tabs
@@ -11,6 +12,8 @@ const locator = "Does a fault locator glow along the tail?"
 const otdr = "What loss does an OTDR show?"
 const fresh_strip = "How does the tail itself strip?"
 const half_turn = "Does the core move when you roll the fiber?"
+
+const failed_retry = "I retried, and it failed"
 
 const three_suspects: List<Text> = ["Cracked glass", "Off-center core", "Mismatched fibers"]
 const nothing_spent: List<Text> = ["6 retries left", "240 mm of tail, 35 mm a retry"]
@@ -64,6 +67,7 @@ test "the OTDR follows the locator, and can end the key with no fiber spent" {
 
   tab.click("Within the limit")
   expect page(tab) == "Page 14" and gauge(tab) == nothing_spent
+  expect tab.is_visible(keep_it) and not tab.is_visible(failed_retry)
 
   choose(tab, ["Change answer 7", "Over the limit"])
   expect standing(tab) == three_suspects and is_offered(tab, fresh_strip)
@@ -91,13 +95,40 @@ test "a broken splice's OTDR answer can only be changed, and the next splice is 
   tab.click("Change answer 7")
   expect instructions_on(tab).starts_with("Answer from what you saw at the time.")
   tab.click("Within the limit")
-  expect page(tab) == "Page 14" and gauge(tab) == one_cut
+  expect page(tab) == "Page 14" and gauge(tab) == one_cut and not tab.is_visible(keep_it)
 
-  choose(tab, ["I retried, and it failed", "Count it"])
+  choose(tab, [failed_retry, "Count it"])
   expect gauge(tab) == ["4 retries left", "170 mm of tail, 35 mm a retry", "70 mm spent"]
   give_the_opening(tab)
   tab.click("No glow")
   expect heading(tab) == otdr
+}
+
+test "pages 6 and 15 say to keep a splice that's within the limit too, and advise no retry" {
+  tab = after_the_opening()
+  choose(tab, ["No glow", "Within the limit", "Change answer 5", "The scrap fails too"])
+  expect page(tab) == "Page 6" and tab.is_visible(keep_it)
+  expect tab.texts(css(".outlook")) == ["6 retries left"]
+
+  tab.click("Change answer 5")
+  while tab.is_visible(css(".choices")) { tab.click("Can’t tell") }
+  expect page(tab) == "Page 15" and tab.is_visible(keep_it)
+  expect tab.texts(css(".outlook")) == ["6 retries left"]
+}
+
+test "a reading that her other answers contradict isn't a pass, but still costs her no fiber" {
+  tab = after_the_opening()
+  choose(tab, ["No glow", "Within the limit", "Change answer 1", "A bubble"])
+  expect page(tab) == "Page 16" and gauge(tab) == nothing_spent
+  expect not tab.is_visible(keep_it) and not tab.is_visible(failed_retry)
+}
+
+test "page 15 neither lists a broken splice's OTDR nor takes it for a test that was held back" {
+  tab = after_the_opening(types: each("The same type", "Different types"))
+  while tab.is_visible(css(".choices")) { tab.click("Can’t tell") }
+  choose(tab, ["Spend 35 mm", "It strips clean", "Change answer 4", "Different types"])
+  tab.click("Skip this test")
+  expect page(tab) == "Page 15" and tab.count(css(".second-looks, .held-back")) == 0
 }
 
 test "a paid test says not to cut for as long as there's no retry, and refunds nothing" {

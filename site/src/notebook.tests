@@ -4,7 +4,7 @@ import random
 import test_tabs { BrowserTab, css, open_tab }
 import ./rules/faults { Fault }
 import ./rules/questions { Question, Sign }
-import ./steps { choose, gauge, heading, standing, start_key }
+import ./steps { choose, gauge, heading, keep_it, standing, start_key }
 import ./words/prompts { prompt }
 
 with test_tabs
@@ -26,6 +26,10 @@ fn Notebook.suspects(self) -> List<Fault> {
 
 fn Notebook.is_unpaid(self, question: Question) -> Bool {
   question.cost == :good_fiber and not @paid.has(question)
+}
+
+fn Notebook.is_sound(self) -> Bool {
+  not @is_broken and @notes.any(note => note.seen == some(:within_limit))
 }
 
 fn Notebook.would_help(self, question: Question) -> Bool {
@@ -85,6 +89,7 @@ fn Notebook.compare_with(self, tab: BrowserTab) {
     }
 
     expect tab.texts(css(".step .folio, .outlook strong")) == ["Page {page}", retries]
+    expect tab.is_visible(keep_it) == (@is_sound() and page != 16)
   }
 }
 
@@ -146,7 +151,7 @@ fn Notebook.adjust(edit self, tab: BrowserTab, edit rng: random.Rng) {
 
 fn Notebook.fail_again(edit self, tab: BrowserTab) {
   is_good = @notes.any(note => note.seen == some(:retry_good))
-  may_retry = @allowed().is_empty() and @left >= @loss and not is_good
+  may_retry = @allowed().is_empty() and @left >= @loss and not is_good and not @is_sound()
   expect tab.is_visible("I retried, and it failed") == may_retry
   if not may_retry { return }
 

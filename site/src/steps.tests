@@ -27,6 +27,8 @@ pub fn instructions_on(tab: BrowserTab) -> Text { tab.texts(css("hgroup .muted")
 pub const dont_cut =
   "If you’ve already made this cut, answer from what you saw. If not, don’t cut: choose Can’t tell."
 
+pub const keep_it = "This splice is within the limit, so keep it. This page is for the next fiber."
+
 pub fn stage(tab: BrowserTab) -> Text { tab.texts(css(".stages [aria-current]")).join(" | ") }
 
 // The suspects that aren't struck through.

@@ -46,6 +46,13 @@ pub type Inquiry {
     }
   }
 
+  // Nor does a whole one that an OTDR has shown to be within the limit.
+  claim every method {
+    if old @cut_for.is_empty() and old @evidence.answers.get(:otdr) == some(:saw(:within_limit)) {
+      @tail.spent == old @tail.spent
+    }
+  }
+
   // She never pays twice for a test on the same splice, and only a cut pays for one.
   claim every method except [fail_again] {
     every test: Question {
@@ -182,10 +189,13 @@ pub fn Inquiry.step_to_show(self, reopened: Question?) -> Step {
       and every _, answer in @evidence.answers { answer != :saw(:retry_good) }
   }
 
-  // Nor is she asked to break a splice that an OTDR might pass, until she's been asked to try one.
+  // Nor is she asked to break a splice that an OTDR might pass, until she's been asked to try one,
+  // or one that it has passed.
   claim if result is :offer_cut(_) and @is_whole() and not @evidence.answers.has(:otdr) {
     not @evidence.is_suspect(:dirty_lens) and not @evidence.is_suspect(:mismatch)
   }
+
+  claim if result is :offer_cut(_) { not @is_within_limit() }
 
   // A question that she's asked is free or paid for, and each of its answers will be taken.
   claim if result is :ask(question) {
@@ -357,7 +367,25 @@ pub fn Inquiry.can_retry(self) -> Bool {
   claim result
     == (@next_step() == :conclude
       and @tail.left >= @tail.loss_per_retry
-      and not @evidence.has_good_splice())
+      and not @evidence.has_good_splice()
+      and not @is_within_limit())
 
-  @next_step() == :conclude and @tail.retries() > 0 and not @evidence.has_good_splice()
+  if @evidence.has_good_splice() or @is_within_limit() { return false }
+  @next_step() == :conclude and @tail.retries() > 0
+}
+
+// A reading from before the splice was broken says nothing of what's in the tray now.
+fn Inquiry.is_within_limit(self) -> Bool {
+  @is_whole() and @evidence.answers.get(:otdr) == some(:saw(:within_limit))
+}
+
+// Whether to tell her to keep the splice for its reading. If her answers contradict each other, the
+// reading may be the one that's wrong.
+pub fn Inquiry.has_passed(self) -> Bool {
+  claim result
+    == (@cut_for.is_empty()
+      and @evidence.answers.get(:otdr) == some(:saw(:within_limit))
+      and any fault: Fault { @evidence.is_suspect(fault) })
+
+  @is_within_limit() and not @evidence.suspects().is_empty()
 }

@@ -11,11 +11,16 @@ import ./parts { SecondLooks }
 
 pub view Ending(inquiry: Inquiry) {
   page = page_for(inquiry.evidence)
+  is_kept = inquiry.evidence.has_good_splice() or inquiry.has_passed()
 
   <section class="leaf stack">
     if inquiry.evidence.has_good_splice() {
       <p class="alert success">
         "Your careful retry came out good, so keep it. This page is for the next fiber."
+      </p>
+    } else if inquiry.has_passed() {
+      <p class="alert success">
+        "This splice is within the limit, so keep it. This page is for the next fiber."
       </p>
     }
     <PageText page={page} is_verdict={page is :cause(_)}/>
@@ -27,7 +32,7 @@ pub view Ending(inquiry: Inquiry) {
     <footer class="outlook" class.low={inquiry.tail.retries() <= 1}>
       <div>
         <strong>{retries_left(inquiry.tail)}</strong>
-        if not inquiry.evidence.has_good_splice() { <p>{advice(inquiry.tail.retries())}</p> }
+        if not is_kept { <p>{advice(inquiry.tail.retries())}</p> }
       </div>
       if inquiry.can_retry() {
         <button class="large" on.click={report_failure(inquiry)}>"I retried, and it failed"</button>
