@@ -1,7 +1,7 @@
 // The owner's cases for the jackets, the fault locator and the OTDR, from start to finish.
 import test_tabs { BrowserTab, css, open_tab }
 import ./steps {
-  choose, dont_cut, gauge, heading, instructions_on, keep_it, set_length, stage, standing,
+  caveat, choose, dont_cut, gauge, heading, instructions_on, keep_it, set_length, stage, standing,
   start_key,
 }
 
@@ -54,7 +54,7 @@ test "the locator follows scrap, and says how to use it safely" {
 test "a glow finds cracked glass, with no fiber spent" {
   tab = after_the_opening()
   tab.click("It glows")
-  expect page(tab) == "Page 12" and gauge(tab) == nothing_spent
+  expect page(tab) == "Page 12" and gauge(tab) == nothing_spent and tab.is_visible(caveat)
 }
 
 test "the OTDR follows the locator, and can end the key with no fiber spent" {

@@ -29,6 +29,8 @@ pub const dont_cut =
 
 pub const keep_it = "This splice is within the limit, so keep it. This page is for the next fiber."
 
+pub const caveat = "No working splicer has checked this key. Your machine’s manual comes first."
+
 pub fn stage(tab: BrowserTab) -> Text { tab.texts(css(".stages [aria-current]")).join(" | ") }
 
 // The suspects that aren't struck through.

@@ -13,7 +13,7 @@
 h1 { margin: 0.75rem 0 1.25rem; font-size: clamp(2.6rem, 6.5vw, 5rem); line-height: 1 }
 h1 em { color: var(--signal) }
 h2 { margin-bottom: 1rem; font-size: 1.5rem }
-.lede { max-width: 28rem; color: var(--muted-foreground); font-size: 1.125rem }
+.lede { max-width: 28rem; margin-bottom: 1rem; color: var(--muted-foreground); font-size: 1.125rem }
 
 .specimens {
   display: grid;

@@ -4,6 +4,7 @@ import ../drawings/signs
 import ../rules/pages { all_pages }
 import ../rules/questions { Question }
 import ../session
+import ./parts { Caveat }
 import ./tail_form { TailForm }
 
 pub view Cover() {
@@ -15,6 +16,7 @@ pub view Cover() {
         "Don’t break it yet. This key starts with what you can see now, goes on to tests on scrap "
         "and with light, and asks for good fiber only when nothing free is left to learn."
       </p>
+      <Caveat/>
     </header>
     <section class="leaf">
       <h2>"How much fiber is left?"</h2>

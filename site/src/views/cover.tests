@@ -1,4 +1,5 @@
 import test_tabs { css, open_tab }
+import ../steps { caveat }
 
 with test_tabs
 
@@ -18,4 +19,8 @@ test "the key doesn't start without two lengths that make sense" {
   tab.type("Lost per retry (mm)", loss)
   tab.click("Start the key")
   expect tab.is_visible("Start the key") and tab.count(css(".gauge")) == 0
+}
+
+test "the cover says that no splicer has checked the key" {
+  expect open_tab("/").is_visible(caveat)
 }

@@ -6,7 +6,7 @@ import ../drawings/plate { Plate }
 import ../rules/pages { ManualPage }
 import ../session
 import ../words/manual
-import ./parts { StepHeading }
+import ./parts { Caveat, StepHeading }
 
 pub view PageText(page: ManualPage, is_verdict: Bool = false) {
   entry = manual.entry(page)
@@ -31,6 +31,7 @@ pub view PageText(page: ManualPage, is_verdict: Bool = false) {
         for step in entry.steps { <li>{step}</li> }
       </ol>
     </div>
+    <Caveat/>
   </article>
 }
 

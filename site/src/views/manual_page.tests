@@ -1,5 +1,5 @@
 import test_tabs { css, open_tab }
-import ../steps { heading, start_key }
+import ../steps { caveat, heading, start_key }
 
 with test_tabs
 
@@ -30,4 +30,13 @@ test "reading a page doesn't lose her place in the key" {
   expect tab.is_visible("Clean both V-grooves, and the clamps above them.")
   tab.press("escape")
   expect tab.count(css("dialog")) == 0 and heading(tab) == "How did the arc burn?"
+}
+
+test "every page says that no splicer has checked the key" {
+  tab = open_tab("/")
+  tab.click("Read the manual")
+  for number in 1..=16 {
+    expect tab.texts(css("dialog .folio, dialog .caveat")) == ["Page {number}", caveat]
+    if number < 16 { tab.click("Next page") }
+  }
 }

@@ -27,6 +27,8 @@ li[aria-current].costly { color: var(--signal) }
 .second-looks { display: grid; gap: 0.5rem; padding: 0.875rem; border-radius: var(--radius); background: var(--background) }
 .second-looks p { margin: 0 }
 
+.caveat { margin: 0; padding-inline-start: 0.75rem; border-inline-start: 3px solid var(--signal); font-size: 0.9rem }
+
 /* It has to be in view wherever she pressed. */
 .refusal { position: sticky; top: 0; z-index: 1; margin: 0 }
 

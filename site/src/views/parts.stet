@@ -49,3 +49,7 @@ pub view Refusal() {
     "Another tab changed this fiber first, so that wasn’t done. Check it, and try again."
   </p>
 }
+
+pub view Caveat() {
+  <p class="caveat">"No working splicer has checked this key. Your machine’s manual comes first."</p>
+}
