@@ -165,11 +165,28 @@ pub fn Inquiry.next_step(self) -> Step {
     }
   }
 
-  // She's never told to break a splice that came out good.
+  // She's never told to break a splice that came out good, or that an OTDR has passed.
   claim if result is :offer_cut(_) { not @evidence.has_good_splice() }
+  claim if result is :offer_cut(_) { not @is_within_limit() }
+
+  // Nor one that an OTDR might pass, until she has been asked to try it.
+  claim if result is :offer_cut(_) and @is_whole() and not @evidence.answers.has(:otdr) {
+    not @evidence.is_suspect(:dirty_lens) and not @evidence.is_suspect(:mismatch)
+  }
 
   question = @best_question() else return :conclude
   if not @needs_cut(question) { return :ask(question) }
+
+  // No cut tells apart the faults that a good reading leaves, so some other fault is a suspect too.
+  prove any fault: Fault {
+    @evidence.is_suspect(fault) and not Sign.within_limit.fits(fault)
+  }
+
+  prove Sign.within_limit.question == :otdr
+  prove if @evidence.is_suspect(:dirty_lens) or @evidence.is_suspect(:mismatch) {
+    @evidence.is_split_by(:otdr)
+  }
+
   if @tail.retries() > 1 { :offer_cut(question) } else { :conclude }
 }
 
@@ -188,14 +205,6 @@ pub fn Inquiry.step_to_show(self, reopened: Question?) -> Step {
       and @tail.left >= 2 * @tail.loss_per_retry
       and every _, answer in @evidence.answers { answer != :saw(:retry_good) }
   }
-
-  // Nor is she asked to break a splice that an OTDR might pass, until she's been asked to try one,
-  // or one that it has passed.
-  claim if result is :offer_cut(_) and @is_whole() and not @evidence.answers.has(:otdr) {
-    not @evidence.is_suspect(:dirty_lens) and not @evidence.is_suspect(:mismatch)
-  }
-
-  claim if result is :offer_cut(_) { not @is_within_limit() }
 
   // A question that she's asked is free or paid for, and each of its answers will be taken.
   claim if result is :ask(question) {

@@ -51,5 +51,7 @@ pub view Refusal() {
 }
 
 pub view Caveat() {
-  <p class="caveat">"No working splicer has checked this key. Your machine’s manual comes first."</p>
+  <p class="caveat">
+    "No working splicer has checked this key. Your machine’s manual comes first."
+  </p>
 }
