@@ -4,7 +4,7 @@ import random
 import test_tabs { BrowserTab, css, open_tab }
 import ./rules/faults { Fault }
 import ./rules/questions { Question, Sign }
-import ./steps { choose, gauge, heading, keep_it, standing, start_key }
+import ./steps { choose, dont_cut, gauge, heading, instructions_on, keep_it, standing, start_key }
 import ./words/prompts { prompt }
 
 with test_tabs
@@ -80,6 +80,11 @@ fn Notebook.compare_with(self, tab: BrowserTab) {
     rest = @left - @loss
     price = "This takes {@loss} mm for good, and leaves {rest} mm, or {@retries_in(rest)}."
     expect tab.texts(css(".price p")).join("") == if @is_unpaid(question) { price } else { "" }
+
+    orders = instructions_on(tab)
+    expect orders.starts_with("Don’t cut yet.") == @is_unpaid(question)
+    expect orders.contains("Break the splice") == (@paid.has(question) and @left >= @loss)
+    expect (orders == dont_cut) == (@paid.has(question) and @left < @loss)
   } else {
     expect @allowed().is_empty()
     page = match @suspects() {
@@ -159,6 +164,14 @@ fn Notebook.fail_again(edit self, tab: BrowserTab) {
   self = Notebook { left: @left - @loss, loss: @loss, spent: @spent + @loss }
 }
 
+// Gives the answers that leave the OTDR to be asked, and two cuts after it.
+fn Notebook.reach_the_otdr(edit self, tab: BrowserTab) {
+  for sign in [Sign.flawless, :square_ends, :like_cores, :unlike_jackets, :scrap_good, :no_glow] {
+    tab.click(sign.label)
+    @notes.push(Note { question: sign.question, seen: sign })
+  }
+}
+
 // Each takes several seconds. Raise this for a longer search.
 const sessions = 12
 
@@ -169,6 +182,9 @@ test "whatever she does, and in whichever tab, the page agrees with her notes" {
   tabs = [start_key(240), open_tab("/")]
   phone = tabs[1]
   phone.resize(390, 800)
+
+  // Without a head start, few sessions would change the OTDR's answer after a cut.
+  if each(false, true) { notebook.reach_the_otdr(phone) }
   for _ in 0..60 {
     tab = tabs[rng.below(2)]
     before = notebook.suspects()
