@@ -10,7 +10,7 @@ A question key that traces a bad fusion splice to its likely cause, and gathers 
 ## Using it
 
 1. Enter the tail that you can spare, and what a retry takes off it.
-2. Pick the drawing that matches what you see, or "Can't tell". The 14 suspects are struck through as you go. Looks come first, then tests on scrap, then tests on good fiber, each of which shows its price and can be skipped.
+2. Pick the drawing that matches what you see, or "Can't tell". The 14 suspects are struck through as you go. Looks come first, then tests on scrap, then tests with light, then tests on good fiber, each of which shows its price and can be skipped.
 3. The key ends on a numbered page of the manual, with a remedy and your retries. Page 15 is for several suspects, and page 16 for answers that contradict each other.
 
 You can change any answer, adjust either length, or press a suspect to read its page. If the remedy fails, "I retried, and it failed" counts that retry and starts the questions again. Your place is kept in the browser, even if that's killed, and after one visit the page opens with no signal. If a tab has missed what you did in another, or had asked for your yes before you did it, your change there is refused with a warning, and the tab catches up. An open form starts over if another tab changes its lengths.
@@ -30,9 +30,11 @@ The key assumes one fault at a time. Its faults, signs and remedies come from ge
   | What loss does an OTDR show? | Within the limit | Leaves only Dirty lens and Mismatched fibers |
   | | Over the limit | Strikes nothing |
 
+- **Without the instrument, she chooses "Can't tell".** For the locator, she's told to lay the tail slack, ignore a glow at the joint, and never look into the fiber. For the OTDR, she averages both directions, against the job's limit.
 - **A splice counts as whole until she spends fiber on a test.** A failed retry starts a new whole one.
-- **A whole splice that's within the limit is kept.** No failed retry can be counted, and every ending but page 16 tells her to keep it.
-- **A broken splice can't be measured.** The OTDR is then neither asked nor listed for a second look, and holds back no cut. An earlier answer to it can still be changed and still strikes suspects, but never means "keep it".
+- **A whole splice that's within the limit is kept.** No failed retry can be counted, and every ending but page 16 tells her to keep it, and that the page is for the next fiber.
+- **A broken splice can't be measured.** The OTDR is then neither asked nor listed for a second look, and holds back no cut. An earlier answer to it can still be changed and still strikes suspects, but never means "keep it". If she reopens it, she's told to answer from what she saw at the time.
+- **A fiber that an older build saved** opens with its answers, paid tests and lengths, and gets any new questions in their turn.
 - **Until she presses "Spend", the offer says "Don't cut yet",** and what the test would involve. Its stage is still named "Break the splice".
 - **With no retry left, she isn't told to cut.** A test that's paid for and unanswered then has her answer from a cut that she has already made, or else choose "Can't tell". Nothing is refunded.
 - **A length entered after "Spend" counts as measured after that cut.** That's a limit: if she measures first and cuts afterward, the page counts one retry too many until she adjusts the tail again.
@@ -51,9 +53,10 @@ The key assumes one fault at a time. Its faults, signs and remedies come from ge
 
 ### Proved
 
-These are proved of the code in site/src/rules:
+These are proved of the code in site/src/rules. A question that could narrow the suspects is one that she can still check, which leaves out only the OTDR on a broken splice.
 
 - A cut is never the step to show while an unasked free question could narrow the suspects, whatever she has reopened. To narrow is to have a drawing that would rule out some of them but not all.
+- On a whole splice, no cut is offered while Dirty lens or Mismatched fibers is a suspect, until the OTDR has been asked.
 - The next question always could narrow them, and none that could is cheaper. The key ends only when there's no such question, or when each needs a cut and there's no retry to spare.
 - A reopened question takes the next step's place just when it has been answered and needs no cut. A question that's asked is free or paid for, and each of its answers is taken.
 - "Can't tell" rules nothing out. Skipping a test or putting it back leaves the suspects as they were.
@@ -61,6 +64,9 @@ These are proved of the code in site/src/rules:
 - An answer stands until she changes it or counts a failed retry. Only a skip can be withdrawn.
 - A test's cut takes exactly one retry's length, pays for that test alone, and leaves at least one retry. The test stays paid for until she counts a failed retry.
 - While her answer says that the careful retry came out good, no cut is offered and no more fiber is counted as spent.
+- The same holds while "Within the limit" stands on a whole splice. That splice counts as passed just when some suspect is left, and no other ever does.
+- A new splice is whole. A test's cut breaks it, nothing else does, and only a failed retry starts a whole one.
+- The instructions for making a cut are chosen just when the test is paid for, it's unanswered, and she has a retry left. Their words are only tested.
 - A failed retry is counted only at the key's end, with a retry left. It takes exactly one retry's length, and leaves nothing answered or paid for.
 - Only a cut, a failed retry and an adjustment change a fiber's tail, and what's spent never goes down. An adjustment sets the two lengths and nothing else.
 - The count of retries is as many as fit in the tail, and no more.
@@ -76,7 +82,7 @@ The claims in app.stet cover every handler, as far as Stet's experimental model 
 
 ### Where the proofs stop
 
-- No claim says what a view draws, or that a button passes on the right question or lengths. That includes `NextStep` drawing the step that the rules chose.
+- No claim says what a view draws, or that a button passes on the right question or lengths. That includes `NextStep` drawing the step that the rules chose, and the ending saying to keep a splice that has passed.
 - The claims in app.stet say who may call what. That each of the session's changes does no more than call its rule is only tested. So is that a yes applies to the fiber that she was asked about.
 - The claims on `Inquiry` about what may change bind its methods. They don't bind a plain function in its file, or code that replaces the whole value.
 - The proofs take on trust the tables of what each question costs and which faults fit which signs.
@@ -90,8 +96,11 @@ The claims in app.stet cover every handler, as far as Stet's experimental model 
 ### Only tested
 
 - Those two tables. Given enough tail, every truthful way through the key finds its fault, and a fault in the machine costs no good fiber. That shows that they're consistent, and not that they're true of real splices.
-- That the page follows the rules. notebook.tests makes 12 sessions of 60 random moves in two tabs, and after each move compares the step, the price, the suspects, the answers and the tail with a plain model. One tab is a phone, which has to show each suspect that a move strikes out.
-- That an out-of-date tab changes nothing, and says so. out_of_date.tests tries each dialog against a new tail, loss, answer and retry from another tab.
+- That the page follows the rules. notebook.tests makes 24 sessions of 60 random moves in two tabs, half of them starting at the OTDR. After each move it compares the step, whether she's told to cut or to keep the splice, the price, the suspects, the answers and the tail with a plain model. One tab is a phone, which has to show each suspect that a move strikes out.
+- That each test on good fiber says "Don't cut yet" before "Spend", and "don't cut" with no retry left.
+- That the jackets follow the cores, and the OTDR the locator. free_checks.tests has the owner's cases.
+- That every answer which an older build saved is read as it was. Stet couldn't prove that once questions were added, so saved/ has it vouched for.
+ changes nothing, and says so. out_of_date.tests tries each dialog against a new tail, loss, answer and retry from another tab.
 - All else that the page shows and does: its figures, page numbers and drawings, the order of the answers and what each struck out, double clicks, half-filled forms, reloads, full storage, a fiber that an older build saved, the fit on a phone, and that Tab keeps the focus in view.
 - Opening with no signal, and keeping a cut when the browser is killed five seconds later. test/real_browser.py tries both on the built site in Chromium, and needs Python 3. No other browser has been tried.
 
