@@ -13,13 +13,13 @@ A question key that traces a bad fusion splice to its likely cause, and gathers 
 2. Pick the drawing that matches what you see, or "Can't tell". The 14 suspects are struck through as you go. Looks come first, then tests on scrap, then tests with light, then tests on good fiber, each of which shows its price and can be skipped.
 3. The key ends on a numbered page of the manual, with a remedy and your retries. Page 15 is for several suspects, and page 16 for answers that contradict each other.
 
-You can change any answer, adjust either length, or press a suspect to read its page. If the remedy fails, "I retried, and it failed" counts that retry and starts the questions again. Your place is kept in the browser, even if that's killed, and after one visit the page opens with no signal. If a tab has missed what you did in another, or had asked for your yes before you did it, your change there is refused with a warning, and the tab catches up. An open form starts over if another tab changes its lengths.
+You can change any answer, adjust either length, or press a suspect to read its page. If the remedy fails, "I retried, and it failed" counts that retry and starts the questions again. If it works, "I retried, and it worked" finishes the fiber. Your place is kept in the browser, even if that's killed, and after one visit the page opens with no signal. If a tab has missed what you did in another, or had asked for your yes before you did it, your change there is refused with a warning, and the tab catches up. An open form starts over if another tab changes its lengths.
 
 The key assumes one fault at a time. Its faults, signs and remedies come from general splicing practice, and no working splicer has reviewed them, so your machine's own manual comes first.
 
 ## What the owner has decided
 
-- **The manual's free checks come before any cut.** The jackets are a look, straight after the cores. A fault locator and then an OTDR make the stage "Test with light", which follows scrap. Like the other questions, each is asked only when it could narrow the suspects.
+- **The manual's free checks come before any cut.** The jackets are a look, straight after the cores. A fault locator and then an OTDR make the stage "Test with light", which follows scrap. Like the other questions, the jackets and the locator are asked when they could narrow the suspects.
 
   | Question | Answer | What it does |
   |-|-|-|
@@ -30,6 +30,7 @@ The key assumes one fault at a time. Its faults, signs and remedies come from ge
   | What loss does an OTDR show? | Within the limit | Leaves only Dirty lens and Mismatched fibers |
   | | Over the limit | Strikes nothing |
 
+- **The OTDR is asked even where it can't narrow the suspects.** On a whole splice, while Dirty lens or Mismatched fibers stands, it's the last free question.
 - **Without the instrument, she chooses "Can't tell".** For the locator, she's told to lay the tail slack, ignore a glow at the joint, and never look into the fiber. For the OTDR, she averages both directions, against the job's limit.
 - **A splice counts as whole until she spends fiber on a test.** A failed retry starts a new whole one.
 - **A whole splice that's within the limit is kept.** No failed retry can be counted, and every ending but page 16 tells her to keep it, and that the page is for the next fiber.
@@ -40,6 +41,17 @@ The key assumes one fault at a time. Its faults, signs and remedies come from ge
 - **A length entered after "Spend" counts as measured after that cut.** That's a limit: if she measures first and cuts afterward, the page counts one retry too many until she adjusts the tail again.
 - **The key says that no working splicer has checked it,** on the cover and on every manual page.
 - **One of two saves within a few milliseconds can be lost,** and neither tab is warned. That limit stays, since one person can't press that fast.
+
+### What has been tried on this fiber
+
+- **"This fiber so far" has a line for each cut,** oldest first, with the length that it took at the time. A test's line names the test. A retry's gives the ending's page and title, page 15's suspects, and "failed" or "worked". The lengths add up to the fiber spent, and no line changes or goes until "New fiber" forgets it all.
+- **A fiber that was saved before there was a record** opens with nothing tried, and anything spent as one line, "Earlier cuts".
+- **Wherever she can count a failed retry, she can count one that worked.** After a yes, that takes one retry's length and finishes the fiber. The page says "Spliced", with the record and the tail that's left, and no answer or length can be changed.
+- **A failed retry marks each suspect that was standing as "Tried",** for the rest of this fiber, so page 16 marks none. The mark rules nothing out. Only her answers on this splice strike a suspect.
+- **A repeat** is when some suspect stands, all that stand are tried, and she isn't being told to keep the splice.
+- **A repeat gets double-checks,** once no free question could narrow the suspects. They're the unanswered free questions with a drawing that would strike every suspect, except the OTDR: looks, then scrap, then the locator. They come before any test on good fiber or any ending. Each is headed "Double-check", and says why it's asked. Their answers are like any others, and they stop as soon as it's no longer a repeat.
+- **A repeat's ending says that this has already failed,** above the remedy, and lists the "If answer N is wrong" leads. She can still count a retry.
+- **A fiber pays for one half turn.** If its answer is a drawing when a failed retry is counted, it stays paid for. It's then asked in its turn, ahead of any cut and with no offer. It shows her last result, tells her not to cut, and leaves the new splice whole. The other tests are charged afresh.
 
 ## How the brief was read
 
@@ -100,7 +112,7 @@ The claims in app.stet cover every handler, as far as Stet's experimental model 
 - That each test on good fiber says "Don't cut yet" before "Spend", and "don't cut" with no retry left.
 - That the jackets follow the cores, and the OTDR the locator. free_checks.tests has the owner's cases.
 - That every answer which an older build saved is read as it was. Stet couldn't prove that once questions were added, so saved/ has it vouched for.
- changes nothing, and says so. out_of_date.tests tries each dialog against a new tail, loss, answer and retry from another tab.
+- That an out-of-date tab changes nothing, and says so. out_of_date.tests tries each dialog against a new tail, loss, answer and retry from another tab.
 - All else that the page shows and does: its figures, page numbers and drawings, the order of the answers and what each struck out, double clicks, half-filled forms, reloads, full storage, a fiber that an older build saved, the fit on a phone, and that Tab keeps the focus in view.
 - Opening with no signal, and keeping a cut when the browser is killed five seconds later. test/real_browser.py tries both on the built site in Chromium, and needs Python 3. No other browser has been tried.
 
