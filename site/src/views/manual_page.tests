@@ -40,3 +40,10 @@ test "every page says that no splicer has checked the key" {
     if number < 16 { tab.click("Next page") }
   }
 }
+
+test "page 12's step with the locator says never to look into the fiber" {
+  tab = start_key(240)
+  tab.click(css(".suspects .name", text: "Cracked glass"))
+  expect tab.texts(css("dialog .cure li")).first()
+    == "Never look into the fiber. Send a visual fault locator down it, and look along its side for a red glow."
+}

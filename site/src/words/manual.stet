@@ -146,7 +146,7 @@ fn fault_entry(fault: Fault) -> Entry {
       why: "A kink, or a nick from opening the tube, has cracked this stretch of the tail. It breaks where it likes, and not where it’s scored.",
       remedy: "Find where the damage ends, and cut back past it once.",
       steps: [
-        "Send a visual fault locator down the fiber, and look along its side for a red glow.",
+        "Never look into the fiber. Send a visual fault locator down it, and look along its side for a red glow.",
         "Measure to the farthest glow or kink first. It may cost more than one retry.",
         "Cut beyond it, and strip with the tool held square.",
       ],
