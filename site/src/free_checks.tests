@@ -73,6 +73,21 @@ test "the OTDR follows the locator, and can end the key with no fiber spent" {
   expect standing(tab) == three_suspects and is_offered(tab, fresh_strip)
 }
 
+test "the OTDR is the last free question when only a dirty lens or a mismatch stands" {
+  (signs, ending) =
+    each((["Square and clean", "One is wider"], "Page 14"), (["Specks on the glass"], "Page 6"))
+  tab = start_key(240)
+  tab.click("No flaw, but high loss")
+  choose(tab, signs)
+  expect standing(tab).size == 1 and heading(tab) == otdr
+
+  reading = each("Within the limit", "Over the limit", "Can’t tell")
+  tab.click(reading)
+  expect page(tab) == ending and gauge(tab) == nothing_spent
+  expect tab.is_visible(keep_it) == (reading == "Within the limit")
+  expect tab.is_visible(failed_retry) == (reading != "Within the limit")
+}
+
 test "the OTDR isn't asked once the splice is broken, and holds back no cut" {
   tab = after_the_opening(types: "The same type")
   tab.click("No glow")

@@ -32,13 +32,21 @@ fn Notebook.is_sound(self) -> Bool {
   not @is_broken and @notes.any(note => note.seen == some(:within_limit))
 }
 
+fn Notebook.is_open(self, question: Question) -> Bool {
+  @notes.all(note => note.question != question)
+}
+
 fn Notebook.would_help(self, question: Question) -> Bool {
   if question == :otdr and @is_broken { return false }
   suspects = @suspects()
-  @notes.all(note => note.question != question)
+  @is_open(question)
     and Sign.all.any(
       sign => sign.question == question and 0 < suspects.count(it => sign.fits(it)) < suspects.size
     )
+}
+
+fn Notebook.should_measure(self) -> Bool {
+  not @is_broken and @is_open(:otdr) and @suspects().any(fault => fault is :dirty_lens | :mismatch)
 }
 
 // The questions that may come next. If there are none, the key has to end.
@@ -48,7 +56,7 @@ fn Notebook.allowed(self) -> List<Question> {
     helpful.filter(question => question.cost == :look),
     helpful.filter(question => question.cost == :scrap),
     helpful.filter(question => question == :locator),
-    helpful.filter(question => question == :otdr),
+    Question.all.filter(question => question == :otdr and @should_measure()),
     helpful.filter(question => @paid.has(question)),
     helpful.filter(_ => @left >= 2 * @loss),
   ]

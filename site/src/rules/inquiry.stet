@@ -93,10 +93,24 @@ fn Inquiry.is_whole(self) -> Bool { @cut_for.is_empty() }
 // An OTDR has nothing to measure once the splice is broken.
 fn Inquiry.can_still_check(self, question: Question) -> Bool { question != :otdr or @is_whole() }
 
-fn Inquiry.is_worth_asking(self, question: Question) -> Bool {
+fn Inquiry.could_narrow(self, question: Question) -> Bool {
   claim result == (@evidence.could_narrow(question) and (question != :otdr or @is_whole()))
 
   @can_still_check(question) and @evidence.could_narrow(question)
+}
+
+// The OTDR is worth asking even where it can't narrow the suspects, if it might pass the splice.
+fn Inquiry.is_worth_asking(self, question: Question) -> Bool {
+  claim if @could_narrow(question) { result }
+  claim if question != :otdr { result == @could_narrow(question) }
+
+  @could_narrow(question) or (question == :otdr and @might_pass())
+}
+
+fn Inquiry.might_pass(self) -> Bool {
+  @is_whole()
+    and not @evidence.answers.has(:otdr)
+    and (@evidence.is_suspect(:dirty_lens) or @evidence.is_suspect(:mismatch))
 }
 
 // The free questions that she couldn't tell but can still check, and whose drawings would still
@@ -114,7 +128,7 @@ pub fn Inquiry.worth_a_second_look(self) -> List<Question> {
   untold.filter(it => it.cost != :good_fiber and @can_still_check(it) and @evidence.is_split_by(it))
 }
 
-// The cheapest question that she can still check, and that could narrow the suspects.
+// The cheapest question that's worth asking.
 pub fn Inquiry.best_question(self) -> Question? {
   claim match result {
     some(best) => @is_worth_asking(best) and @is_cheapest(best)
@@ -139,7 +153,7 @@ pub spec fn Inquiry.is_cheapest(self, question: Question) -> Bool {
 }
 
 pub spec fn Inquiry.has_free_question(self) -> Bool {
-  any question: Question { question.cost != :good_fiber and @is_worth_asking(question) }
+  any question: Question { question.cost != :good_fiber and @could_narrow(question) }
 }
 
 pub fn Inquiry.next_step(self) -> Step {
@@ -169,8 +183,10 @@ pub fn Inquiry.next_step(self) -> Step {
   claim if result is :offer_cut(_) { not @evidence.has_good_splice() }
   claim if result is :offer_cut(_) { not @is_within_limit() }
 
-  // Nor one that an OTDR might pass, until she has been asked to try it.
-  claim if result is :offer_cut(_) and @is_whole() and not @evidence.answers.has(:otdr) {
+  // If an OTDR might pass it, the key neither offers a cut nor ends until she's been asked to try.
+  claim if result is :offer_cut(_) | :conclude
+      and @is_whole()
+      and not @evidence.answers.has(:otdr) {
     not @evidence.is_suspect(:dirty_lens) and not @evidence.is_suspect(:mismatch)
   }
 
@@ -183,9 +199,6 @@ pub fn Inquiry.next_step(self) -> Step {
   }
 
   prove Sign.within_limit.question == :otdr
-  prove if @evidence.is_suspect(:dirty_lens) or @evidence.is_suspect(:mismatch) {
-    @evidence.is_split_by(:otdr)
-  }
 
   if @tail.retries() > 1 { :offer_cut(question) } else { :conclude }
 }
