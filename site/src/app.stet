@@ -25,7 +25,7 @@ claim never uses session.change except [
 ]
 
 // Only five of them change the tail. Any other method of an Inquiry is proved to leave it alone.
-claim never uses Inquiry.new except [session.begin, Inquiry.fail_again]
+claim never uses Inquiry.new except [session.begin]
 claim never uses Inquiry.cut except [session.cut]
 claim never uses Inquiry.remeasure except [session.remeasure]
 claim never uses Inquiry.fail_again except [session.fail_again]

@@ -1,8 +1,8 @@
 // The owner's cases for the jackets, the fault locator and the OTDR, from start to finish.
 import test_tabs { BrowserTab, css, open_tab }
 import ./steps {
-  caveat, choose, dont_cut, gauge, heading, instructions_on, keep_it, set_length, stage, standing,
-  start_key,
+  caveat, choose, dont_cut, gauge, heading, instructions_on, keep_it, page, set_length, stage,
+  standing, start_key,
 }
 
 with test_tabs
@@ -29,8 +29,6 @@ fn after_the_opening(types: Str = "Different types") -> BrowserTab {
   give_the_opening(tab, types: types)
   tab
 }
-
-fn page(tab: BrowserTab) -> Text { tab.texts(css(".step .folio")).join(" | ") }
 
 fn is_offered(tab: BrowserTab, question: Str) -> Bool {
   heading(tab) == question

@@ -113,6 +113,8 @@ test "saved text isn't believed with an unpaid result, a misplaced answer or a b
     (`"bubble"`, `"snaps"`),
     (`"loss_per_retry":35`, `"loss_per_retry":0`),
     (`"spent":35`, `"spent":-35`),
+    (`"length":35`, `"length":36`),
+    (`"length":35`, `"length":0`),
   )
   tab = reach_the_cut(240)
   choose(tab, ["Spend 35 mm", "It snaps"])

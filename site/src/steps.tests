@@ -14,6 +14,10 @@ pub fn choose(tab: BrowserTab, labels: [Str]) {
   for label in labels { tab.click(label) }
 }
 
+pub const the_bulge = ["A bulge", "An even glow", "Sharp and bright", "Evenly rounded"]
+
+pub fn count_a_failure(tab: BrowserTab) { choose(tab, ["I retried, and it failed", "Count it"]) }
+
 pub fn set_length(tab: BrowserTab, field: Str, length: Int) {
   tab.click("Adjust")
   tab.type(field, "{length}")
@@ -21,6 +25,8 @@ pub fn set_length(tab: BrowserTab, field: Str, length: Int) {
 }
 
 pub fn heading(tab: BrowserTab) -> Text { tab.texts(css(".step h2")).join(" | ") }
+
+pub fn page(tab: BrowserTab) -> Text { tab.texts(css(".step .folio")).join(" | ") }
 
 pub fn instructions_on(tab: BrowserTab) -> Text { tab.texts(css("hgroup .muted")).join(" | ") }
 
@@ -37,6 +43,13 @@ pub fn stage(tab: BrowserTab) -> Text { tab.texts(css(".stages [aria-current]"))
 pub fn standing(tab: BrowserTab) -> List<Text> { tab.texts(css(".suspects li:not(.struck) .name")) }
 
 pub fn gauge(tab: BrowserTab) -> List<Text> { tab.texts(css(".tail .gauge p > *")) }
+
+pub fn record_on(tab: BrowserTab) -> List<Text> {
+  List.filled_by(
+    tab.count(css(".record li")),
+    i => tab.texts(css(".record li:nth-child({i + 1}) > *")).join(" | "),
+  )
+}
 
 // Seven free answers that leave dirty ends, clinging coating and cracked glass, which only a fresh
 // strip of the tail can tell apart.

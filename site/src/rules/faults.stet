@@ -1,4 +1,5 @@
 // The causes that the key can tell apart, in the order of the manual's pages.
+import json { Json }
 
 pub table Chapter | title: Str {
   preparation     | "Preparation"
@@ -22,3 +23,5 @@ pub table Fault    | chapter: Chapter | title: Str {
   off_center_core  | :fiber           | "Off-center core"
   mismatch         | :fiber           | "Mismatched fibers"
 }
+
+pub Fault is Json

@@ -3,6 +3,7 @@ import json { Json }
 import ./evidence { Answer, Evidence }
 import ./faults { Fault }
 import ./questions { Question, Sign }
+import ./record { Cut, Purpose }
 import ./tail { Length, Loss, Tail }
 
 // A question that uses good fiber is first offered, and only asked once she has made the cut.
@@ -16,7 +17,15 @@ pub type Inquiry {
   pub readonly tail: Tail,
   pub readonly evidence: Evidence,
   cut_for: Set<Question>,
+  cuts: List<Cut> = [],
 }
+  // The rest of what's spent was cut under an older build, which kept no record.
+  claim @cuts.sum(cut => cut.length) <= @tail.spent
+
+  // No line of the record changes or goes.
+  claim every method { @record().starts_with(old @record()) }
+  claim every method except [cut, fail_again] { @record() == old @record() }
+
   // No result of a test on good fiber is recorded without its cut.
   claim every question, answer in @evidence.answers {
     answer == :cant_tell or question.cost != :good_fiber or @cut_for.has(question)
@@ -72,6 +81,7 @@ pub Inquiry is Json
 
 pub fn Inquiry.new(tail: Tail) -> Inquiry {
   claim result.tail == tail and result.is_fresh()
+  claim if tail.spent == 0 { result.record().is_empty() }
 
   Inquiry { tail, evidence: Evidence(), cut_for: Set() }
 }
@@ -81,6 +91,19 @@ pub spec fn Inquiry.is_fresh(self) -> Bool {
   @is_whole()
     and @evidence.answers.is_empty()
     and every question: Question { @needs_cut(question) == (question.cost == :good_fiber) }
+}
+
+// Every cut that this fiber has had, from the oldest.
+pub fn Inquiry.record(self) -> List<Cut> {
+  claim result.sum(cut => cut.length) == @tail.spent
+
+  unrecorded = @tail.spent - @cuts.sum(cut => cut.length)
+  if unrecorded == 0 { @cuts } else { [Cut { purpose: :earlier, length: unrecorded }] + @cuts }
+}
+
+// Whether the record has gained just one line, of one retry's length.
+pub spec fn Inquiry.has_recorded(self, purpose: Purpose, before: Inquiry) -> Bool {
+  @record() == before.record() + [Cut { purpose, length: before.tail.loss_per_retry }]
 }
 
 pub fn Inquiry.needs_cut(self, question: Question) -> Bool {
@@ -307,6 +330,7 @@ pub fn Inquiry.cut(edit self, question: Question) {
       and @tail.left == old @tail.left - @tail.loss_per_retry
       and not @needs_cut(question)
       and not @is_whole()
+      and @has_recorded(:test(question), old self)
   } else {
     identical(self, old self)
   }
@@ -324,8 +348,13 @@ pub fn Inquiry.cut(edit self, question: Question) {
   }
 
   if @next_step() != :offer_cut(question) { return }
-  @tail.cut()
+  spend(edit @tail, edit @cuts, :test(question))
   @cut_for.add(question)
+}
+
+fn spend(edit tail: Tail, edit cuts: List<Cut>, take purpose: Purpose) {
+  tail.cut()
+  cuts.push(Cut { purpose, length: tail.loss_per_retry })
 }
 
 // Turns down the test that's on offer, which counts as not being able to tell.
@@ -376,13 +405,15 @@ pub fn Inquiry.fail_again(edit self) {
     @tail.spent == old @tail.spent + @tail.loss_per_retry
       and @tail.left == old @tail.left - @tail.loss_per_retry
       and @is_fresh()
+      and @has_recorded(:retry(old @evidence.suspects(), :failed), old self)
   } else {
     identical(self, old self)
   }
 
   if not @can_retry() { return }
-  @tail.cut()
-  self = Inquiry(@tail)
+  spend(edit @tail, edit @cuts, :retry(@evidence.suspects(), :failed))
+  @evidence = Evidence()
+  @cut_for = Set()
 }
 
 pub fn Inquiry.can_retry(self) -> Bool {

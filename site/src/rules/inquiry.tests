@@ -151,8 +151,8 @@ test "every answer that the first build could save is read as it was" {
     paid = if names[0] is "restrip" | "roll" | "resplice" { question } else { "" }
     for sign in names[1..] {
       answers = "[[{question},\{\"saw\":\"{sign}\"}]]"
-      text = "{tail},\"evidence\":\{\"answers\":{answers}},\"cut_for\":[{paid}]}"
-      expect json.encode(json.decode<Inquiry>(text)) == text
+      fields = "{tail},\"evidence\":\{\"answers\":{answers}},\"cut_for\":[{paid}]"
+      expect json.encode(json.decode<Inquiry>(fields + "}")) == fields + `,"cuts":[]}`
     }
   }
 }

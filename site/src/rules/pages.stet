@@ -30,7 +30,11 @@ pub fn page_for(evidence: Evidence) -> ManualPage {
     }
   }
 
-  match evidence.suspects() {
+  page_naming(evidence.suspects())
+}
+
+pub fn page_naming(suspects: [Fault]) -> ManualPage {
+  match suspects {
     [] => :nothing_fits
     [fault] => :cause(fault)
     else => :several_fit

@@ -8,6 +8,7 @@ import ./asking { Asking }
 import ./ending { Ending }
 import ./gauge { Gauge }
 import ./offer { Offer }
+import ./so_far { SoFar }
 import ./suspects { Recap, Suspects }
 import ./tail_form { TailForm }
 
@@ -24,7 +25,10 @@ pub view Bench(inquiry: Inquiry) {
         <NextStep inquiry={inquiry}/>
       </div>
       <div class="beside"><Suspects evidence={inquiry.evidence}/></div>
-      <Answers inquiry={inquiry}/>
+      <div class="below">
+        <SoFar cuts={inquiry.record()}/>
+        <Answers inquiry={inquiry}/>
+      </div>
     </main>
   </div>
 }
@@ -32,7 +36,7 @@ pub view Bench(inquiry: Inquiry) {
 action ask_to_put_away(inquiry: Inquiry) {
   skip if running
 
-  detail = "This fiber’s answers and its tail will be forgotten."
+  detail = "This fiber’s answers, its record and its tail will be forgotten."
   if await dialog.confirm("Start on a new fiber?", detail: detail, accept: "Start over") {
     session.put_away(inquiry)
   }
