@@ -42,6 +42,8 @@ pub fn stage(tab: BrowserTab) -> Text { tab.texts(css(".stages [aria-current]"))
 // The suspects that aren't struck through.
 pub fn standing(tab: BrowserTab) -> List<Text> { tab.texts(css(".suspects li:not(.struck) .name")) }
 
+pub fn tried(tab: BrowserTab) -> List<Text> { tab.texts(css(".suspects li:has(.tried) .name")) }
+
 pub fn gauge(tab: BrowserTab) -> List<Text> { tab.texts(css(".tail .gauge p > *")) }
 
 pub fn record_on(tab: BrowserTab) -> List<Text> {

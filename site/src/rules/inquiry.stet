@@ -26,6 +26,18 @@ pub type Inquiry {
   claim every method { @record().starts_with(old @record()) }
   claim every method except [cut, fail_again] { @record() == old @record() }
 
+  // Only a failed retry marks a cause as tried.
+  claim every method except [fail_again] {
+    every fault: Fault { @is_tried(fault) == old @is_tried(fault) }
+  }
+
+  // Only an answer strikes a suspect.
+  claim every method except [answer] {
+    every fault: Fault {
+      if old @evidence.is_suspect(fault) { @evidence.is_suspect(fault) }
+    }
+  }
+
   // No result of a test on good fiber is recorded without its cut.
   claim every question, answer in @evidence.answers {
     answer == :cant_tell or question.cost != :good_fiber or @cut_for.has(question)
@@ -82,6 +94,7 @@ pub Inquiry is Json
 pub fn Inquiry.new(tail: Tail) -> Inquiry {
   claim result.tail == tail and result.is_fresh()
   claim if tail.spent == 0 { result.record().is_empty() }
+  claim every fault: Fault { not result.is_tried(fault) }
 
   Inquiry { tail, evidence: Evidence(), cut_for: Set() }
 }
@@ -104,6 +117,11 @@ pub fn Inquiry.record(self) -> List<Cut> {
 // Whether the record has gained just one line, of one retry's length.
 pub spec fn Inquiry.has_recorded(self, purpose: Purpose, before: Inquiry) -> Bool {
   @record() == before.record() + [Cut { purpose, length: before.tail.loss_per_retry }]
+}
+
+// Whether the fault was a suspect when some retry failed.
+pub fn Inquiry.is_tried(self, fault: Fault) -> Bool {
+  @cuts.any(cut => cut.purpose is :retry(suspects, :failed) and suspects.has(fault))
 }
 
 pub fn Inquiry.needs_cut(self, question: Question) -> Bool {
@@ -408,6 +426,14 @@ pub fn Inquiry.fail_again(edit self) {
       and @has_recorded(:retry(old @evidence.suspects(), :failed), old self)
   } else {
     identical(self, old self)
+  }
+
+  // It marks just the suspects that were standing, and no mark strikes one.
+  claim if old @can_retry() {
+    every fault: Fault {
+      @is_tried(fault) == (old @is_tried(fault) or old @evidence.is_suspect(fault))
+        and @evidence.is_suspect(fault)
+    }
   }
 
   if not @can_retry() { return }

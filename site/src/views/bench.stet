@@ -24,7 +24,7 @@ pub view Bench(inquiry: Inquiry) {
         <Recap evidence={inquiry.evidence}/>
         <NextStep inquiry={inquiry}/>
       </div>
-      <div class="beside"><Suspects evidence={inquiry.evidence}/></div>
+      <div class="beside"><Suspects inquiry={inquiry}/></div>
       <div class="below">
         <SoFar cuts={inquiry.record()}/>
         <Answers inquiry={inquiry}/>

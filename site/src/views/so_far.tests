@@ -1,6 +1,7 @@
 import test_tabs { css, open_tab }
 import ../steps {
   choose, count_a_failure, gauge, page, reach_the_cut, record_on, set_length, start_key, the_bulge,
+  tried,
 }
 
 with test_tabs
@@ -57,7 +58,7 @@ test "what an older build spent opens as one line, which stays first" {
   tab.reload()
   expect tab.texts(css(".answers strong")) == ["A bulge"]
   expect gauge(tab) == ["3 retries left", "105 mm of tail, 35 mm a retry", "35 mm spent"]
-  expect record_on(tab) == ["Earlier cuts | 35 mm"]
+  expect record_on(tab) == ["Earlier cuts | 35 mm"] and tried(tab).is_empty()
 
   choose(tab, the_bulge[1..])
   expect page(tab) == "Page 10"

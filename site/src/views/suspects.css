@@ -4,15 +4,17 @@ li { margin: 0; font: 600 1.1rem var(--font-heading) }
 
 button {
   display: flex;
+  flex-wrap: wrap;
   align-items: baseline;
   justify-content: start;
-  gap: 0.3rem;
+  gap: 0 0.3rem;
   width: 100%;
   padding-block: 0.3rem;
   font: inherit;
 }
 
 button:hover .page-number { color: var(--signal) }
+.tried { font-family: var(--font-sans) }
 .leader { flex: 1; border-bottom: 1px dotted var(--input) }
 .page-number { color: var(--muted-foreground); font-size: 0.85em; font-weight: 400; white-space: nowrap }
 
