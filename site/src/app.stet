@@ -22,19 +22,22 @@ claim never uses session.change except [
   session.cut,
   session.remeasure,
   session.fail_again,
+  session.finish,
 ]
 
-// Only five of them change the tail. Any other method of an Inquiry is proved to leave it alone.
+// Only six of them change the tail. Any other method of an Inquiry is proved to leave it alone.
 claim never uses Inquiry.new except [session.begin]
 claim never uses Inquiry.cut except [session.cut]
 claim never uses Inquiry.remeasure except [session.remeasure]
 claim never uses Inquiry.fail_again except [session.fail_again]
+claim never uses Inquiry.finish except [session.finish]
 
 // Each of those is reached only from its own part of the screen, or after she has agreed to it.
 claim never uses session.begin except [Cover]
 claim never uses session.cut except [Offer]
 claim never uses session.remeasure except [bench.TailBar]
 claim before session.fail_again(_) { dialog.confirm returned true }
+claim before session.finish(_) { dialog.confirm returned true }
 claim before session.put_away(_) { dialog.confirm returned true }
 
 view Page() {

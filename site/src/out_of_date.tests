@@ -1,6 +1,9 @@
 // She decides on a change from what one tab shows, and another tab changes the fiber first.
 import test_tabs { BrowserTab, open_tab }
-import ./steps { choose, gauge, reach_the_cut, set_length, start_key }
+import ./steps {
+  choose, count_a_failure, gauge, heading, reach_the_cut, record_on, set_length, start_key,
+  the_bulge,
+}
 
 with test_tabs
 
@@ -48,8 +51,12 @@ type Change = tail | loss | answer | retry
 
 test "no dialog changes a fiber that's no longer as it was when the dialog opened" {
   set_time_limit(120s)
-  (opening, closing) =
-    each(("New fiber", "Start over"), ("I retried, and it failed", "Count it"), ("Adjust", "Save"))
+  (opening, closing) = each(
+    ("New fiber", "Start over"),
+    ("I retried, and it failed", "Count it"),
+    ("I retried, and it worked", "Count it"),
+    ("Adjust", "Save"),
+  )
   change = each(Change.tail, Change.loss, Change.answer, Change.retry)
   is_heard = each(true, false)
 
@@ -88,6 +95,35 @@ test "she's told if the length that she typed wasn't saved" {
   set_length(tab, "Tail left (mm)", 100)
   expect gauge(tab) == ["6 retries left", "240 mm of tail, 35 mm a retry"]
   expect tab.is_visible(warning)
+}
+
+test "a yes to a retry that worked is refused once another tab has counted it as failed" {
+  first = start_key(140)
+  choose(first, the_bulge)
+  second = open_tab("/")
+  first.click("I retried, and it worked")
+  count_a_failure(second)
+  first.click("Count it")
+  expect first.is_visible(warning)
+  for tab in [first, second] {
+    expect gauge(tab) == ["3 retries left", "105 mm of tail, 35 mm a retry", "35 mm spent"]
+    expect record_on(tab) == ["Page 10, Too much overlap | failed | 35 mm"]
+    expect heading(tab) == "What does the splice look like?"
+  }
+}
+
+test "a tab that hasn't heard that the fiber is finished doesn't change it" {
+  labels = each(
+    ["Adjust", "Save"],
+    ["Change answer 1", "A bubble"],
+    ["I retried, and it failed", "Count it"],
+  )
+  tab = start_key(140)
+  choose(tab, the_bulge)
+  meanwhile(tab, false, other => choose(other, ["I retried, and it worked", "Count it"]))
+  finished = saved_text(tab)
+  choose(tab, labels)
+  expect saved_text(tab) == finished and tab.is_visible(warning) and heading(tab) == "Spliced"
 }
 
 test "each change is either saved, or refused with a warning" {

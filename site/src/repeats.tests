@@ -1,8 +1,8 @@
 // What the key remembers after a failed retry, with the owner's cases from start to finish.
 import test_tabs { BrowserTab, css }
 import ./steps {
-  choose, count_a_failure, gauge, heading, keep_it, page, reach_the_cut, record_on, standing,
-  start_key, the_bulge, tried,
+  both_retries, choose, count_a_failure, gauge, heading, keep_it, page, reach_the_cut, record_on,
+  retry_buttons, standing, start_key, the_bulge, tried,
 }
 
 with test_tabs
@@ -55,13 +55,15 @@ test "a suspect that's struck through stays marked" {
   choose(tab, ["No flaw, but high loss", "Square and clean", "One is wider"])
   expect heading(tab) == "What loss does an OTDR show?"
   tab.click("Within the limit")
-  expect page(tab) == "Page 14" and tab.is_visible(keep_it)
+  expect page(tab) == "Page 14" and tab.is_visible(keep_it) and retry_buttons(tab).is_empty()
   choose(tab, ["Change answer 4", "Over the limit"])
-  expect page(tab) == "Page 14"
+  expect page(tab) == "Page 14" and retry_buttons(tab) == both_retries
 
   count_a_failure(tab)
   choose(tab, the_bulge)
-  expect page(tab) == "Page 10" and gauge(tab)[0] == "0 retries left"
+  expect page(tab) == "Page 10"
+    and gauge(tab)[0] == "0 retries left"
+    and retry_buttons(tab).is_empty()
   expect standing(tab) == ["Too much overlap"] and tried(tab) == ["Mismatched fibers"]
 }
 

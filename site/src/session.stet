@@ -65,8 +65,10 @@ pub fn remeasure(tail: Tail) {
   change(@current, it => it.remeasure(tail.left, tail.loss_per_retry))
 }
 
-// These two wait for her yes, so they take the fiber as it was when she was asked.
+// These three wait for her yes, so they take the fiber as it was when she was asked.
 pub fn fail_again(seen: Inquiry) { change(seen, it => it.fail_again()) }
+
+pub fn finish(seen: Inquiry) { change(seen, it => it.finish()) }
 
 pub fn put_away(seen: Inquiry) {
   save(seen, it => it = Saved { last_loss: it.inquiry?.tail.loss_per_retry else it.last_loss })

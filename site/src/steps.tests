@@ -44,6 +44,10 @@ pub fn standing(tab: BrowserTab) -> List<Text> { tab.texts(css(".suspects li:not
 
 pub fn tried(tab: BrowserTab) -> List<Text> { tab.texts(css(".suspects li:has(.tried) .name")) }
 
+pub fn retry_buttons(tab: BrowserTab) -> List<Text> { tab.texts(css(".outlook button")) }
+
+pub const both_retries: List<Text> = ["I retried, and it worked", "I retried, and it failed"]
+
 pub fn gauge(tab: BrowserTab) -> List<Text> { tab.texts(css(".tail .gauge p > *")) }
 
 pub fn record_on(tab: BrowserTab) -> List<Text> {

@@ -7,7 +7,7 @@ import ./record { Cut, Purpose }
 import ./tail { Length, Loss, Tail }
 
 // A question that uses good fiber is first offered, and only asked once she has made the cut.
-pub type Step = ask(Question) | offer_cut(Question) | conclude
+pub type Step = ask(Question) | offer_cut(Question) | conclude | spliced
 
 // What a question's instructions tell her to do: make a free check, wait until a cut is paid for,
 // make it, leave it unmade if she hasn't made it yet, or recall what she saw.
@@ -24,7 +24,13 @@ pub type Inquiry {
 
   // No line of the record changes or goes.
   claim every method { @record().starts_with(old @record()) }
-  claim every method except [cut, fail_again] { @record() == old @record() }
+  claim every method except [cut, fail_again, finish] { @record() == old @record() }
+
+  // Only a retry that worked finishes a fiber, and then nothing changes it.
+  claim every method except [finish] { @is_finished() == old @is_finished() }
+  claim every method {
+    if old @is_finished() { identical(self, old self) }
+  }
 
   // Only a failed retry marks a cause as tried.
   claim every method except [fail_again] {
@@ -52,7 +58,7 @@ pub type Inquiry {
 
   // Fiber that has been cut stays spent.
   claim every method { @tail.spent >= old @tail.spent }
-  claim every method except [cut, remeasure, fail_again] { @tail == old @tail }
+  claim every method except [cut, remeasure, fail_again, finish] { @tail == old @tail }
 
   // Unless she measures again, what comes off the tail is just what's counted as spent.
   claim every method except [remeasure] {
@@ -122,6 +128,10 @@ pub spec fn Inquiry.has_recorded(self, purpose: Purpose, before: Inquiry) -> Boo
 // Whether the fault was a suspect when some retry failed.
 pub fn Inquiry.is_tried(self, fault: Fault) -> Bool {
   @cuts.any(cut => cut.purpose is :retry(suspects, :failed) and suspects.has(fault))
+}
+
+pub fn Inquiry.is_finished(self) -> Bool {
+  @cuts.last() is some(cut) and cut.purpose is :retry(_, :worked)
 }
 
 pub fn Inquiry.needs_cut(self, question: Question) -> Bool {
@@ -198,12 +208,15 @@ pub spec fn Inquiry.has_free_question(self) -> Bool {
 }
 
 pub fn Inquiry.next_step(self) -> Step {
+  claim (result == :spliced) == @is_finished()
   claim if result is :ask(question) | :offer_cut(question) {
     @is_worth_asking(question) and @is_cheapest(question)
   }
 
   // A question that uses up good fiber never appears while a free one could narrow the suspects.
-  claim if @has_free_question() { result is :ask(question) and question.cost != :good_fiber }
+  claim if @has_free_question() and not @is_finished() {
+    result is :ask(question) and question.cost != :good_fiber
+  }
 
   // No test is asked ahead of its cut, and one that's been cut for comes before another cut.
   claim if result is :ask(question) { not @needs_cut(question) }
@@ -231,6 +244,7 @@ pub fn Inquiry.next_step(self) -> Step {
     not @evidence.is_suspect(:dirty_lens) and not @evidence.is_suspect(:mismatch)
   }
 
+  if @is_finished() { return :spliced }
   question = @best_question() else return :conclude
   if not @needs_cut(question) { return :ask(question) }
 
@@ -247,6 +261,7 @@ pub fn Inquiry.next_step(self) -> Step {
 // The step that's on her screen: a question that she has reopened, or else the next one.
 pub fn Inquiry.step_to_show(self, reopened: Question?) -> Step {
   claim match reopened {
+    _ if @is_finished() => result == :spliced
     some(question) if @evidence.answers.has(question) and not @needs_cut(question) =>
       result == :ask(question)
     else => result == @next_step()
@@ -296,13 +311,13 @@ pub fn Inquiry.direction(self, question: Question) -> Direction {
 // repeated, or made in a tab that's out of date, can't land on some other question.
 
 fn Inquiry.can_change(self, question: Question) -> Bool {
-  @evidence.answers.has(question) and not @needs_cut(question)
+  @evidence.answers.has(question) and not @needs_cut(question) and not @is_finished()
 }
 
 pub fn Inquiry.accepts(self, question: Question, answer: Answer) -> Bool {
   // Any answer can be changed. A test that was skipped has none, and has to be cut for first.
   claim if @evidence.answers.has(question) or @next_step() == :ask(question) {
-    result == (answer.belongs_to(question) and not @needs_cut(question))
+    result == (answer.belongs_to(question) and not @needs_cut(question) and not @is_finished())
   } else {
     not result
   }
@@ -399,21 +414,24 @@ pub fn Inquiry.unskip(edit self, question: Question) {
     @evidence.is_suspect(fault) == old @evidence.is_suspect(fault)
   }
 
-  claim if old @needs_cut(question) {
+  claim if old @needs_cut(question) and not old @is_finished() {
     not @evidence.answers.has(question) and @evidence.agrees_except(question, old @evidence)
   } else {
     identical(self, old self)
   }
 
-  if @needs_cut(question) { @evidence.withdraw(question) }
+  if @needs_cut(question) and not @is_finished() { @evidence.withdraw(question) }
 }
 
 pub fn Inquiry.remeasure(edit self, left: Length, loss_per_retry: Loss) {
-  claim @tail.left == left and @tail.loss_per_retry == loss_per_retry
+  claim if not @is_finished() {
+    @tail.left == left and @tail.loss_per_retry == loss_per_retry
+  }
+
   claim @tail.spent == old @tail.spent
   claim identical(self, Inquiry { ..old self, tail: @tail })
 
-  @tail.remeasure(left, loss_per_retry)
+  if not @is_finished() { @tail.remeasure(left, loss_per_retry) }
 }
 
 // She tried the remedy, and the new splice is bad too. That took a retry, and the answers were
@@ -440,6 +458,22 @@ pub fn Inquiry.fail_again(edit self) {
   spend(edit @tail, edit @cuts, :retry(@evidence.suspects(), :failed))
   @evidence = Evidence()
   @cut_for = Set()
+}
+
+// She tried the remedy, and the new splice is good. That took a retry too.
+pub fn Inquiry.finish(edit self) {
+  claim if old @can_retry() {
+    @tail.spent == old @tail.spent + @tail.loss_per_retry
+      and @tail.left == old @tail.left - @tail.loss_per_retry
+      and @is_finished()
+      and @has_recorded(:retry(old @evidence.suspects(), :worked), old self)
+  } else {
+    identical(self, old self)
+  }
+
+  if @can_retry() {
+    spend(edit @tail, edit @cuts, :retry(@evidence.suspects(), :worked))
+  }
 }
 
 pub fn Inquiry.can_retry(self) -> Bool {

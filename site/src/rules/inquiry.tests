@@ -34,6 +34,7 @@ fn expect_to_find(fault: Fault, inquiry: Inquiry) -> Int {
 
       most
     }
+    :spliced => panic("only a retry finishes a fiber")
   }
 }
 
@@ -122,6 +123,20 @@ test "no fiber is counted against a whole splice that's within the limit" {
   for question in Question.all { inquiry.cut(question) }
   inquiry.fail_again()
   expect inquiry.has_passed() and inquiry.tail == Tail(200, 35)
+}
+
+test "nothing changes a fiber that's finished" {
+  var inquiry = out_of_free_questions(Tail(200, 35))
+  while inquiry.next_step() is :offer_cut(question) { inquiry.skip(question) }
+  inquiry.finish()
+  finished = copy inquiry
+  see(edit inquiry, :bulge)
+  inquiry.unskip(:restrip)
+  inquiry.remeasure(500, 20)
+  inquiry.fail_again()
+  inquiry.finish()
+  expect inquiry == finished and inquiry.step_to_show(:joint) == :spliced
+  expect (inquiry.tail.left, inquiry.tail.spent) == (165, 35)
 }
 
 // Each line has a question and then its signs, by the names under which the first build saved them.

@@ -13,7 +13,13 @@ pub view Answers(inquiry: Inquiry) {
     <header class="ruled">
       <h2>"Your answers"</h2>
       <p>
-        if inquiry.evidence.answers.is_empty() { "None yet" } else { "Change any, at any time" }
+        if inquiry.is_finished() {
+          "From before the last retry"
+        } else if inquiry.evidence.answers.is_empty() {
+          "None yet"
+        } else {
+          "Change any, at any time"
+        }
       </p>
     </header>
     <ol>
@@ -48,6 +54,7 @@ view AnswerRow(inquiry: Inquiry, question: Question, answer: Answer) {
       if struck.is_empty() { "Struck out nothing." } else { "Struck out: {struck.join(", ")}." }
     </small>
   </div>
+  if inquiry.is_finished() { return }
   if is_skipped {
     <button aria-label="Put back test {number}" on.click={session.unskip(question)}>
       "Put back"

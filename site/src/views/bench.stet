@@ -5,7 +5,7 @@ import ../rules/tail { Tail }
 import ../session
 import ./answers { Answers }
 import ./asking { Asking }
-import ./ending { Ending }
+import ./ending { Ending, Spliced }
 import ./gauge { Gauge }
 import ./offer { Offer }
 import ./so_far { SoFar }
@@ -18,7 +18,8 @@ pub view Bench(inquiry: Inquiry) {
       <h1>"Why This Splice " <em>"Failed"</em></h1>
       <button class="ghost" on.click={ask_to_put_away(inquiry)}>"New fiber"</button>
     </header>
-    <TailBar tail={inquiry.tail}/>
+    // The key closes the bar's form if another tab finishes the fiber.
+    <TailBar key={inquiry.is_finished()} tail={inquiry.tail} is_finished={inquiry.is_finished()}/>
     <main>
       <div class="step">
         <Recap evidence={inquiry.evidence}/>
@@ -42,7 +43,7 @@ action ask_to_put_away(inquiry: Inquiry) {
   }
 }
 
-view TailBar(tail: Tail) {
+view TailBar(tail: Tail, is_finished: Bool) {
   var is_adjusting = false
 
   fn save(measured: Tail) {
@@ -52,7 +53,7 @@ view TailBar(tail: Tail) {
 
   <section class="tail" aria-label="The tail">
     <Gauge tail={tail}/>
-    <button on.click={@is_adjusting = true}>"Adjust"</button>
+    if not is_finished { <button on.click={@is_adjusting = true}>"Adjust"</button> }
   </section>
   if @is_adjusting {
     <dialog.Dialog aria-label="Adjust the lengths" on.close={@is_adjusting = false}>
@@ -76,5 +77,6 @@ view NextStep(inquiry: Inquiry) {
     :ask(question) => <Asking key={question} inquiry={inquiry} question={question}/>
     :offer_cut(question) => <Offer key={question} inquiry={inquiry} question={question}/>
     :conclude => <Ending inquiry={inquiry}/>
+    :spliced => <Spliced tail={inquiry.tail}/>
   }
 }

@@ -3,11 +3,12 @@ import widgets/dialog
 import ../rules/evidence { Evidence }
 import ../rules/inquiry { Inquiry }
 import ../rules/pages { ManualPage, page_for }
+import ../rules/tail { Tail }
 import ../session
 import ../words/manual
 import ./gauge { retries_left }
 import ./manual_page { PageText }
-import ./parts { SecondLooks }
+import ./parts { SecondLooks, StepHeading }
 
 pub view Ending(inquiry: Inquiry) {
   page = page_for(inquiry.evidence)
@@ -35,7 +36,14 @@ pub view Ending(inquiry: Inquiry) {
         if not is_kept { <p>{advice(inquiry.tail.retries())}</p> }
       </div>
       if inquiry.can_retry() {
-        <button class="large" on.click={report_failure(inquiry)}>"I retried, and it failed"</button>
+        <div class="row">
+          <button class="large" on.click={report_success(inquiry)}>
+            "I retried, and it worked"
+          </button>
+          <button class="large" on.click={report_failure(inquiry)}>
+            "I retried, and it failed"
+          </button>
+        </div>
       }
     </footer>
   </section>
@@ -49,6 +57,27 @@ action report_failure(inquiry: Inquiry) {
   if await dialog.confirm("Count a failed retry?", detail: detail, accept: "Count it") {
     session.fail_again(inquiry)
   }
+}
+
+action report_success(inquiry: Inquiry) {
+  skip if running
+
+  loss = inquiry.tail.loss_per_retry
+  detail =
+    "This takes {loss} mm off the tail and finishes the fiber, so nothing more can be changed."
+  if await dialog.confirm("Count a retry that worked?", detail: detail, accept: "Count it") {
+    session.finish(inquiry)
+  }
+}
+
+pub view Spliced(tail: Tail) {
+  <section class="leaf stack">
+    <hgroup>
+      <StepHeading>"Spliced"</StepHeading>
+      <p class="muted">"This fiber is finished. Press New fiber when you’re ready for the next."</p>
+    </hgroup>
+    <footer class="outlook"><strong>"{tail.left} mm of tail left"</strong></footer>
+  </section>
 }
 
 table advice(retries: Int) -> Str {

@@ -74,4 +74,5 @@ test "when the careful retry comes out good, she's told to keep it" {
   expect ending(tab) == ["Page 3", "Dirty fiber ends", "4 retries left"]
   expect tab.has_text(css(".alert"), "so keep it")
   expect not tab.is_visible("I retried, and it failed")
+  expect not tab.is_visible("I retried, and it worked")
 }

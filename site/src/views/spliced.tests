@@ -1,0 +1,57 @@
+import test_tabs { BrowserTab, css, open_tab }
+import ../steps {
+  both_retries, choose, gauge, heading, page, reach_the_cut, record_on, retry_buttons, start_key,
+  the_bulge, tried,
+}
+
+with test_tabs
+
+const worked = "I retried, and it worked"
+
+test "a retry that worked finishes the fiber, but only once she has agreed" {
+  tab = start_key(140, loss: 50)
+  choose(tab, the_bulge)
+  expect retry_buttons(tab) == both_retries
+  before = (tab.screen(), tab.stored(:unsent, "splice"))
+  choose(tab, [worked, "Cancel"])
+  expect (tab.screen(), tab.stored(:unsent, "splice")) == before
+
+  choose(tab, [worked, "Count it"])
+  expect heading(tab) == "Spliced" and tab.is_focused(css(".step h2"))
+  expect tab.texts(css(".outlook")) == ["90 mm of tail left"]
+  expect gauge(tab) == ["1 retry left", "90 mm of tail, 50 mm a retry", "50 mm spent"]
+  expect record_on(tab) == ["Page 10, Too much overlap | worked | 50 mm"] and tried(tab).is_empty()
+}
+
+test "her last retry can be the one that works" {
+  tab = reach_the_cut(35)
+  choose(tab, [worked, "Count it"])
+  expect heading(tab) == "Spliced" and tab.texts(css(".outlook")) == ["0 mm of tail left"]
+  expect record_on(tab) == [
+    "Page 15, Several causes still fit | Dirty fiber ends, Clinging coating, Cracked glass | worked | 35 mm",
+  ]
+}
+
+fn ways_to_change(tab: BrowserTab) -> Int {
+  tab.count(css(".tail button, .outlook button, .answers button"))
+}
+
+test "a finished fiber has no answer, skip or length to change, even after a reload" {
+  tab = reach_the_cut(240)
+  choose(tab, ["Skip this test", "Skip this test"])
+  answers = tab.texts(css(".answers strong"))
+  expect ways_to_change(tab) == 12 and tab.is_visible("Change any, at any time")
+
+  choose(tab, [worked, "Count it"])
+  if each(false, true) { tab.reload() }
+  expect heading(tab) == "Spliced" and tab.texts(css(".answers strong")) == answers
+  expect ways_to_change(tab) == 0 and not tab.is_visible("Change any, at any time")
+}
+
+test "an open form or question closes when another tab finishes the fiber" {
+  first = start_key(140)
+  choose(first, the_bulge)
+  first.click(each("Adjust", "Change answer 1"))
+  choose(open_tab("/"), [worked, "Count it"])
+  expect heading(first) == "Spliced" and first.count(css("dialog, .choices")) == 0
+}
