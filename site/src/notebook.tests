@@ -18,6 +18,7 @@ data Notebook {
   notes: List<Note> = [],
   paid: List<Question> = [],
   is_broken: Bool = false,
+  tried: List<Fault> = [],
 }
 
 fn Notebook.suspects(self) -> List<Fault> {
@@ -49,8 +50,25 @@ fn Notebook.should_measure(self) -> Bool {
   not @is_broken and @is_open(:otdr) and @suspects().any(fault => fault is :dirty_lens | :mismatch)
 }
 
+fn Notebook.is_good(self) -> Bool { @notes.any(note => note.seen == some(:retry_good)) }
+
+fn Notebook.is_repeat(self) -> Bool {
+  if @is_good() or @is_sound() { return false }
+  suspects = @suspects()
+  suspects.size > 0 and suspects.all(fault => @tried.has(fault))
+}
+
+fn Notebook.double_checks(self) -> List<Question> {
+  free = Question.all.filter(question => question.cost != :good_fiber)
+  if not @is_repeat() or free.any(question => @would_help(question)) { return [] }
+  suspects = @suspects()
+  fatal = Sign.all.filter(sign => suspects.count(fault => sign.fits(fault)) == 0)
+  free.filter(it => it != :otdr and @is_open(it) and fatal.any(sign => sign.question == it))
+}
+
 // The questions that may come next. If there are none, the key has to end.
 fn Notebook.allowed(self) -> List<Question> {
+  if @double_checks().first() is some(question) { return [question] }
   helpful = Question.all.filter(question => @would_help(question))
   by_cost = [
     helpful.filter(question => question.cost == :look),
@@ -85,6 +103,7 @@ fn Notebook.compare_with(self, tab: BrowserTab) {
 
   if question_on(tab) is some(question) {
     expect @allowed().has(question)
+    expect tab.is_visible("Double-check") == @double_checks().has(question)
     rest = @left - @loss
     price = "This takes {@loss} mm for good, and leaves {rest} mm, or {@retries_in(rest)}."
     expect tab.texts(css(".price p")).join("") == if @is_unpaid(question) { price } else { "" }
@@ -163,13 +182,17 @@ fn Notebook.adjust(edit self, tab: BrowserTab, edit rng: random.Rng) {
 }
 
 fn Notebook.fail_again(edit self, tab: BrowserTab) {
-  is_good = @notes.any(note => note.seen == some(:retry_good))
-  may_retry = @allowed().is_empty() and @left >= @loss and not is_good and not @is_sound()
+  may_retry = @allowed().is_empty() and @left >= @loss and not @is_good() and not @is_sound()
   expect tab.is_visible("I retried, and it failed") == may_retry
   if not may_retry { return }
 
   choose(tab, ["I retried, and it failed", "Count it"])
-  self = Notebook { left: @left - @loss, loss: @loss, spent: @spent + @loss }
+  self = Notebook {
+    left: @left - @loss,
+    loss: @loss,
+    spent: @spent + @loss,
+    tried: @tried + @suspects(),
+  }
 }
 
 // Gives the answers that leave the OTDR to be asked, and two cuts after it.

@@ -2,7 +2,7 @@
 import test_tabs { BrowserTab, css }
 import ./steps {
   both_retries, choose, count_a_failure, gauge, heading, keep_it, page, reach_the_cut, record_on,
-  retry_buttons, standing, start_key, the_bulge, tried,
+  retry_buttons, set_length, standing, start_key, the_bubble, the_bulge, tried,
 }
 
 with test_tabs
@@ -22,6 +22,23 @@ fn after_a_failed_bubble() -> BrowserTab {
   count_a_failure(tab)
   tab
 }
+
+fn is_double_check(tab: BrowserTab) -> Bool { tab.is_visible("Double-check") }
+
+// Answers each double-check that's asked, which have to be just these.
+fn double_check(tab: BrowserTab, labels: [Str]) {
+  for label in labels {
+    expect is_double_check(tab) and tab.has_text(css(".reason"), "already been tried on this fiber")
+    tab.click(label)
+  }
+
+  expect not is_double_check(tab) and tab.count(css(".reason")) == 0
+}
+
+const the_bulges_checks = [
+  "Square and clean", "The same width", "In an easy curve", "The scrap fails too",
+  "All three are square", "They sit level", "There are no marks", "No glow",
+]
 
 test "a failed retry marks its cause as tried, and rules nothing out" {
   tab = after_a_failed_bulge()
@@ -53,7 +70,7 @@ test "page 16 marks nothing" {
 test "a suspect that's struck through stays marked" {
   tab = start_key(35)
   choose(tab, ["No flaw, but high loss", "Square and clean", "One is wider"])
-  expect heading(tab) == "What loss does an OTDR show?"
+  expect heading(tab) == "What loss does an OTDR show?" and not is_double_check(tab)
   tab.click("Within the limit")
   expect page(tab) == "Page 14" and tab.is_visible(keep_it) and retry_buttons(tab).is_empty()
   choose(tab, ["Change answer 4", "Over the limit"])
@@ -80,4 +97,65 @@ test "with every suspect marked, the list fits at any width" {
       expect not tab.overflows_horizontally(css(".suspects button", showing: name))
     }
   }
+}
+
+test "a repeat gets its double-checks before it ends: looks, then scrap, then the locator" {
+  tab = after_a_failed_bulge()
+  choose(tab, the_bulge)
+  double_check(tab, the_bulges_checks)
+  expect page(tab) == "Page 10" and gauge(tab)[0] == "3 retries left"
+  expect retry_buttons(tab) == both_retries
+}
+
+test "a double-check that strikes every suspect ends them, and leads to the retry that works" {
+  tab = after_a_failed_bulge()
+  choose(tab, the_bulge)
+  double_check(tab, ["Square and clean", "The same width", "Tight or snagged"])
+  expect page(tab) == "Page 16"
+  choose(tab, ["Change answer 1", "A narrowed waist"])
+  expect page(tab) == "Page 4"
+
+  before = tab.screen()
+  choose(tab, ["I retried, and it worked", "Cancel"])
+  expect tab.screen() == before
+  choose(tab, ["I retried, and it worked", "Count it"])
+  for _ in 0..2 {
+    expect heading(tab) == "Spliced" and tab.count(css(".tail button, .answers button")) == 0
+    expect gauge(tab) == ["2 retries left", "70 mm of tail, 35 mm a retry", "70 mm spent"]
+    expect record_on(tab)
+      == ["Page 10, Too much overlap | failed | 35 mm", "Page 4, Tail pulled taut | worked | 35 mm"]
+    tab.reload()
+  }
+
+  choose(tab, ["New fiber", "Start over"])
+  tab.type("Tail left (mm)", "140")
+  tab.click("Start the key")
+  choose(tab, the_bulge)
+  expect page(tab) == "Page 10" and record_on(tab).is_empty() and tried(tab).is_empty()
+}
+
+test "double-checks follow the questions that could narrow, and come before any offer" {
+  tab = after_a_failed_bubble()
+  for label in the_bubble {
+    expect not is_double_check(tab)
+    tab.click(label)
+  }
+
+  double_check(tab, ["Can’t tell"; 5])
+  expect tab.texts(css(".answers .eyebrow"))[7..]
+    == ["8. The cores", "9. The slack", "10. Scrap cleaves", "11. The grooves", "12. The arc test"]
+  expect heading(tab) == "How does the tail itself strip?"
+
+  set_length(tab, "Lost per retry (mm)", 20)
+  tab.click("Spend 20 mm")
+  expect tab.texts(css(".record .length")) == ["35 mm", "20 mm"]
+  expect gauge(tab) == ["9 retries left", "185 mm of tail, 20 mm a retry", "55 mm spent"]
+}
+
+test "the double-checks stop when a changed answer brings back a suspect that's untried" {
+  tab = after_a_failed_bulge()
+  choose(tab, the_bulge)
+  expect is_double_check(tab)
+  choose(tab, ["Change answer 4", "Can’t tell"])
+  expect page(tab) == "Page 15" and standing(tab) == ["Arc too cold", "Too much overlap"]
 }

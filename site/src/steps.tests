@@ -59,10 +59,14 @@ pub fn record_on(tab: BrowserTab) -> List<Text> {
 
 // Seven free answers that leave dirty ends, clinging coating and cracked glass, which only a fresh
 // strip of the tail can tell apart.
+pub const the_bubble = [
+  "A bubble", "Square and clean", "An even glow", "Sharp and bright", "The scrap splices well",
+  "There are no marks", "No glow",
+]
+
 pub fn reach_the_cut(tail: Int) -> BrowserTab {
   tab = start_key(tail)
-  choose(tab, ["A bubble", "Square and clean", "An even glow", "Sharp and bright"])
-  choose(tab, ["The scrap splices well", "There are no marks", "No glow"])
+  choose(tab, the_bubble)
   tab
 }
 

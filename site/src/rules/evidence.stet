@@ -88,6 +88,11 @@ pub fn Evidence.is_split_by(self, question: Question) -> Bool {
   )
 }
 
+// Whether a question is still open, and one of its drawings would rule out every suspect.
+pub fn Evidence.could_strike_all(self, question: Question) -> Bool {
+  not @answers.has(question) and question.signs().any(sign => @left_by(sign).is_empty())
+}
+
 // The suspects that would be left if she saw this sign, at a question that's still open.
 pub fn Evidence.left_by(self, sign: Sign) -> List<Fault> {
   claim every fault: Fault {

@@ -150,18 +150,52 @@ fn Inquiry.could_narrow(self, question: Question) -> Bool {
   @can_still_check(question) and @evidence.could_narrow(question)
 }
 
-// The OTDR is worth asking even where it can't narrow the suspects, if it might pass the splice.
+// Two kinds of question are worth asking though they can't narrow the suspects: a double-check, and
+// an OTDR that might pass the splice.
 fn Inquiry.is_worth_asking(self, question: Question) -> Bool {
   claim if @could_narrow(question) { result }
-  claim if question != :otdr { result == @could_narrow(question) }
+  claim if question != :otdr and not @is_repeat() { result == @could_narrow(question) }
 
-  @could_narrow(question) or (question == :otdr and @might_pass())
+  @could_narrow(question) or @is_double_check(question) or (question == :otdr and @might_pass())
 }
 
 fn Inquiry.might_pass(self) -> Bool {
   @is_whole()
     and not @evidence.answers.has(:otdr)
     and (@evidence.is_suspect(:dirty_lens) or @evidence.is_suspect(:mismatch))
+}
+
+// Whether all that's left to suspect has already failed on this fiber.
+pub fn Inquiry.is_repeat(self) -> Bool {
+  claim result
+    == ((any fault: Fault { @evidence.is_suspect(fault) })
+      and (every fault: Fault { @is_tried(fault) or not @evidence.is_suspect(fault) })
+      and not @evidence.has_good_splice()
+      and not @has_passed())
+
+  suspects = @evidence.suspects()
+  not suspects.is_empty() and suspects.all(fault => @is_tried(fault)) and not @is_kept()
+}
+
+// Whether this question could show that a repeat's suspects are all wrong, and is now due.
+pub fn Inquiry.is_double_check(self, question: Question) -> Bool {
+  claim result == (@is_repeat() and not @has_free_question() and @could_refute(question))
+
+  question.cost != :good_fiber
+    and question != :otdr
+    and @is_repeat()
+    and @evidence.could_strike_all(question)
+    and not Question.all.any(other => other.cost != :good_fiber and @could_narrow(other))
+}
+
+// Whether it's an unanswered look, test on scrap or locator, with a drawing that fits no suspect.
+pub spec fn Inquiry.could_refute(self, question: Question) -> Bool {
+  (question.cost is :look | :scrap or question == :locator)
+    and @evidence.answers.get(question) is none
+    and any sign: Sign {
+      sign.question == question
+        and every fault: Fault { not (@evidence.is_suspect(fault) and sign.fits(fault)) }
+    }
 }
 
 // The free questions that she couldn't tell but can still check, and whose drawings would still
@@ -215,6 +249,11 @@ pub fn Inquiry.next_step(self) -> Step {
 
   // A question that uses up good fiber never appears while a free one could narrow the suspects.
   claim if @has_free_question() and not @is_finished() {
+    result is :ask(question) and question.cost != :good_fiber
+  }
+
+  // On a repeat, nothing but a free question comes while a double-check is unasked.
+  claim if @is_repeat() and not @is_finished() and any check: Question { @could_refute(check) } {
     result is :ask(question) and question.cost != :good_fiber
   }
 
@@ -491,6 +530,9 @@ pub fn Inquiry.can_retry(self) -> Bool {
 fn Inquiry.is_within_limit(self) -> Bool {
   @is_whole() and @evidence.answers.get(:otdr) == some(:saw(:within_limit))
 }
+
+// Whether she's told to keep the splice.
+pub fn Inquiry.is_kept(self) -> Bool { @evidence.has_good_splice() or @has_passed() }
 
 // Whether to tell her to keep the splice for its reading. If her answers contradict each other, the
 // reading may be the one that's wrong.

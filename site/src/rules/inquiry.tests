@@ -139,6 +139,63 @@ test "nothing changes a fiber that's finished" {
   expect (inquiry.tail.left, inquiry.tail.spent) == (165, 35)
 }
 
+fn see_all(edit inquiry: Inquiry, signs: [Sign]) {
+  for sign in signs {
+    expect inquiry.next_step() == :ask(sign.question)
+    see(edit inquiry, sign)
+  }
+}
+
+// Can't tell anything that's asked, and returns those questions.
+fn tell_nothing(edit inquiry: Inquiry) -> List<Question> {
+  var asked = List<Question>()
+  while inquiry.next_step() is :ask(question) {
+    asked.push(question)
+    inquiry.answer(question, :cant_tell)
+  }
+
+  asked
+}
+
+fn with_every_cause_tried() -> Inquiry {
+  var inquiry = Inquiry(Tail(35, 35))
+  _ = tell_nothing(edit inquiry)
+  inquiry.fail_again()
+  inquiry.remeasure(200, 35)
+  inquiry
+}
+
+test "an OTDR that can't narrow a repeat follows its double-checks, and a pass ends the repeat" {
+  var inquiry = with_every_cause_tried()
+  see_all(edit inquiry, [:flawless, :square_ends, :unlike_cores])
+  expect Question.all.filter(it => it.cost == :light and inquiry.is_double_check(it))
+    == [Question.locator]
+  expect tell_nothing(edit inquiry).ends_with([Question.arc_test, :locator, :otdr])
+  expect inquiry.is_repeat()
+  see(edit inquiry, :within_limit)
+  expect not inquiry.is_repeat()
+}
+
+test "an OTDR that could narrow a repeat goes first, and a pass saves her the double-checks" {
+  var inquiry = with_every_cause_tried()
+  see_all(edit inquiry, [:flawless, :square_ends, :like_cores, :unlike_jackets, :scrap_good])
+  see_all(edit inquiry, [:no_glow, :within_limit])
+  expect inquiry.next_step() == :conclude
+  see(edit inquiry, :over_limit)
+  expect inquiry.next_step() == :ask(:arc) and inquiry.is_double_check(:arc)
+}
+
+test "a careful retry that comes out good ends a repeat" {
+  var inquiry = with_every_cause_tried()
+  see(edit inquiry, :bubble)
+  _ = tell_nothing(edit inquiry)
+  inquiry.skip(:restrip)
+  inquiry.cut(:resplice)
+  expect inquiry.is_repeat()
+  see(edit inquiry, :retry_good)
+  expect not inquiry.is_repeat()
+}
+
 // Each line has a question and then its signs, by the names under which the first build saved them.
 const first_names = """
   joint bubble waist bulge dark_line offset_cores flawless

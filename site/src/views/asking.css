@@ -1,3 +1,6 @@
+.eyebrow strong { color: var(--signal); font-weight: inherit }
+.reason { color: var(--foreground); font-weight: 600 }
+
 .choices { display: grid; grid-template-columns: repeat(3, 1fr); gap: 0.75rem }
 .of-2 { grid-template-columns: repeat(2, 1fr) }
 .of-4 { grid-template-columns: repeat(4, 1fr); font-size: 0.95rem }

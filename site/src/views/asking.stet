@@ -9,15 +9,22 @@ import ./parts { Stages, StepHeading }
 
 pub view Asking(inquiry: Inquiry, question: Question) {
   given = inquiry.evidence.answers.get(question)
+  is_double_check = inquiry.is_double_check(question)
 
   <section class="leaf stack">
     <Stages current={question.cost}/>
     <hgroup>
       <p class="eyebrow">
+        if is_double_check { <strong>"Double-check"</strong>" · " }
         "Question {inquiry.evidence.number_of(question)}"
         if question.cost == :good_fiber { " · fiber already counted" }
       </p>
       <StepHeading>{prompt(question).asks}</StepHeading>
+      if is_double_check {
+        <p class="reason">
+          "Every suspect that’s left has already been tried on this fiber, and this could rule them all out."
+        </p>
+      }
       <p class="muted">{instructions(inquiry, question)}</p>
     </hgroup>
     <div class="choices of-{question.signs().size}">

@@ -12,7 +12,6 @@ import ./parts { SecondLooks, StepHeading }
 
 pub view Ending(inquiry: Inquiry) {
   page = page_for(inquiry.evidence)
-  is_kept = inquiry.evidence.has_good_splice() or inquiry.has_passed()
 
   <section class="leaf stack">
     if inquiry.evidence.has_good_splice() {
@@ -33,7 +32,7 @@ pub view Ending(inquiry: Inquiry) {
     <footer class="outlook" class.low={inquiry.tail.retries() <= 1}>
       <div>
         <strong>{retries_left(inquiry.tail)}</strong>
-        if not is_kept { <p>{advice(inquiry.tail.retries())}</p> }
+        if not inquiry.is_kept() { <p>{advice(inquiry.tail.retries())}</p> }
       </div>
       if inquiry.can_retry() {
         <div class="row">
