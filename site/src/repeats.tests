@@ -23,6 +23,10 @@ fn after_a_failed_bubble() -> BrowserTab {
   tab
 }
 
+fn says_it_failed(tab: BrowserTab) -> Bool {
+  tab.is_visible("This has already failed on this fiber. Recheck your answers, or call it in.")
+}
+
 fn is_double_check(tab: BrowserTab) -> Bool { tab.is_visible("Double-check") }
 
 // Answers each double-check that's asked, which have to be just these.
@@ -64,7 +68,7 @@ test "page 16 marks nothing" {
   expect tried(tab).is_empty()
 
   choose(tab, the_bulge)
-  expect page(tab) == "Page 10" and gauge(tab)[0] == "3 retries left"
+  expect page(tab) == "Page 10" and gauge(tab)[0] == "3 retries left" and not says_it_failed(tab)
 }
 
 test "a suspect that's struck through stays marked" {
@@ -104,16 +108,46 @@ test "a repeat gets its double-checks before it ends: looks, then scrap, then th
   choose(tab, the_bulge)
   double_check(tab, the_bulges_checks)
   expect page(tab) == "Page 10" and gauge(tab)[0] == "3 retries left"
-  expect retry_buttons(tab) == both_retries
+  expect says_it_failed(tab) and retry_buttons(tab) == both_retries
+  expect tab.texts(css(".step .alert, .remedy")).last()
+    == "Put the program’s overlap back to its default."
+  expect tab.texts(css(".leads strong, .leads p")) == [
+    "If answer 1 is wrong",
+    "It could be: Dirty fiber ends.",
+    "If answer 4 is wrong",
+    "It could be: Arc too cold.",
+  ]
+
+  choose(tab, ["Recheck answer 4", "Barely melted"])
+  expect page(tab) == "Page 9" and not says_it_failed(tab) and tab.count(css(".leads")) == 0
+}
+
+test "a repeat's page 15 has its suspects and then the leads, and can fail again" {
+  tab = after_a_failed_bubble()
+  choose(tab, the_bubble)
+  double_check(tab, ["Can’t tell"; 5])
+  choose(tab, ["Skip this test", "Skip this test"])
+  expect page(tab) == "Page 15" and says_it_failed(tab)
+  expect tab.texts(css(".leads strong")) == [
+    "Dirty fiber ends",
+    "Clinging coating",
+    "Cracked glass",
+    "If answer 1 is wrong",
+    "If answer 2 is wrong",
+    "If answer 5 is wrong",
+  ]
+
+  count_a_failure(tab)
+  expect record_on(tab).size == 2 and tried(tab).size == 3
 }
 
 test "a double-check that strikes every suspect ends them, and leads to the retry that works" {
   tab = after_a_failed_bulge()
   choose(tab, the_bulge)
   double_check(tab, ["Square and clean", "The same width", "Tight or snagged"])
-  expect page(tab) == "Page 16"
+  expect page(tab) == "Page 16" and not says_it_failed(tab)
   choose(tab, ["Change answer 1", "A narrowed waist"])
-  expect page(tab) == "Page 4"
+  expect page(tab) == "Page 4" and not says_it_failed(tab)
 
   before = tab.screen()
   choose(tab, ["I retried, and it worked", "Cancel"])
@@ -158,4 +192,5 @@ test "the double-checks stop when a changed answer brings back a suspect that's 
   expect is_double_check(tab)
   choose(tab, ["Change answer 4", "Can’t tell"])
   expect page(tab) == "Page 15" and standing(tab) == ["Arc too cold", "Too much overlap"]
+  expect not says_it_failed(tab)
 }

@@ -22,13 +22,14 @@ pub view Ending(inquiry: Inquiry) {
       <p class="alert success">
         "This splice is within the limit, so keep it. This page is for the next fiber."
       </p>
+    } else if inquiry.is_repeat() {
+      <p class="alert warning">
+        "This has already failed on this fiber. Recheck your answers, or call it in."
+      </p>
     }
     <PageText page={page} is_verdict={page is :cause(_)}/>
-    match page {
-      :cause(_) => {}
-      :several_fit => <Shortlist inquiry={inquiry}/>
-      :nothing_fits => <NearMisses evidence={inquiry.evidence}/>
-    }
+    if page == :several_fit { <Shortlist inquiry={inquiry}/> }
+    if page == :nothing_fits or inquiry.is_repeat() { <NearMisses evidence={inquiry.evidence}/> }
     <footer class="outlook" class.low={inquiry.tail.retries() <= 1}>
       <div>
         <strong>{retries_left(inquiry.tail)}</strong>
