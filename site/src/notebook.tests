@@ -19,14 +19,17 @@ data Notebook {
   paid: List<Question> = [],
   is_broken: Bool = false,
   tried: List<Fault> = [],
+  half_turn: Sign? = none,
 }
 
 fn Notebook.suspects(self) -> List<Fault> {
   Fault.all.filter(fault => @notes.all(note => note.seen?.fits(fault) else true))
 }
 
+fn Notebook.remembers(self, question: Question) -> Bool { @half_turn?.question == question }
+
 fn Notebook.is_unpaid(self, question: Question) -> Bool {
-  question.cost == :good_fiber and not @paid.has(question)
+  question.cost == :good_fiber and not @paid.has(question) and not @remembers(question)
 }
 
 fn Notebook.is_sound(self) -> Bool {
@@ -75,6 +78,7 @@ fn Notebook.allowed(self) -> List<Question> {
     helpful.filter(question => question.cost == :scrap),
     helpful.filter(question => question == :locator),
     Question.all.filter(question => question == :otdr and @should_measure()),
+    helpful.filter(question => @remembers(question)),
     helpful.filter(question => @paid.has(question)),
     helpful.filter(_ => @left >= 2 * @loss),
   ]
@@ -112,6 +116,7 @@ fn Notebook.compare_with(self, tab: BrowserTab) {
     expect orders.starts_with("Don’t cut yet.") == @is_unpaid(question)
     expect orders.contains("Break the splice") == (@paid.has(question) and @left >= @loss)
     expect (orders == dont_cut) == (@paid.has(question) and @left < @loss)
+    expect orders.contains("last result was “{@half_turn?.label else ""}") == @remembers(question)
   } else {
     expect @allowed().is_empty()
     page = match @suspects() {
@@ -187,11 +192,13 @@ fn Notebook.fail_again(edit self, tab: BrowserTab) {
   if not may_retry { return }
 
   choose(tab, ["I retried, and it failed", "Count it"])
+  turn = @notes.filter_map(note => note.seen).first_where(sign => sign.question == :roll)
   self = Notebook {
     left: @left - @loss,
     loss: @loss,
     spent: @spent + @loss,
     tried: @tried + @suspects(),
+    half_turn: if turn is none { @half_turn } else { turn },
   }
 }
 

@@ -1,8 +1,9 @@
 // What the key remembers after a failed retry, with the owner's cases from start to finish.
 import test_tabs { BrowserTab, css }
 import ./steps {
-  both_retries, choose, count_a_failure, gauge, heading, keep_it, page, reach_the_cut, record_on,
-  retry_buttons, set_length, standing, start_key, the_bubble, the_bulge, tried,
+  both_retries, choose, count_a_failure, gauge, heading, instructions_on, keep_it, page,
+  reach_the_cut, record_on, retry_buttons, set_length, standing, start_key, the_bubble, the_bulge,
+  tried,
 }
 
 with test_tabs
@@ -193,4 +194,80 @@ test "the double-checks stop when a changed answer brings back a suspect that's 
   choose(tab, ["Change answer 4", "Can’t tell"])
   expect page(tab) == "Page 15" and standing(tab) == ["Arc too cold", "Too much overlap"]
   expect not says_it_failed(tab)
+}
+
+const half_turn = "Does the core move when you roll the fiber?"
+
+const the_high_loss = [
+  "No flaw, but high loss", "Square and clean", "The same width", "Different types",
+  "The scrap splices well", "No glow", "Over the limit",
+]
+
+fn after_a_half_turn() -> BrowserTab {
+  tab = start_key(240)
+  choose(tab, the_high_loss)
+  choose(tab, ["Spend 35 mm", "It strips clean", "Spend 35 mm", "It changes sides"])
+  tab
+}
+
+fn asks_to_reuse(tab: BrowserTab, result: Str) -> Bool {
+  heading(tab) == half_turn
+    and not tab.is_visible("Spend 35 mm")
+    and instructions_on(tab).starts_with("Don’t cut. ")
+    and instructions_on(tab).ends_with("Your last result was “{result}”.")
+}
+
+test "the half turn stays paid for, comes before any cut, and leaves the new splice whole" {
+  tab = after_a_half_turn()
+  expect page(tab) == "Page 13"
+  count_a_failure(tab)
+  lengths: List<Text> = ["3 retries left", "135 mm of tail, 35 mm a retry", "105 mm spent"]
+  lines: List<Text> = [
+    "A fresh strip | 35 mm",
+    "A half turn | 35 mm",
+    "Page 13, Off-center core | failed | 35 mm",
+  ]
+  expect gauge(tab) == lengths and record_on(tab) == lines
+
+  tab.reload()
+  choose(tab, the_high_loss)
+  expect asks_to_reuse(tab, "It changes sides") and standing(tab).size == 3
+  tab.click("Can’t tell")
+  expect heading(tab) == "How does the tail itself strip?" and tab.is_visible("Spend 35 mm")
+
+  choose(tab, ["Change answer 7", "Within the limit"])
+  expect page(tab) == "Page 14" and tab.is_visible(keep_it)
+  expect gauge(tab) == lengths and record_on(tab) == lines
+}
+
+test "over later retries, her last result is the latest drawing that she chose" {
+  (second, last) =
+    each(("Can’t tell", "It changes sides"), ("It stays in the middle", "It stays in the middle"))
+  tab = after_a_half_turn()
+  count_a_failure(tab)
+  choose(tab, the_high_loss)
+  choose(tab, [second, "Skip this test"])
+  count_a_failure(tab)
+
+  // It takes no fiber, so it's asked even with none left.
+  set_length(tab, "Tail left (mm)", 0)
+  choose(tab, the_high_loss)
+  double_check(tab, ["Can’t tell"; 7])
+  expect asks_to_reuse(tab, last)
+}
+
+test "a half turn whose answer is no longer a drawing at the retry is charged afresh" {
+  tab = after_a_half_turn()
+  choose(tab, ["Change answer 9", "Can’t tell"])
+  count_a_failure(tab)
+  choose(tab, the_high_loss)
+  tab.click("Skip this test")
+  expect heading(tab) == half_turn and tab.is_visible("Spend 35 mm")
+}
+
+test "a new fiber pays for its own half turn" {
+  first = after_a_half_turn()
+  count_a_failure(first)
+  choose(first, ["New fiber", "Start over"])
+  expect record_on(after_a_half_turn()) == ["A fresh strip | 35 mm", "A half turn | 35 mm"]
 }

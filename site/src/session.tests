@@ -115,6 +115,7 @@ test "saved text isn't believed with an unpaid result, a misplaced answer or a b
     (`"spent":35`, `"spent":-35`),
     (`"length":35`, `"length":36`),
     (`"length":35`, `"length":0`),
+    (`"cuts":`, `"last_half_turn":"snaps","cuts":`),
   )
   tab = reach_the_cut(240)
   choose(tab, ["Spend 35 mm", "It snaps"])

@@ -10,15 +10,22 @@ import ./tail { Length, Loss, Tail }
 pub type Step = ask(Question) | offer_cut(Question) | conclude | spliced
 
 // What a question's instructions tell her to do: make a free check, wait until a cut is paid for,
-// make it, leave it unmade if she hasn't made it yet, or recall what she saw.
-pub type Direction = check | wait | cut | dont_cut | recall
+// make it, leave it unmade if she hasn't made it yet, recall what she saw, or go by her last result
+// from an earlier splice.
+pub type Direction = check | wait | cut | dont_cut | recall | reuse(Sign)
 
 pub type Inquiry {
   pub readonly tail: Tail,
   pub readonly evidence: Evidence,
   cut_for: Set<Question>,
   cuts: List<Cut> = [],
+  // What the half turn last showed on an earlier splice. A retry doesn't move the core.
+  last_half_turn: Sign? = none,
 }
+  // A half turn that has outlasted a retry stays paid for, and is never cut for again.
+  claim if @last_half_turn is some(sign) { sign.question == :roll and not @cut_for.has(:roll) }
+  claim every method except [fail_again] { @last_half_turn == old @last_half_turn }
+
   // The rest of what's spent was cut under an older build, which kept no record.
   claim @cuts.sum(cut => cut.length) <= @tail.spent
 
@@ -46,7 +53,10 @@ pub type Inquiry {
 
   // No result of a test on good fiber is recorded without its cut.
   claim every question, answer in @evidence.answers {
-    answer == :cant_tell or question.cost != :good_fiber or @cut_for.has(question)
+    answer == :cant_tell
+      or question.cost != :good_fiber
+      or @cut_for.has(question)
+      or (question == :roll and @last_half_turn is not none)
   }
 
   // An answer stands until she changes it or the splice is gone. Only a skip can be withdrawn.
@@ -98,18 +108,19 @@ pub type Inquiry {
 pub Inquiry is Json
 
 pub fn Inquiry.new(tail: Tail) -> Inquiry {
-  claim result.tail == tail and result.is_fresh()
+  claim result.tail == tail and result.is_fresh() and result.needs_cut(:roll)
   claim if tail.spent == 0 { result.record().is_empty() }
   claim every fault: Fault { not result.is_tried(fault) }
 
   Inquiry { tail, evidence: Evidence(), cut_for: Set() }
 }
 
-// The splice is whole, nothing has been answered, and no test on good fiber has been paid for.
+// The splice is whole, nothing has been answered, and no test on good fiber has been paid for,
+// unless it's carried over.
 pub spec fn Inquiry.is_fresh(self) -> Bool {
-  @is_whole()
-    and @evidence.answers.is_empty()
-    and every question: Question { @needs_cut(question) == (question.cost == :good_fiber) }
+  @is_whole() and @evidence.answers.is_empty() and every question: Question {
+    @needs_cut(question) == (question.cost == :good_fiber and not @is_carried_over(question))
+  }
 }
 
 // Every cut that this fiber has had, from the oldest.
@@ -135,7 +146,12 @@ pub fn Inquiry.is_finished(self) -> Bool {
 }
 
 pub fn Inquiry.needs_cut(self, question: Question) -> Bool {
-  question.cost == :good_fiber and not @cut_for.has(question)
+  question.cost == :good_fiber and not @cut_for.has(question) and not @is_carried_over(question)
+}
+
+// Whether she paid for this test on an earlier splice, and has its result.
+fn Inquiry.is_carried_over(self, question: Question) -> Bool {
+  question == :roll and @last_half_turn is not none
 }
 
 // A splice counts as whole until she spends fiber on a test.
@@ -222,7 +238,14 @@ pub fn Inquiry.best_question(self) -> Question? {
 
   Question.all
     .filter(question => @is_worth_asking(question))
-    .min_by(question => (Int(question.cost), @needs_cut(question), @tiebreak(question)))
+    .min_by(
+      question => (
+        Int(question.cost),
+        not @is_carried_over(question),
+        @needs_cut(question),
+        @tiebreak(question),
+      )
+    )
 }
 
 // Tests take time or fiber, so of two that cost the same, the one that's sure to leave fewer
@@ -263,6 +286,11 @@ pub fn Inquiry.next_step(self) -> Step {
     every question: Question {
       if @is_worth_asking(question) { @needs_cut(question) }
     }
+  }
+
+  // A half turn that's carried over comes ahead of any cut, even one that's paid for.
+  claim if @is_carried_over(:roll) and @could_narrow(:roll) and not @is_finished() {
+    result is :ask(question) and (question == :roll or question.cost != :good_fiber)
   }
 
   // The key only stops early to keep the last retry for the remedy.
@@ -316,7 +344,7 @@ pub fn Inquiry.step_to_show(self, reopened: Question?) -> Step {
 
   // A question that she's asked is free or paid for, and each of its answers will be taken.
   claim if result is :ask(question) {
-    (question.cost != :good_fiber or @cut_for.has(question))
+    (question.cost != :good_fiber or @cut_for.has(question) or @is_carried_over(question))
       and @accepts(question, :cant_tell)
       and every sign: Sign { sign.question != question or @accepts(question, :saw(sign)) }
   }
@@ -339,6 +367,12 @@ pub fn Inquiry.direction(self, question: Question) -> Direction {
     (result == :cut) == (not @evidence.answers.has(question) and @tail.retries() > 0)
   }
 
+  // A half turn that's carried over always shows her last result.
+  claim every sign: Sign {
+    (result == :reuse(sign)) == (question == :roll and @last_half_turn == sign)
+  }
+
+  if question == :roll and @last_half_turn is some(sign) { return :reuse(sign) }
   if not @can_still_check(question) { return :recall }
   if question.cost != :good_fiber { return :check }
   if @needs_cut(question) { return :wait }
@@ -493,8 +527,17 @@ pub fn Inquiry.fail_again(edit self) {
     }
   }
 
+  // A half turn's drawing is carried over. Without one, any earlier result stands.
+  claim if old @can_retry() {
+    match old @evidence.answers.get(:roll) {
+      some(:saw(sign)) => @last_half_turn == sign
+      else => @last_half_turn == old @last_half_turn
+    }
+  }
+
   if not @can_retry() { return }
   spend(edit @tail, edit @cuts, :retry(@evidence.suspects(), :failed))
+  if @evidence.answers.get(:roll) is some(:saw(sign)) { @last_half_turn = sign }
   @evidence = Evidence()
   @cut_for = Set()
 }

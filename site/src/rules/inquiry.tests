@@ -196,6 +196,60 @@ test "a careful retry that comes out good ends a repeat" {
   expect not inquiry.is_repeat()
 }
 
+const the_high_loss = [
+  Sign.flawless,
+  :square_ends,
+  :like_cores,
+  :unlike_jackets,
+  :scrap_good,
+  :no_glow,
+  :over_limit,
+]
+
+// Cracked glass and Mismatched fibers have been tried, after a half turn.
+fn with_a_half_turn_carried_over() -> Inquiry {
+  var inquiry = Inquiry(Tail(400, 35))
+  see_all(edit inquiry, the_high_loss)
+  inquiry.skip(:restrip)
+  inquiry.cut(:roll)
+  see_all(edit inquiry, [:core_stays])
+  inquiry.fail_again()
+  inquiry
+}
+
+test "a half turn that's carried over goes ahead of a cut that's paid for and not yet answered" {
+  var inquiry = with_a_half_turn_carried_over()
+  see(edit inquiry, :bubble)
+  _ = tell_nothing(edit inquiry)
+  inquiry.cut(:restrip)
+  see(edit inquiry, :offset_cores)
+  expect tell_nothing(edit inquiry).ends_with([Question.roll, :restrip])
+}
+
+test "a half turn that's carried over follows the double-checks, and is never one itself" {
+  var inquiry = with_a_half_turn_carried_over()
+  var mismatched = copy inquiry
+  see_all(edit mismatched, [:flawless, :square_ends, :unlike_cores])
+  expect mismatched.is_repeat() and not tell_nothing(edit mismatched).has(:roll)
+
+  see_all(edit inquiry, the_high_loss)
+  see_all(edit inquiry, [:core_swaps])
+  inquiry.fail_again()
+  see_all(edit inquiry, the_high_loss)
+  expect tell_nothing(edit inquiry).ends_with([Question.arc_test, :roll])
+}
+
+test "truthful answers still find any fault after a failed retry" {
+  set_time_limit(120s)
+  inquiry = if each(true, false) {
+    with_every_cause_tried()
+  } else {
+    with_a_half_turn_carried_over()
+  }
+
+  _ = expect_to_find(Fault.all[each(0..Fault.all.size)], inquiry)
+}
+
 // Each line has a question and then its signs, by the names under which the first build saved them.
 const first_names = """
   joint bubble waist bulge dark_line offset_cores flawless

@@ -25,6 +25,7 @@ pub fn instructions(inquiry: Inquiry, question: Question) -> Text {
     :cut => "Break the splice, if it’s still whole. {method}"
     :dont_cut => "If you’ve already made this cut, answer from what you saw. If not, don’t cut: choose Can’t tell."
     :recall => "Answer from what you saw at the time. There’s no need to cut again."
+    :reuse(sign) => "Don’t cut. A retry doesn’t move the core, so answer from the half turn that you’ve already made. Your last result was “{sign.label}”."
   }
 }
 
