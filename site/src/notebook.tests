@@ -3,8 +3,13 @@
 import random
 import test_tabs { BrowserTab, css, open_tab }
 import ./rules/faults { Fault }
+import ./rules/pages { all_pages }
 import ./rules/questions { Question, Sign }
-import ./steps { choose, dont_cut, gauge, heading, instructions_on, keep_it, standing, start_key }
+import ./steps {
+  both_retries, choose, dont_cut, gauge, heading, instructions_on, keep_it, record_on,
+  retry_buttons, standing, start_key, tried,
+}
+import ./words/manual
 import ./words/prompts { prompt }
 
 with test_tabs
@@ -20,6 +25,8 @@ data Notebook {
   is_broken: Bool = false,
   tried: List<Fault> = [],
   half_turn: Sign? = none,
+  lines: List<Text> = [],
+  is_finished: Bool = false,
 }
 
 fn Notebook.suspects(self) -> List<Fault> {
@@ -92,6 +99,14 @@ fn Notebook.label(self, note: Note) -> Text {
 
 fn Notebook.retries_in(self, length: Int) -> Text { (length / @loss).with_noun("retry", "retries") }
 
+fn Notebook.page(self) -> Int {
+  match @suspects() {
+    [] => 16
+    [fault] => Int(fault) + 1
+    else => 15
+  }
+}
+
 fn question_on(tab: BrowserTab) -> Question? {
   shown = heading(tab)
   Question.all.first_where(question => prompt(question).asks == shown)
@@ -104,8 +119,12 @@ fn Notebook.compare_with(self, tab: BrowserTab) {
   expect gauge(tab) == figures
   expect standing(tab) == @suspects().map(fault => "{fault.title}")
   expect tab.texts(css(".answers strong")) == @notes.map(note => @label(note))
+  expect record_on(tab) == @lines
+  expect tried(tab) == Fault.all.filter(fault => @tried.has(fault)).map(fault => "{fault.title}")
 
-  if question_on(tab) is some(question) {
+  if @is_finished {
+    expect heading(tab) == "Spliced" and tab.count(css(".tail button, .answers button")) == 0
+  } else if question_on(tab) is some(question) {
     expect @allowed().has(question)
     expect tab.is_visible("Double-check") == @double_checks().has(question)
     rest = @left - @loss
@@ -119,14 +138,10 @@ fn Notebook.compare_with(self, tab: BrowserTab) {
     expect orders.contains("last result was “{@half_turn?.label else ""}") == @remembers(question)
   } else {
     expect @allowed().is_empty()
-    page = match @suspects() {
-      [] => 16
-      [fault] => Int(fault) + 1
-      else => 15
-    }
-
+    page = @page()
     expect tab.texts(css(".step .folio, .outlook strong")) == ["Page {page}", retries]
     expect tab.is_visible(keep_it) == (@is_sound() and page != 16)
+    expect tab.has_text(css(".step"), "already failed on this fiber") == @is_repeat()
   }
 }
 
@@ -154,9 +169,14 @@ fn Notebook.go_on(edit self, tab: BrowserTab, edit rng: random.Rng) {
     tab.click("Spend {@loss} mm")
     @paid.push(question)
     @is_broken = true
-    @left -= @loss
-    @spent += @loss
+    @spend(prompt(question).topic)
   }
+}
+
+fn Notebook.spend(edit self, purpose: Str) {
+  @left -= @loss
+  @spent += @loss
+  @lines.push("{purpose} | {@loss} mm")
 }
 
 // Goes back to an answer, and more often to a recent one, since those are the ones that cost fiber.
@@ -186,17 +206,25 @@ fn Notebook.adjust(edit self, tab: BrowserTab, edit rng: random.Rng) {
   tab.click("Save")
 }
 
-fn Notebook.fail_again(edit self, tab: BrowserTab) {
+fn Notebook.retry(edit self, tab: BrowserTab, has_worked: Bool) {
   may_retry = @allowed().is_empty() and @left >= @loss and not @is_good() and not @is_sound()
-  expect tab.is_visible("I retried, and it failed") == may_retry
+  expect retry_buttons(tab) == if may_retry { both_retries } else { [] }
   if not may_retry { return }
 
-  choose(tab, ["I retried, and it failed", "Count it"])
+  outcome = if has_worked { "worked" } else { "failed" }
+  choose(tab, ["I retried, and it {outcome}", "Count it"])
+  page = @page()
+  names = if page == 15 { " | {@suspects().map(fault => fault.title).join(", ")}" } else { "" }
+  @spend("Page {page}, {manual.title(all_pages[page - 1])}{names} | {outcome}")
+  @is_finished = has_worked
+  if has_worked { return }
+
   turn = @notes.filter_map(note => note.seen).first_where(sign => sign.question == :roll)
   self = Notebook {
-    left: @left - @loss,
+    left: @left,
     loss: @loss,
-    spent: @spent + @loss,
+    spent: @spent,
+    lines: @lines,
     tried: @tried + @suspects(),
     half_turn: if turn is none { @half_turn } else { turn },
   }
@@ -210,6 +238,19 @@ fn Notebook.reach_the_otdr(edit self, tab: BrowserTab) {
   }
 }
 
+// Pays for a half turn, counts a failed retry, and comes back to the OTDR.
+fn Notebook.fail_after_a_half_turn(edit self, tab: BrowserTab, result: Sign) {
+  choose(tab, ["Over the limit", "Skip this test", "Spend 35 mm", result.label])
+  @spend("A half turn")
+  @notes.push(Note { question: :otdr, seen: :over_limit })
+  @notes.push(Note { question: :restrip, seen: none })
+  @notes.push(Note { question: :roll, seen: result })
+  @retry(tab, false)
+  @reach_the_otdr(tab)
+}
+
+type Start = first_question | otdr | second_splice
+
 // Each takes several seconds. Raise this for a longer search.
 const sessions = 12
 
@@ -221,15 +262,21 @@ test "whatever she does, and in whichever tab, the page agrees with her notes" {
   phone = tabs[1]
   phone.resize(390, 800)
 
-  // Without a head start, few sessions would change the OTDR's answer after a cut.
-  if each(false, true) { notebook.reach_the_otdr(phone) }
+  // Without a head start, few sessions would change the OTDR's answer after a cut, or meet a
+  // repeat.
+  start = each(Start.first_question, Start.otdr, Start.second_splice)
+  if start != :first_question { notebook.reach_the_otdr(phone) }
+  if start == :second_splice {
+    notebook.fail_after_a_half_turn(phone, Question.roll.signs()[rng.below(2)])
+  }
+
   for _ in 0..60 {
     tab = tabs[rng.below(2)]
     before = notebook.suspects()
     match rng.below(20) {
       0 => tab.reload()
       1 => notebook.adjust(tab, edit rng)
-      2..=3 => notebook.fail_again(tab)
+      2..=3 => notebook.retry(tab, false)
       4..=8 => notebook.go_back(tab, edit rng)
       else => notebook.go_on(tab, edit rng)
     }
@@ -237,4 +284,9 @@ test "whatever she does, and in whichever tab, the page agrees with her notes" {
     if tab == phone { notebook.compare_with_recap(tab, before) }
     notebook.compare_with(tabs[rng.below(2)])
   }
+
+  // A retry that works leaves no more moves, so it comes last.
+  while not notebook.allowed().is_empty() { notebook.go_on(phone, edit rng) }
+  notebook.retry(phone, true)
+  for tab in tabs { notebook.compare_with(tab) }
 }
