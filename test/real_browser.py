@@ -12,6 +12,9 @@ UP_TO_THE_CUT = [
     "A bubble", "Square and clean", "An even glow", "Sharp and bright",
     "The scrap splices well", "There are no marks", "No glow", "Spend 35 mm",
 ]
+THE_BULGE = ["A bulge", "An even glow", "Sharp and bright", "Evenly rounded"]
+EVERY_FAULT = """poor_cleave dull_blade dirty_ends taut_tail dirty_grooves dirty_lens worn_electrodes
+    hot_arc cold_arc overfeed clinging_coating cracked_glass off_center_core mismatch""".split()
 GAUGE = ".tail .gauge p > *"
 AFTER_THE_CUT = ["5 retries left", "205 mm of tail, 35 mm a retry", "35 mm spent"]
 
@@ -96,6 +99,12 @@ class Browser:
             document.execCommand('insertText', false, '240')""")
         self.click("Start the key")
 
+    def open_saved(self, inquiry):
+        text = json.dumps({"inquiry": inquiry}, separators=(",", ":"))
+        self.wait_for(f"""Object.keys(localStorage).some(key => key.endsWith('/splice')
+            && (localStorage.setItem(key, {json.dumps(text)}), true))""")
+        self.call("Page.reload")
+
     def make_a_cut(self):
         for label in UP_TO_THE_CUT:
             self.click(label)
@@ -130,6 +139,24 @@ class RealBrowser(unittest.TestCase):
             browser.visit(address)
             browser.start_key()
             browser.make_a_cut()
+
+    def test_the_longest_tail_can_be_spent_a_millimeter_at_a_time(self):
+        failure = {"purpose": {"retry": [EVERY_FAULT, "failed"]}, "length": 1}
+        with served_site() as address, Browser(self.profile) as browser:
+            browser.visit(address)
+            browser.start_key()
+            browser.open_saved({
+                "tail": {"left": 1, "loss_per_retry": 1, "spent": 9998},
+                "evidence": {"answers": []}, "cut_for": [], "cuts": [failure] * 9998,
+            })
+            browser.expect_texts(".spent", ["9998 mm spent"])
+            for label in THE_BULGE + ["Can’t tell"] * 8 + ["I retried, and it worked", "Count it"]:
+                browser.click(label)
+            browser.expect_texts(".step h2", ["Spliced"])
+            browser.visit("about:blank")
+            browser.visit(address)
+            browser.expect_texts(".spent, .step h2", ["9999 mm spent", "Spliced"])
+            browser.wait_for("document.querySelectorAll('.record li').length", 9999)
 
 
 if __name__ == "__main__":

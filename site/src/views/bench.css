@@ -21,7 +21,7 @@ main {
 }
 
 .beside { position: sticky; top: 1rem; grid-row: span 2 }
-.below { display: grid; gap: 1.75rem }
+.at-hand { display: grid; grid-template-columns: minmax(0, 1fr); gap: 1.75rem }
 
 /* A list that's taller than the window has to scroll with the page. */
 @media (height < 40rem) {

@@ -21,15 +21,15 @@ pub view Bench(inquiry: Inquiry) {
     // The key closes the bar's form if another tab finishes the fiber.
     <TailBar key={inquiry.is_finished()} tail={inquiry.tail} is_finished={inquiry.is_finished()}/>
     <main>
-      <div class="step">
-        <Recap evidence={inquiry.evidence}/>
-        <NextStep inquiry={inquiry}/>
+      <div class="at-hand">
+        <div class="step">
+          <Recap evidence={inquiry.evidence}/>
+          <NextStep inquiry={inquiry}/>
+        </div>
+        <SoFar cuts={inquiry.record()}/>
       </div>
       <div class="beside"><Suspects inquiry={inquiry}/></div>
-      <div class="below">
-        <SoFar cuts={inquiry.record()}/>
-        <Answers inquiry={inquiry}/>
-      </div>
+      <Answers inquiry={inquiry}/>
     </main>
   </div>
 }
