@@ -90,7 +90,15 @@ pub fn Evidence.is_split_by(self, question: Question) -> Bool {
 
 // Whether a question is still open, and one of its drawings would rule out every suspect.
 pub fn Evidence.could_strike_all(self, question: Question) -> Bool {
-  not @answers.has(question) and question.signs().any(sign => @left_by(sign).is_empty())
+  claim result
+    == (@answers.get(question) is none and any sign: Sign {
+      sign.question == question
+        and every fault: Fault { not (@is_suspect(fault) and sign.fits(fault)) }
+    })
+
+  suspects = @suspects()
+  not @answers.has(question)
+    and question.signs().any(sign => not suspects.any(fault => sign.fits(fault)))
 }
 
 // The suspects that would be left if she saw this sign, at a question that's still open.

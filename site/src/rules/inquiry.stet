@@ -169,8 +169,15 @@ fn Inquiry.could_narrow(self, question: Question) -> Bool {
 // Two kinds of question are worth asking though they can't narrow the suspects: a double-check, and
 // an OTDR that might pass the splice.
 fn Inquiry.is_worth_asking(self, question: Question) -> Bool {
-  claim if @could_narrow(question) { result }
-  claim if question != :otdr and not @is_repeat() { result == @could_narrow(question) }
+  spec might_pass = @is_whole() and @evidence.answers.get(:otdr) is none and any fault: Fault {
+    @evidence.is_suspect(fault) and Sign.within_limit.fits(fault)
+  }
+
+  claim if question == :otdr {
+    result == might_pass
+  } else {
+    result == (@could_narrow(question) or @is_double_check(question))
+  }
 
   @could_narrow(question) or @is_double_check(question) or (question == :otdr and @might_pass())
 }
@@ -234,6 +241,10 @@ pub fn Inquiry.best_question(self) -> Question? {
   claim match result {
     some(best) => @is_worth_asking(best) and @is_cheapest(best)
     none => every question: Question { not @is_worth_asking(question) }
+  }
+
+  claim if result is some(best) and @needs_cut(best) {
+    every question: Question { @needs_cut(question) or not @is_worth_asking(question) }
   }
 
   Question.all
