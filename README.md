@@ -7,6 +7,11 @@ A question key that traces a bad fusion splice to its likely cause, and gathers 
     stet test           # runs the tests, some of them in Chromium; --scripts adds test/
     stet release        # writes the site to site/dist
 
+## Open questions
+
+1. **On a repeat, should the OTDR always come before the double-checks?** Today it does when it could narrow the suspects. When it can't, it's the last free question, so she makes every double-check before a reading that might let her keep the splice.
+2. **Should a half turn that's carried over be listed for a second look?** If she answers "Can't tell", the next offer doesn't point back to it, as with any test on good fiber, though it would cost her nothing.
+
 ## Using it
 
 1. Enter the tail that you can spare, and what a retry takes off it.
@@ -58,6 +63,8 @@ The key assumes one fault at a time. Its faults, signs and remedies come from ge
 - **A question that she couldn't tell counts as asked.** Otherwise the key could never get past it. Before a cut, the page lists those that would still help.
 - **Changing an answer keeps the later ones,** since some were paid for in fiber. So a cause stays struck out if another answer rules it out too.
 - **A test that's paid for can be reopened at any time,** even while a free question could help, since that uses up no more fiber.
+- **A half turn's last result is the latest drawing that stood at a failed retry.** "Can't tell" on a later splice leaves it, and it strikes nothing until she answers again.
+- **The careful retry is a test,** so it has a test's line, marks nothing as tried and doesn't finish the fiber.
 - **Each test on good fiber costs one whole retry, and never the last,** which is kept for the remedy.
 - **The tail is the length that can be lost** while still reaching the splicer, from 0 to 9999 mm. A retry takes from 1 to 999 mm, and 35 unless she says otherwise.
 
@@ -65,11 +72,12 @@ The key assumes one fault at a time. Its faults, signs and remedies come from ge
 
 ### Proved
 
-These are proved of the code in site/src/rules. A question that could narrow the suspects is one that she can still check, which leaves out only the OTDR on a broken splice.
+These are proved of the code in site/src/rules. A question that could narrow the suspects is one that she can still check, which leaves out only the OTDR on a broken splice. A half turn is carried over if it stays paid for from an earlier splice. What's said of asking and changing is about a fiber that isn't finished.
 
 - A cut is never the step to show while an unasked free question could narrow the suspects, whatever she has reopened. To narrow is to have a drawing that would rule out some of them but not all.
-- On a whole splice, no cut is offered while Dirty lens or Mismatched fibers is a suspect, until the OTDR has been asked.
-- The next question always could narrow them, and none that could is cheaper. The key ends only when there's no such question, or when each needs a cut and there's no retry to spare.
+- On a whole splice, the key neither ends nor offers a cut while Dirty lens or Mismatched fibers is a suspect, until the OTDR has been asked.
+- The next question always could narrow them, or is a double-check, or is that OTDR, and no such question is cheaper. The key ends only when there's none, or when each needs a cut and there's no retry to spare.
+- A repeat and its double-checks are just as described above. On a repeat, the next step is a free question for as long as a double-check is unasked.
 - A reopened question takes the next step's place just when it has been answered and needs no cut. A question that's asked is free or paid for, and each of its answers is taken.
 - "Can't tell" rules nothing out. Skipping a test or putting it back leaves the suspects as they were.
 - Any answer can be changed, and that changes no other. The suspects are then just the causes that fit them all.
@@ -79,22 +87,26 @@ These are proved of the code in site/src/rules. A question that could narrow the
 - The same holds while "Within the limit" stands on a whole splice. That splice counts as passed just when some suspect is left, and no other ever does.
 - A new splice is whole. A test's cut breaks it, nothing else does, and only a failed retry starts a whole one.
 - The instructions for making a cut are chosen just when the test is paid for, it's unanswered, and she has a retry left. Their words are only tested.
-- A failed retry is counted only at the key's end, with a retry left. It takes exactly one retry's length, and leaves nothing answered or paid for.
-- Only a cut, a failed retry and an adjustment change a fiber's tail, and what's spent never goes down. An adjustment sets the two lengths and nothing else.
+- A failed retry is counted only at the key's end, with a retry left. It takes exactly one retry's length, and leaves nothing answered, and nothing paid for but a half turn that's carried over.
+- A half turn is carried over just when its answer is a drawing at a failed retry, and then for good. It's never cut for again. If it could narrow the suspects, it comes before any other test on good fiber or any ending, and the instructions that are chosen have her last result.
+- A failed retry marks just the suspects that were standing, and nothing else adds or removes a mark. All 14 then stand, and only an answer strikes one.
+- A retry that worked can be counted just when a failed one can, and takes the same length. It alone finishes a fiber, and nothing changes that fiber afterward.
+- Each test's cut and each retry adds one line to the record, with its test or its suspects and outcome, and the length that it took. Nothing else adds one, no line changes or goes, and their lengths add up to what's spent.
+- Only a cut, a retry and an adjustment change a fiber's tail, and what's spent never goes down. An adjustment sets the two lengths and nothing else.
 - The count of retries is as many as fit in the tail, and no more.
 - The key ends on a cause's page if that's the one suspect left, on the page for several if there are more, and on the page for contradictions if there are none.
 - Three lists hold just what they say: the suspects that each result of a cut would leave, the free questions that are worth a second look, and the causes that only one answer rules out.
 
-The rules about keeping answers, paid tests and spent fiber are claims on the type `Inquiry`, so a method that's added later has to keep them too.
+The rules about keeping answers, paid tests, the record and spent fiber are claims on the type `Inquiry`, so a method that's added later has to keep them too.
 
 The claims in app.stet cover every handler, as far as Stet's experimental model of a page is right:
 
-- It's proved that a fiber is put away, or a failed retry counted, only after a yes in a dialog.
-- The compiler checks that nothing is saved but by the session's eight changes, that only the cover starts a fiber, that only the offer makes a test's cut, and that only the tail's bar adjusts the lengths.
+- It's proved that a fiber is put away, or either kind of retry counted, only after a yes in a dialog.
+- The compiler checks that nothing is saved but by the session's nine changes, that only the cover starts a fiber, that only the offer makes a test's cut, and that only the tail's bar adjusts the lengths.
 
 ### Where the proofs stop
 
-- No claim says what a view draws, or that a button passes on the right question or lengths. That includes `NextStep` drawing the step that the rules chose, and the ending saying to keep a splice that has passed.
+- No claim says what a view draws, or that a button passes on the right question or lengths. That includes `NextStep` drawing the step that the rules chose, the record's words, and the ending saying to keep a splice or that it has already failed.
 - The claims in app.stet say who may call what. That each of the session's changes does no more than call its rule is only tested. So is that a yes applies to the fiber that she was asked about.
 - The claims on `Inquiry` about what may change bind its methods. They don't bind a plain function in its file, or code that replaces the whole value.
 - The proofs take on trust the tables of what each question costs and which faults fit which signs.
@@ -102,19 +114,20 @@ The claims in app.stet cover every handler, as far as Stet's experimental model 
 ### Checked as the page runs
 
 - A length that she types has to be in its range.
-- Saved text has to have lengths in range, each answer under its own question, and a cut for each result on good fiber. Otherwise the page opens on the cover.
+- Saved text has to have lengths in range, each answer under its own question, a cut for each result on good fiber, and no more in its record than is spent. Otherwise the page opens on the cover.
 - A change is only made if the saved fiber is the one that she saw when she chose it. A browser has no lock on its storage, so one of two saves within a few milliseconds could still be lost.
 
 ### Only tested
 
 - Those two tables. Given enough tail, every truthful way through the key finds its fault, and a fault in the machine costs no good fiber. That shows that they're consistent, and not that they're true of real splices.
-- That the page follows the rules. notebook.tests makes 24 sessions of 60 random moves in two tabs, half of them starting at the OTDR. After each move it compares the step, whether she's told to cut or to keep the splice, the price, the suspects, the answers and the tail with a plain model. One tab is a phone, which has to show each suspect that a move strikes out.
+- That the page follows the rules. notebook.tests makes 36 sessions of 60 random moves in two tabs. A third start at the OTDR, and a third after a half turn and a failed retry. After each move it compares the step, whether she's told to cut or to keep the splice, the price, the suspects and their marks, the answers, the record and the tail with a plain model. One tab is a phone, which has to show each suspect that a move strikes out.
 - That each test on good fiber says "Don't cut yet" before "Spend", and "don't cut" with no retry left.
 - That the jackets follow the cores, and the OTDR the locator. free_checks.tests has the owner's cases.
+- The order of the double-checks within a stage, and that the locator's comes before an OTDR that can't narrow the suspects. repeats.tests has the owner's cases, but for the older saves in views/so_far.tests and the two tabs in out_of_date.tests.
 - That every answer which an older build saved is read as it was. Stet couldn't prove that once questions were added, so saved/ has it vouched for.
 - That an out-of-date tab changes nothing, and says so. out_of_date.tests tries each dialog against a new tail, loss, answer and retry from another tab.
 - All else that the page shows and does: its figures, page numbers and drawings, the order of the answers and what each struck out, double clicks, half-filled forms, reloads, full storage, a fiber that an older build saved, the fit on a phone, and that Tab keeps the focus in view.
-- Opening with no signal, and keeping a cut when the browser is killed five seconds later. test/real_browser.py tries both on the built site in Chromium, and needs Python 3. No other browser has been tried.
+- Opening with no signal, and keeping a cut when the browser is killed five seconds later. test/real_browser.py tries both on the built site in Chromium, and a record of 9999 lines. It needs Python 3. No other browser has been tried.
 
 How the drawings and the strike-through look was checked by eye.
 
@@ -122,10 +135,10 @@ How the drawings and the strike-through look was checked by eye.
 
 | In site/src | What's there |
 |-|-|
-| rules/ | The faults, the questions, the evidence and the tail. inquiry.stet decides which step she sees |
+| rules/ | The faults, the questions, the evidence, the tail and the record. inquiry.stet decides which step she sees |
 | words/ | The questions' wording, and the manual |
 | drawings/ | The line drawings, as lists of strokes |
 | session.stet | The page's state, and its saving |
 | views/ | The screens, each beside its styles and its tests |
 
-The page uses Stet's look, dialogs and icons. It leaves out extra/data_table, since the suspects and the answers are short lists in a fixed order, with nothing to sort or select. It leaves out toasts and tooltips, since what an answer did should stay on the screen, a warning should go once she has tried again, and a phone can't hover. It leaves out tabs, since the key chooses the stage, and shortcuts, since a stray key shouldn't answer a question.
+The page uses Stet's look, dialogs and icons. It leaves out extra/data_table, since the suspects, the answers and the record are short lists in a fixed order, with nothing to sort or select. It leaves out toasts and tooltips, since what an answer did should stay on the screen, a warning should go once she has tried again, and a phone can't hover. It leaves out tabs, since the key chooses the stage, and shortcuts, since a stray key shouldn't answer a question.
