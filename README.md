@@ -9,8 +9,7 @@ A question key that traces a bad fusion splice to its likely cause, and gathers 
 
 ## Open questions
 
-1. **On a repeat, should the OTDR always come before the double-checks?** Today it does when it could narrow the suspects. When it can't, it's the last free question, so she makes every double-check before a reading that might let her keep the splice.
-2. **Should a half turn that's carried over be listed for a second look?** If she answers "Can't tell", the next offer doesn't point back to it, as with any test on good fiber, though it would cost her nothing.
+1. **Should Back go past a cut?** The ticket doesn't list "Spend" or a retry among the moves, and fiber that's cut stays spent. So Back stops there: it's disabled until her next move, and earlier answers still have "Change". Stepping over a cut couldn't show each step as it was, since a broken splice has no OTDR question and a paid test has no offer. The price is that a slip on "Spend" can only be made up for with "Adjust".
 
 ## Using it
 
@@ -18,7 +17,7 @@ A question key that traces a bad fusion splice to its likely cause, and gathers 
 2. Pick the drawing that matches what you see, or "Can't tell". The 14 suspects are struck through as you go. Looks come first, then tests on scrap, then tests with light, then tests on good fiber, each of which shows its price and can be skipped.
 3. The key ends on a numbered page of the manual, with a remedy and your retries. Page 15 is for several suspects, and page 16 for answers that contradict each other.
 
-You can change any answer, adjust either length, or press a suspect to read its page. If the remedy fails, "I retried, and it failed" counts that retry and starts the questions again. If it works, "I retried, and it worked" finishes the fiber. Your place is kept in the browser, even if that's killed, and after one visit the page opens with no signal. If a tab has missed what you did in another, or had asked for your yes before you did it, your change there is refused with a warning, and the tab catches up. An open form starts over if another tab changes its lengths.
+"Back" takes back your last move, as far as the last cut. You can change any answer, adjust either length, or press a suspect to read its page. If the remedy fails, "I retried, and it failed" counts that retry and starts the questions again. If it works, "I retried, and it worked" finishes the fiber. Your place is kept in the browser, even if that's killed, and after one visit the page opens with no signal. If a tab has missed what you did in another, or had asked for your yes before you did it, your change there is refused with a warning, and the tab catches up. An open form starts over if another tab changes its lengths.
 
 The key assumes one fault at a time. Its faults, signs and remedies come from general splicing practice, and no working splicer has reviewed them, so your machine's own manual comes first.
 
@@ -35,7 +34,7 @@ The key assumes one fault at a time. Its faults, signs and remedies come from ge
   | What loss does an OTDR show? | Within the limit | Leaves only Dirty lens and Mismatched fibers |
   | | Over the limit | Strikes nothing |
 
-- **The OTDR is asked even where it can't narrow the suspects.** On a whole splice, while Dirty lens or Mismatched fibers stands, it's the last free question.
+- **The OTDR is asked even where it can't narrow the suspects.** On a whole splice, while Dirty lens or Mismatched fibers stands, it's the last free question. So on a repeat, one that can't narrow them follows the double-checks.
 - **Without the instrument, she chooses "Can't tell".** For the locator, she's told to lay the tail slack, ignore a glow at the joint, and never look into the fiber. For the OTDR, she averages both directions, against the job's limit.
 - **A splice counts as whole until she spends fiber on a test.** A failed retry starts a new whole one.
 - **A whole splice that's within the limit is kept.** No failed retry can be counted, and every ending but page 16 tells her to keep it, and that the page is for the next fiber.
@@ -56,7 +55,16 @@ The key assumes one fault at a time. Its faults, signs and remedies come from ge
 - **A repeat** is when some suspect stands, all that stand are tried, and she isn't being told to keep the splice.
 - **A repeat gets double-checks,** once no free question could narrow the suspects. They're the unanswered free questions with a drawing that would strike every suspect, except the OTDR: looks, then scrap, then the locator. They come before any test on good fiber or any ending. Each is headed "Double-check", and says why it's asked. Their answers are like any others, and they stop as soon as it's no longer a repeat.
 - **A repeat's ending says that this has already failed,** above the remedy, and lists the "If answer N is wrong" leads. She can still count a retry.
-- **A fiber pays for one half turn.** If its answer is a drawing when a failed retry is counted, it stays paid for. It's then asked in its turn, ahead of any cut and with no offer. It shows her last result, tells her not to cut, and leaves the new splice whole. The other tests are charged afresh.
+- **A fiber pays for one half turn.** If its answer is a drawing when a failed retry is counted, it stays paid for. It's then asked in its turn, ahead of any cut and with no offer. It shows her last result, tells her not to cut, highlights no stage, and leaves the new splice whole. If she can't tell it, it's listed for a second look while it would still split the suspects. The other tests are charged afresh.
+
+### Back
+
+- **Each question, offer and ending has "Back",** in view on a phone when the step appears. A reopened question has "Keep my answer" instead.
+- **It takes back her last move, and shows the step as it was.** The answers, their order and the suspects are just as they were before that move. Another press takes back the move before.
+- **A move is a first answer, a changed answer, a skip or a put-back.** Reopening a question, reading the manual and adjusting the lengths aren't moves, and Back leaves an adjustment alone.
+- **With nothing to take back, it's disabled.** It never returns to the cover or an earlier fiber.
+- **It works the same after a reload.** A fiber that an older build saved opens with nothing to take back.
+- **In an out-of-date tab it changes nothing,** and gives the usual warning.
 
 ## How the brief was read
 
@@ -65,6 +73,9 @@ The key assumes one fault at a time. Its faults, signs and remedies come from ge
 - **A test that's paid for can be reopened at any time,** even while a free question could help, since that uses up no more fiber.
 - **A half turn's last result is the latest drawing that stood at a failed retry.** "Can't tell" on a later splice leaves it, and it strikes nothing until she answers again.
 - **The careful retry is a test,** so it has a test's line, marks nothing as tried and doesn't finish the fiber.
+- **Back stops at a cut,** whether for a test or a retry, and "Spliced" has no Back. A paid test's answer can be taken back, and the test stays paid for.
+- **Choosing the same answer again isn't a move,** since Back would then seem to do nothing.
+- **A skip that's taken back is offered again only if there's a retry to spare,** which an adjustment may have taken away.
 - **Each test on good fiber costs one whole retry, and never the last,** which is kept for the remedy.
 - **The tail is the length that can be lost** while still reaching the splicer, from 0 to 9999 mm. A retry takes from 1 to 999 mm, and 35 unless she says otherwise.
 
