@@ -1,8 +1,9 @@
 // The pens and the shapes that the drawings share. A drawing is 200 wide and 120 high, and a fiber
 // runs across it at a height of 60.
 
-// Each pen is a class in plate.css. `mark` and `blot` pick out what she should look for.
-pub type Pen = glass | core | coating | metal | glow | line | guide | mark | blot
+// Each pen is a class in plate.css. `mark` and `blot` pick out what she should look for, in the
+// red of a fault, so a tick has `good`.
+pub type Pen = glass | core | coating | metal | glow | line | guide | mark | blot | good
 
 pub data Stroke { pen: Pen, path: Text }
 

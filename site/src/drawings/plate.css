@@ -16,6 +16,7 @@
 .pen-glow { fill: var(--glow); stroke: var(--signal); stroke-width: 1 }
 .pen-guide { stroke: var(--muted-foreground); stroke-width: 1; stroke-dasharray: 3 4 }
 .pen-mark { stroke: var(--signal); stroke-width: 2.4 }
+.pen-good { stroke: var(--fiber); stroke-width: 2.4 }
 
 /* A dark line has to be dark on a dark page too. */
 .pen-blot { fill: #0c0a08; stroke: var(--signal); stroke-width: 1 }

@@ -142,7 +142,7 @@ fn offcuts() -> Drawing {
     + draw(:guide, "M100 44V92")
 }
 
-fn tick() -> Drawing { draw(:mark, "M90 19l7 8l14 -16") }
+fn tick() -> Drawing { draw(:good, "M90 19l7 8l14 -16") }
 
 fn cross() -> Drawing { draw(:mark, "M92 11l16 16m0 -16l-16 16") }
 

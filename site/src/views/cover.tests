@@ -24,3 +24,7 @@ test "the key doesn't start without two lengths that make sense" {
 test "the cover says that no splicer has checked the key" {
   expect open_tab("/").is_visible(caveat)
 }
+
+test "the cover says which of the two tails to use" {
+  expect open_tab("/").texts(css(".preview")) == ["Use the tail that has less to spare."]
+}

@@ -33,7 +33,7 @@ pub view TailForm(first_left: Length?, first_loss: Loss, on.measure: Tail, child
       if @measured is some(measured) {
         <Gauge tail={measured}/>
       } else {
-        <p class="muted">"Measure the shorter of the two tails in the tray."</p>
+        <p class="muted">"Use the tail that has less to spare."</p>
       }
     </div>
     <footer>children()</footer>
