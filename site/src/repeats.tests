@@ -2,8 +2,8 @@
 import test_tabs { BrowserTab, css }
 import ./steps {
   both_retries, choose, count_a_failure, gauge, heading, instructions_on, keep_it, page,
-  reach_the_cut, record_on, retry_buttons, set_length, standing, start_key, the_bubble, the_bulge,
-  tried,
+  reach_the_cut, record_on, retry_buttons, set_length, stage, standing, start_key, the_bubble,
+  the_bulge, tried,
 }
 
 with test_tabs
@@ -238,6 +238,46 @@ test "the half turn stays paid for, comes before any cut, and leaves the new spl
   choose(tab, ["Change answer 7", "Within the limit"])
   expect page(tab) == "Page 14" and tab.is_visible(keep_it)
   expect gauge(tab) == lengths and record_on(tab) == lines
+}
+
+fn second_looks(tab: BrowserTab) -> List<Text> { tab.texts(css(".second-looks button")) }
+
+test "a half turn that's carried over highlights no stage, and is worth a second look" {
+  tab = after_a_half_turn()
+  count_a_failure(tab)
+  choose(tab, the_high_loss)
+  expect heading(tab) == half_turn and stage(tab) == "" and tab.count(css(".stages li")) == 4
+  tab.click("Can’t tell")
+  expect heading(tab) == "How does the tail itself strip?" and tab.is_visible("Spend 35 mm")
+  expect stage(tab) == "Break the splice" and second_looks(tab) == ["A half turn"]
+
+  tab.click(css(".second-looks button"))
+  expect asks_to_reuse(tab, "It changes sides") and stage(tab) == ""
+  tab.click("It stays in the middle")
+  expect heading(tab) == "How does the tail itself strip?" and tab.is_visible("Spend 35 mm")
+  expect second_looks(tab).is_empty() and standing(tab) == ["Cracked glass", "Mismatched fibers"]
+  expect gauge(tab)[1] == "135 mm of tail, 35 mm a retry"
+}
+
+test "page 15 lists that half turn too, but only while it would split the suspects" {
+  tab = after_a_half_turn()
+  count_a_failure(tab)
+  choose(tab, the_high_loss)
+  choose(tab, ["Can’t tell", "Skip this test"])
+  expect page(tab) == "Page 15" and second_looks(tab) == ["A half turn"]
+  choose(tab, ["Change answer 1", "A dark line"])
+  while tab.is_visible(css(".choices")) { tab.click("Can’t tell") }
+  expect not standing(tab).has("Off-center core") and standing(tab).size > 1
+  expect not second_looks(tab).has("A half turn")
+}
+
+test "a half turn that's paid for on this splice keeps its stage, and gets no second look" {
+  tab = start_key(240)
+  choose(tab, the_high_loss)
+  choose(tab, ["Skip this test", "Spend 35 mm"])
+  expect heading(tab) == half_turn and stage(tab) == "Break the splice"
+  tab.click("Can’t tell")
+  expect page(tab) == "Page 15" and second_looks(tab).is_empty()
 }
 
 test "over later retries, her last result is the latest drawing that she chose" {

@@ -150,7 +150,7 @@ pub fn Inquiry.needs_cut(self, question: Question) -> Bool {
 }
 
 // Whether she paid for this test on an earlier splice, and has its result.
-fn Inquiry.is_carried_over(self, question: Question) -> Bool {
+pub fn Inquiry.is_carried_over(self, question: Question) -> Bool {
   question == :roll and @last_half_turn is not none
 }
 
@@ -221,19 +221,20 @@ pub spec fn Inquiry.could_refute(self, question: Question) -> Bool {
     }
 }
 
-// The free questions that she couldn't tell but can still check, and whose drawings would still
-// split the suspects.
+// The questions that she couldn't tell but can still check for free, and whose drawings would still
+// split the suspects. A half turn that's carried over is as free as a look.
 pub fn Inquiry.worth_a_second_look(self) -> List<Question> {
   claim every question: Question {
     result.has(question)
       == (@evidence.answers.get(question) == some(:cant_tell)
-        and question.cost != :good_fiber
+        and (question.cost != :good_fiber or (question == :roll and @last_half_turn is not none))
         and (question != :otdr or @is_whole())
         and @evidence.is_split_by(question))
   }
 
   untold = @evidence.answers.filter((_, answer) => answer == :cant_tell).keys()
-  untold.filter(it => it.cost != :good_fiber and @can_still_check(it) and @evidence.is_split_by(it))
+  free = untold.filter(it => it.cost != :good_fiber or @is_carried_over(it))
+  free.filter(it => @can_still_check(it) and @evidence.is_split_by(it))
 }
 
 // The cheapest question that's worth asking.

@@ -12,7 +12,8 @@ pub view Asking(inquiry: Inquiry, question: Question) {
   is_double_check = inquiry.is_double_check(question)
 
   <section class="leaf stack">
-    <Stages current={question.cost}/>
+    // A red "Break the splice" would outshout a carried-over half turn's "Don’t cut".
+    <Stages current={if inquiry.is_carried_over(question) { none } else { question.cost }}/>
     <hgroup>
       <p class="eyebrow">
         if is_double_check { <strong>"Double-check"</strong>" · " }

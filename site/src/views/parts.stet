@@ -10,7 +10,7 @@ pub view StepHeading(children: view()) {
   <h2 tabindex="-1" autofocus>children()</h2>
 }
 
-pub view Stages(current: Cost) {
+pub view Stages(current: Cost?) {
   <ol class="stages" aria-label="Stages, by cost">
     for cost in Cost.all {
       <li class.costly={cost == :good_fiber} aria-current={if cost == current { "step" }}>
