@@ -116,6 +116,8 @@ test "saved text isn't believed with an unpaid result, a misplaced answer or a b
     (`"length":35`, `"length":36`),
     (`"length":35`, `"length":0`),
     (`"cuts":`, `"last_half_turn":"snaps","cuts":`),
+    (`"history":[`, `"history":[{"answers":[["roll",{"saw":"core_swaps"}]]},`),
+    (`"history":[`, `"history":[{"answers":[["joint",{"saw":"snaps"}]]},`),
   )
   tab = reach_the_cut(240)
   choose(tab, ["Spend 35 mm", "It snaps"])

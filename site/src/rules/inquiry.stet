@@ -21,6 +21,8 @@ pub type Inquiry {
   cuts: List<Cut> = [],
   // What the half turn last showed on an earlier splice. A retry doesn't move the core.
   last_half_turn: Sign? = none,
+  // The answers as they were before each move since the last cut, from the oldest.
+  history: List<Evidence> = [],
 }
   // A half turn that has outlasted a retry stays paid for, and is never cut for again.
   claim if @last_half_turn is some(sign) { sign.question == :roll and not @cut_for.has(:roll) }
@@ -44,8 +46,8 @@ pub type Inquiry {
     every fault: Fault { @is_tried(fault) == old @is_tried(fault) }
   }
 
-  // Only an answer strikes a suspect.
-  claim every method except [answer] {
+  // Only an answer strikes a suspect, whether she gives it or Back restores it.
+  claim every method except [answer, go_back] {
     every fault: Fault {
       if old @evidence.is_suspect(fault) { @evidence.is_suspect(fault) }
     }
@@ -59,8 +61,19 @@ pub type Inquiry {
       or (question == :roll and @last_half_turn is not none)
   }
 
-  // An answer stands until she changes it or the splice is gone. Only a skip can be withdrawn.
-  claim every method except [answer, fail_again] {
+  // Nor does Back have one to restore.
+  claim every earlier in @history {
+    every question, answer in earlier.answers {
+      answer == :cant_tell
+        or question.cost != :good_fiber
+        or @cut_for.has(question)
+        or (question == :roll and @last_half_turn is not none)
+    }
+  }
+
+  // An answer stands until she changes it, takes it back, or the splice is gone. Otherwise only a
+  // skip can be withdrawn.
+  claim every method except [answer, go_back, fail_again] {
     every question, given in old @evidence.answers {
       @evidence.answers.get(question) == given or (given == :cant_tell and old @needs_cut(question))
     }
@@ -438,7 +451,10 @@ pub fn Inquiry.answer(edit self, question: Question, answer: Answer) {
   claim @tail == old @tail
   claim every other: Question { @needs_cut(other) == old @needs_cut(other) }
 
-  if @accepts(question, answer) { @evidence.record(question, answer) }
+  // Choosing the same answer again isn't a move.
+  if not @accepts(question, answer) or @evidence.answers.get(question) == answer { return }
+  @history.push(@evidence)
+  @evidence.record(question, answer)
 }
 
 // Breaks the splice for the test that's on offer.
@@ -466,13 +482,21 @@ pub fn Inquiry.cut(edit self, question: Question) {
   }
 
   if @next_step() != :offer_cut(question) { return }
-  spend(edit @tail, edit @cuts, :test(question))
+  spend(edit @tail, edit @cuts, edit @history, :test(question))
   @cut_for.add(question)
 }
 
-fn spend(edit tail: Tail, edit cuts: List<Cut>, take purpose: Purpose) {
+// A cut can't be taken back, and the steps before it can't be shown as they were, so Back stops
+// here.
+fn spend(
+  edit tail: Tail,
+  edit cuts: List<Cut>,
+  edit history: List<Evidence>,
+  take purpose: Purpose,
+) {
   tail.cut()
   cuts.push(Cut { purpose, length: tail.loss_per_retry })
+  history.clear()
 }
 
 // Turns down the test that's on offer, which counts as not being able to tell.
@@ -489,7 +513,9 @@ pub fn Inquiry.skip(edit self, question: Question) {
     identical(self, old self)
   }
 
-  if @next_step() == :offer_cut(question) { @evidence.record(question, :cant_tell) }
+  if @next_step() != :offer_cut(question) { return }
+  @history.push(@evidence)
+  @evidence.record(question, :cant_tell)
 }
 
 // Puts a skipped test back, to be offered in its turn.
@@ -505,7 +531,16 @@ pub fn Inquiry.unskip(edit self, question: Question) {
     identical(self, old self)
   }
 
-  if @needs_cut(question) and not @is_finished() { @evidence.withdraw(question) }
+  if not @evidence.answers.has(question) or not @needs_cut(question) or @is_finished() { return }
+  @history.push(@evidence)
+  @evidence.withdraw(question)
+}
+
+pub fn Inquiry.can_go_back(self) -> Bool { not @history.is_empty() and not @is_finished() }
+
+// Takes back her last answer, change, skip or put-back.
+pub fn Inquiry.go_back(edit self) {
+  if @can_go_back() and @history.pop() is some(earlier) { @evidence = earlier }
 }
 
 pub fn Inquiry.remeasure(edit self, left: Length, loss_per_retry: Loss) {
@@ -548,7 +583,7 @@ pub fn Inquiry.fail_again(edit self) {
   }
 
   if not @can_retry() { return }
-  spend(edit @tail, edit @cuts, :retry(@evidence.suspects(), :failed))
+  spend(edit @tail, edit @cuts, edit @history, :retry(@evidence.suspects(), :failed))
   if @evidence.answers.get(:roll) is some(:saw(sign)) { @last_half_turn = sign }
   @evidence = Evidence()
   @cut_for = Set()
@@ -566,7 +601,7 @@ pub fn Inquiry.finish(edit self) {
   }
 
   if @can_retry() {
-    spend(edit @tail, edit @cuts, :retry(@evidence.suspects(), :worked))
+    spend(edit @tail, edit @cuts, edit @history, :retry(@evidence.suspects(), :worked))
   }
 }
 
