@@ -19,6 +19,7 @@ claim never uses session.change except [
   session.answer,
   session.skip,
   session.unskip,
+  session.go_back,
   session.cut,
   session.remeasure,
   session.fail_again,

@@ -62,8 +62,12 @@ test "whatever the window's size, each control that she tabs to comes into view"
   (width, height) = each((960, 460), (844, 390), (1280, 560), (1280, 640), (390, 800))
   tab = reach_the_cut(240)
   tab.resize(width, height)
-  for _ in 0..tab.count(css("main button")) {
-    tab.press("tab")
+
+  // The focus starts on the heading, and Back is the one control before that.
+  tab.press("shift+tab")
+  expect tab.is_focused("Back")
+  for i in 0..tab.count(css("main button")) {
+    if i > 0 { tab.press("tab") }
     box = tab.bounding_box(css("button:focus"))
     expect 0.0 < box.y + box.height / 2.0 < F64(height)
   }

@@ -1,5 +1,5 @@
 // She decides on a change from what one tab shows, and another tab changes the fiber first.
-import test_tabs { BrowserTab, open_tab }
+import test_tabs { BrowserTab, css, open_tab }
 import ./steps {
   choose, count_a_failure, gauge, heading, reach_the_cut, record_on, set_length, start_key,
   the_bulge,
@@ -126,11 +126,47 @@ test "a tab that hasn't heard that the fiber is finished doesn't change it" {
   expect saved_text(tab) == finished and tab.is_visible(warning) and heading(tab) == "Spliced"
 }
 
+test "a tab that has missed one Back doesn't make another, and a new fiber has nothing to take back" {
+  first = start_key(140)
+  choose(first, the_bulge)
+  second = open_tab("/", browser: "asleep")
+  second.store(:unsent, "splice", saved_text(first))
+  first.click("Back")
+  second.store(:unsent, "splice", saved_text(first), is_heard: false)
+  expect heading(second) == "Too much overlap"
+
+  second.click("Back")
+  expect second.is_visible(warning) and saved_text(second) == saved_text(first)
+  for tab in [first, second] {
+    expect heading(tab) == "How does scrap melt in an arc test?"
+    expect tab.count(css(".answers li")) == 3
+  }
+
+  choose(second, ["New fiber", "Start over"])
+  second.type("Tail left (mm)", "140")
+  second.click("Start the key")
+  expect second.is_disabled("Back")
+}
+
+test "Back is refused even if the moves that it missed have left the same answers" {
+  tab = start_key(140)
+  choose(tab, the_bulge)
+  meanwhile(tab, false, other => {
+    choose(other, ["Change answer 4", "Barely melted", "Change answer 4", "Evenly rounded"])
+  })
+
+  newest = saved_text(tab)
+  tab.click("Back")
+  expect saved_text(tab) == newest and tab.is_visible(warning)
+}
+
 test "each change is either saved, or refused with a warning" {
   set_time_limit(120s)
   changes: List<List<Text>> = [
     ["Skip this test"],
     ["Put back test 8"],
+    ["Skip this test"],
+    ["Back"],
     ["Spend 35 mm"],
     ["It snaps"],
     ["I retried, and it failed", "Count it"],

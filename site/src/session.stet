@@ -61,6 +61,11 @@ pub fn skip(question: Question) { change(@current, it => it.skip(question)) }
 
 pub fn unskip(question: Question) { change(@current, it => it.unskip(question)) }
 
+pub fn go_back() {
+  change(@current, it => it.go_back())
+  if not @was_refused { @just_answered = @current?.last_answered() }
+}
+
 pub fn remeasure(tail: Tail) {
   change(@current, it => it.remeasure(tail.left, tail.loss_per_retry))
 }

@@ -543,6 +543,12 @@ pub fn Inquiry.go_back(edit self) {
   if @can_go_back() and @history.pop() is some(earlier) { @evidence = earlier }
 }
 
+// The question to which the move that Back would undo gave its answer. A put-back gives none.
+pub fn Inquiry.last_answered(self) -> Question? {
+  earlier = try @history.last()
+  @evidence.answers.keys().first_where(it => @evidence.answers.get(it) != earlier.answers.get(it))
+}
+
 pub fn Inquiry.remeasure(edit self, left: Length, loss_per_retry: Loss) {
   claim if not @is_finished() {
     @tail.left == left and @tail.loss_per_retry == loss_per_retry

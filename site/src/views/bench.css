@@ -22,6 +22,8 @@ main {
 
 .beside { position: sticky; top: 1rem; grid-row: span 2 }
 .at-hand { display: grid; grid-template-columns: minmax(0, 1fr); gap: 1.75rem }
+.over-step { display: flex; align-items: start; gap: 0.75rem }
+.over-step button { flex: none; margin-bottom: 0.75rem; padding-inline: 0.875rem }
 
 /* A list that's taller than the window has to scroll with the page. */
 @media (height < 40rem) {

@@ -1,6 +1,8 @@
 // The screen that she works at: the tail on top, and the key's next step beside the suspects.
+import icons { Icon }
 import widgets/dialog
 import ../rules/inquiry { Inquiry }
+import ../rules/pages { page_for }
 import ../rules/tail { Tail }
 import ../session
 import ./answers { Answers }
@@ -23,7 +25,10 @@ pub view Bench(inquiry: Inquiry) {
     <main>
       <div class="at-hand">
         <div class="step">
-          <Recap evidence={inquiry.evidence}/>
+          <div class="over-step">
+            <Back inquiry={inquiry}/>
+            <Recap evidence={inquiry.evidence}/>
+          </div>
           <NextStep inquiry={inquiry}/>
         </div>
         <SoFar cuts={inquiry.record()}/>
@@ -72,11 +77,24 @@ view TailBar(tail: Tail, is_finished: Bool) {
   }
 }
 
+// It's one button for all the steps, so that it stays under her thumb and quick presses all count.
+view Back(inquiry: Inquiry) {
+  step = inquiry.step_to_show(session.revisiting)
+  is_reopened = step is :ask(question) and inquiry.evidence.answers.has(question)
+
+  if is_reopened or step == :spliced { return }
+
+  <button class="large" disabled={not inquiry.can_go_back()} on.click={session.go_back()}>
+    <Icon name={icons.arrow_left}/>
+    "Back"
+  </button>
+}
+
 view NextStep(inquiry: Inquiry) {
   match inquiry.step_to_show(session.revisiting) {
     :ask(question) => <Asking key={question} inquiry={inquiry} question={question}/>
     :offer_cut(question) => <Offer key={question} inquiry={inquiry} question={question}/>
-    :conclude => <Ending inquiry={inquiry}/>
+    :conclude => <Ending key={page_for(inquiry.evidence)} inquiry={inquiry}/>
     :spliced => <Spliced tail={inquiry.tail}/>
   }
 }
