@@ -7,7 +7,7 @@ import ./rules/pages { all_pages }
 import ./rules/questions { Question, Sign }
 import ./steps {
   both_retries, choose, dont_cut, gauge, heading, instructions_on, keep_it, record_on,
-  retry_buttons, standing, start_key, tried,
+  retry_buttons, stage, standing, start_key, tried,
 }
 import ./words/manual
 import ./words/prompts { prompt }
@@ -21,6 +21,7 @@ data Notebook {
   loss: Int,
   spent: Int = 0,
   notes: List<Note> = [],
+  drafts: List<List<Note>> = [],  // The notes before each move since the last cut.
   paid: List<Question> = [],
   is_broken: Bool = false,
   tried: List<Fault> = [],
@@ -122,6 +123,9 @@ fn Notebook.compare_with(self, tab: BrowserTab) {
   expect record_on(tab) == @lines
   expect tried(tab) == Fault.all.filter(fault => @tried.has(fault)).map(fault => "{fault.title}")
 
+  expect tab.is_visible("Back") == not @is_finished
+  if not @is_finished { expect tab.is_disabled("Back") == @drafts.is_empty() }
+
   if @is_finished {
     expect heading(tab) == "Spliced" and tab.count(css(".tail button, .answers button")) == 0
   } else if question_on(tab) is some(question) {
@@ -132,6 +136,7 @@ fn Notebook.compare_with(self, tab: BrowserTab) {
     expect tab.texts(css(".price p")).join("") == if @is_unpaid(question) { price } else { "" }
 
     orders = instructions_on(tab)
+    expect (stage(tab) == "") == @remembers(question)
     expect orders.starts_with("Don’t cut yet.") == @is_unpaid(question)
     expect orders.contains("Break the splice") == (@paid.has(question) and @left >= @loss)
     expect (orders == dont_cut) == (@paid.has(question) and @left < @loss)
@@ -161,10 +166,10 @@ fn Notebook.go_on(edit self, tab: BrowserTab, edit rng: random.Rng) {
     signs = question.signs().filter(sign => @suspects().any(fault => sign.fits(fault)))
     note = Note { question, seen: signs.get(rng.below(3 * signs.size)) }
     tab.click(@label(note))
-    @notes.push(note)
+    @add(note)
   } else if rng.below(3) == 0 {
     tab.click("Skip this test")
-    @notes.push(Note { question, seen: none })
+    @add(Note { question, seen: none })
   } else {
     tab.click("Spend {@loss} mm")
     @paid.push(question)
@@ -173,27 +178,41 @@ fn Notebook.go_on(edit self, tab: BrowserTab, edit rng: random.Rng) {
   }
 }
 
+fn Notebook.add(edit self, note: Note) {
+  @drafts.push(@notes)
+  @notes.push(note)
+}
+
 fn Notebook.spend(edit self, purpose: Str) {
+  @drafts = []
   @left -= @loss
   @spent += @loss
   @lines.push("{purpose} | {@loss} mm")
 }
 
 // Goes back to an answer, and more often to a recent one, since those are the ones that cost fiber.
-fn Notebook.go_back(edit self, tab: BrowserTab, edit rng: random.Rng) {
+fn Notebook.revisit(edit self, tab: BrowserTab, edit rng: random.Rng) {
   if @notes.is_empty() { return }
   at = max(rng.below(@notes.size), rng.below(@notes.size))
   question = @notes[at].question
   if @is_unpaid(question) {
     tab.click("Put back test {at + 1}")
+    @drafts.push(@notes)
     @notes.remove(at)
     return
   }
 
   tab.click("Change answer {at + 1}")
-  expect question_on(tab) == question
-  @notes[at].seen = question.signs().get(rng.below(2 * question.signs().size))
+  expect question_on(tab) == question and not tab.is_visible("Back")
+  seen = question.signs().get(rng.below(2 * question.signs().size))
+  if seen != @notes[at].seen { @drafts.push(@notes) }
+  @notes[at].seen = seen
   tab.click(@label(@notes[at]))
+}
+
+fn Notebook.go_back(edit self, tab: BrowserTab) {
+  @notes = @drafts.pop() else return
+  tab.click("Back")
 }
 
 // The new tail is within a millimeter of a whole number of retries.
@@ -234,7 +253,7 @@ fn Notebook.retry(edit self, tab: BrowserTab, has_worked: Bool) {
 fn Notebook.reach_the_otdr(edit self, tab: BrowserTab) {
   for sign in [Sign.flawless, :square_ends, :like_cores, :unlike_jackets, :scrap_good, :no_glow] {
     tab.click(sign.label)
-    @notes.push(Note { question: sign.question, seen: sign })
+    @add(Note { question: sign.question, seen: sign })
   }
 }
 
@@ -270,14 +289,18 @@ test "whatever she does, and in whichever tab, the page agrees with her notes" {
     notebook.fail_after_a_half_turn(phone, Question.roll.signs()[rng.below(2)])
   }
 
-  for _ in 0..60 {
+  for _ in 0..75 {
     tab = tabs[rng.below(2)]
-    before = notebook.suspects()
-    match rng.below(20) {
+    var before = notebook.suspects()
+    match rng.below(23) {
       0 => tab.reload()
       1 => notebook.adjust(tab, edit rng)
       2..=3 => notebook.retry(tab, false)
-      4..=8 => notebook.go_back(tab, edit rng)
+      4..=8 => notebook.revisit(tab, edit rng)
+      9..=11 => {
+        notebook.go_back(tab)
+        before = []  // The recap is then about the move before.
+      }
       else => notebook.go_on(tab, edit rng)
     }
 
