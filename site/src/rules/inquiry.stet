@@ -79,6 +79,22 @@ pub type Inquiry {
     }
   }
 
+  // Whatever changes the answers is one move, and nothing else is. Only Back and a cut forget any.
+  claim every method except [go_back] {
+    if @tail.spent > old @tail.spent {
+      @history.is_empty()
+    } else if identical(@evidence, old @evidence) {
+      identical(@history, old @history)
+    } else {
+      identical(@history, old @history + [old @evidence])
+    }
+  }
+
+  // Back undoes any change but a cut or an adjustment.
+  claim every method except [go_back, cut, fail_again, finish, remeasure] {
+    identical(self, old self) or @goes_back_to(old self)
+  }
+
   // Fiber that has been cut stays spent.
   claim every method { @tail.spent >= old @tail.spent }
   claim every method except [cut, remeasure, fail_again, finish] { @tail == old @tail }
@@ -124,6 +140,7 @@ pub fn Inquiry.new(tail: Tail) -> Inquiry {
   claim result.tail == tail and result.is_fresh() and result.needs_cut(:roll)
   claim if tail.spent == 0 { result.record().is_empty() }
   claim every fault: Fault { not result.is_tried(fault) }
+  claim not result.can_go_back()
 
   Inquiry { tail, evidence: Evidence(), cut_for: Set() }
 }
@@ -246,8 +263,11 @@ pub fn Inquiry.worth_a_second_look(self) -> List<Question> {
   }
 
   untold = @evidence.answers.filter((_, answer) => answer == :cant_tell).keys()
-  free = untold.filter(it => it.cost != :good_fiber or @is_carried_over(it))
-  free.filter(it => @can_still_check(it) and @evidence.is_split_by(it))
+  untold.filter(
+    it => (it.cost != :good_fiber or @is_carried_over(it))
+      and @can_still_check(it)
+      and @evidence.is_split_by(it)
+  )
 }
 
 // The cheapest question that's worth asking.
@@ -540,7 +560,23 @@ pub fn Inquiry.can_go_back(self) -> Bool { not @history.is_empty() and not @is_f
 
 // Takes back her last answer, change, skip or put-back.
 pub fn Inquiry.go_back(edit self) {
+  claim if old @can_go_back() {
+    identical(@history + [@evidence], old @history)
+  } else {
+    identical(self, old self)
+  }
+
+  claim identical(self, Inquiry { ..old self, evidence: @evidence, history: @history })
+
   if @can_go_back() and @history.pop() is some(earlier) { @evidence = earlier }
+}
+
+// Whether Back would leave the whole fiber just as it was before: the answers in their order, and
+// so the suspects and the step, and also what the next press would take back.
+pub spec fn Inquiry.goes_back_to(self, before: Inquiry) -> Bool {
+  var after_back = self
+  after_back.go_back()
+  @can_go_back() and identical(after_back, before)
 }
 
 // The question to which the move that Back would undo gave its answer. A put-back gives none.
