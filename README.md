@@ -10,6 +10,7 @@ A question key that traces a bad fusion splice to its likely cause, and gathers 
 ## Open questions
 
 1. **Should Back go past a cut?** The ticket doesn't list "Spend" or a retry among the moves, and fiber that's cut stays spent. So Back stops there: it's disabled until her next move, and earlier answers still have "Change". Stepping over a cut couldn't show each step as it was, since a broken splice has no OTDR question and a paid test has no offer. The price is that a slip on "Spend" can only be made up for with "Adjust".
+2. **Should a paid test's question warn against a second cut after Back?** It's shown as it was, so it says "Break the splice, if it's still whole" again, though she may have made that cut already. "Change" says that there's no need to cut again.
 
 ## Using it
 
@@ -92,7 +93,10 @@ These are proved of the code in site/src/rules. A question that could narrow the
 - A reopened question takes the next step's place just when it has been answered and needs no cut. A question that's asked is free or paid for, and each of its answers is taken.
 - "Can't tell" rules nothing out. Skipping a test or putting it back leaves the suspects as they were.
 - Any answer can be changed, and that changes no other. The suspects are then just the causes that fit them all.
-- An answer stands until she changes it or counts a failed retry. Only a skip can be withdrawn.
+- An answer stands until she changes it, takes it back or counts a failed retry. But for Back, only a skip can be withdrawn.
+- After any move, Back leaves the fiber just as it was before: the answers, their order, the suspects, the next step, and what another press would take back. An adjustment adds no move and forgets none.
+- Back changes nothing but the answers and what's left to take back. So it leaves the lengths, the record, the marks and the paid tests alone.
+- There's nothing to take back on a new fiber, or straight after a test's cut or a retry. Nothing else makes Back forget a move.
 - A test's cut takes exactly one retry's length, pays for that test alone, and leaves at least one retry. The test stays paid for until she counts a failed retry.
 - While her answer says that the careful retry came out good, no cut is offered and no more fiber is counted as spent.
 - The same holds while "Within the limit" stands on a whole splice. That splice counts as passed just when some suspect is left, and no other ever does.
@@ -100,20 +104,20 @@ These are proved of the code in site/src/rules. A question that could narrow the
 - The instructions for making a cut are chosen just when the test is paid for, it's unanswered, and she has a retry left. Their words are only tested.
 - A failed retry is counted only at the key's end, with a retry left. It takes exactly one retry's length, and leaves nothing answered, and nothing paid for but a half turn that's carried over.
 - A half turn is carried over just when its answer is a drawing at a failed retry, and then for good. It's never cut for again. If it could narrow the suspects, it comes before any other test on good fiber or any ending, and the instructions that are chosen have her last result.
-- A failed retry marks just the suspects that were standing, and nothing else adds or removes a mark. All 14 then stand, and only an answer strikes one.
+- A failed retry marks just the suspects that were standing, and nothing else adds or removes a mark. All 14 then stand, and only an answer strikes one, whether she gives it or Back restores it.
 - A retry that worked can be counted just when a failed one can, and takes the same length. It alone finishes a fiber, and nothing changes that fiber afterward.
 - Each test's cut and each retry adds one line to the record, with its test or its suspects and outcome, and the length that it took. Nothing else adds one, no line changes or goes, and their lengths add up to what's spent.
 - Only a cut, a retry and an adjustment change a fiber's tail, and what's spent never goes down. An adjustment sets the two lengths and nothing else.
 - The count of retries is as many as fit in the tail, and no more.
 - The key ends on a cause's page if that's the one suspect left, on the page for several if there are more, and on the page for contradictions if there are none.
-- Three lists hold just what they say: the suspects that each result of a cut would leave, the free questions that are worth a second look, and the causes that only one answer rules out.
+- Three lists hold just what they say: the suspects that each result of a cut would leave, the questions that are worth a second look (free ones, and a half turn that's carried over), and the causes that only one answer rules out.
 
 The rules about keeping answers, paid tests, the record and spent fiber are claims on the type `Inquiry`, so a method that's added later has to keep them too.
 
 The claims in app.stet cover every handler, as far as Stet's experimental model of a page is right:
 
 - It's proved that a fiber is put away, or either kind of retry counted, only after a yes in a dialog.
-- The compiler checks that nothing is saved but by the session's nine changes, that only the cover starts a fiber, that only the offer makes a test's cut, and that only the tail's bar adjusts the lengths.
+- The compiler checks that nothing is saved but by the session's ten changes, that only the cover starts a fiber, that only the offer makes a test's cut, and that only the tail's bar adjusts the lengths.
 
 ### Where the proofs stop
 
@@ -125,20 +129,21 @@ The claims in app.stet cover every handler, as far as Stet's experimental model 
 ### Checked as the page runs
 
 - A length that she types has to be in its range.
-- Saved text has to have lengths in range, each answer under its own question, a cut for each result on good fiber, and no more in its record than is spent. Otherwise the page opens on the cover.
+- Saved text has to have lengths in range, each answer under its own question, a cut for each result on good fiber, and no more in its record than is spent. The answers that Back would restore are held to the same rules. Otherwise the page opens on the cover.
 - A change is only made if the saved fiber is the one that she saw when she chose it. A browser has no lock on its storage, so one of two saves within a few milliseconds could still be lost.
 
 ### Only tested
 
 - Those two tables. Given enough tail, every truthful way through the key finds its fault, and a fault in the machine costs no good fiber. That shows that they're consistent, and not that they're true of real splices.
-- That the page follows the rules. notebook.tests makes 36 sessions of 60 random moves in two tabs. A third start at the OTDR, and a third after a half turn and a failed retry. After each move it compares the step, whether she's told to cut or to keep the splice, the price, the suspects and their marks, the answers, the record and the tail with a plain model. One tab is a phone, which has to show each suspect that a move strikes out.
+- That the page follows the rules. notebook.tests makes 36 sessions of 75 random moves in two tabs, Back among them. A third start at the OTDR, and a third after a half turn and a failed retry. After each move it compares the step, whether she's told to cut or to keep the splice, the price, the suspects and their marks, the answers, the record, the tail and whether Back can be pressed with a plain model. One tab is a phone, which has to show each suspect that a move strikes out.
 - That each test on good fiber says "Don't cut yet" before "Spend", and "don't cut" with no retry left.
 - That the jackets follow the cores, and the OTDR the locator. free_checks.tests has the owner's cases.
 - The order of the double-checks within a stage, and that the locator's comes before an OTDR that can't narrow the suspects. repeats.tests has the owner's cases, but for the older saves in views/so_far.tests and the two tabs in out_of_date.tests.
+- Where Back shows, that it's in view on a phone, and that it outlasts a reload. back.tests has the owner's cases, but for the two tabs in out_of_date.tests and the half turn in repeats.tests.
 - That every answer which an older build saved is read as it was. Stet couldn't prove that once questions were added, so saved/ has it vouched for.
-- That an out-of-date tab changes nothing, and says so. out_of_date.tests tries each dialog against a new tail, loss, answer and retry from another tab.
+- That an out-of-date tab changes nothing, even by Back, and says so. out_of_date.tests tries each dialog against a new tail, loss, answer and retry from another tab.
 - All else that the page shows and does: its figures, page numbers and drawings, the order of the answers and what each struck out, double clicks, half-filled forms, reloads, full storage, a fiber that an older build saved, the fit on a phone, and that Tab keeps the focus in view.
-- Opening with no signal, and keeping a cut when the browser is killed five seconds later. test/real_browser.py tries both on the built site in Chromium, and a record of 9999 lines. It needs Python 3. No other browser has been tried.
+- Opening with no signal, and keeping a cut when the browser is killed five seconds later. test/real_browser.py tries both on the built site in Chromium, a record of 9999 lines, and Back after 1000 moves. It needs Python 3. No other browser has been tried.
 
 How the drawings and the strike-through look was checked by eye.
 

@@ -15,6 +15,8 @@ UP_TO_THE_CUT = [
 THE_BULGE = ["A bulge", "An even glow", "Sharp and bright", "Evenly rounded"]
 EVERY_FAULT = """poor_cleave dull_blade dirty_ends taut_tail dirty_grooves dirty_lens worn_electrodes
     hot_arc cold_arc overfeed clinging_coating cracked_glass off_center_core mismatch""".split()
+OTHER_QUESTIONS = """ends cores jackets arc slack electrodes scrap_splice scrap_cleaves seating marks
+    arc_test locator otdr restrip roll resplice""".split()
 GAUGE = ".tail .gauge p > *"
 AFTER_THE_CUT = ["5 retries left", "205 mm of tail, 35 mm a retry", "35 mm spent"]
 
@@ -157,6 +159,20 @@ class RealBrowser(unittest.TestCase):
             browser.visit(address)
             browser.expect_texts(".spent, .step h2", ["9999 mm spent", "Spliced"])
             browser.wait_for("document.querySelectorAll('.record li').length", 9999)
+
+    def test_back_works_after_a_thousand_changes_to_a_full_list_of_answers(self):
+        untold = [[question, "cant_tell"] for question in OTHER_QUESTIONS]
+        bubble, bulge = ({"answers": [["joint", {"saw": it}]] + untold} for it in ["bubble", "bulge"])
+        with served_site() as address, Browser(self.profile) as browser:
+            browser.visit(address)
+            browser.start_key()
+            browser.open_saved({
+                "tail": {"left": 240, "loss_per_retry": 35, "spent": 0},
+                "evidence": bubble, "cut_for": [], "history": [bubble, bulge] * 500,
+            })
+            for standing in [6, 3] * 5:
+                browser.expect_texts(".suspects [role=status]", [f"{standing} of 14 left"])
+                browser.click("Back")
 
 
 if __name__ == "__main__":
