@@ -84,33 +84,59 @@ The key assumes one fault at a time. Its faults, signs and remedies come from ge
 
 ### Proved
 
-These are proved of the code in site/src/rules. A question that could narrow the suspects is one that she can still check, which leaves out only the OTDR on a broken splice. A half turn is carried over if it stays paid for from an earlier splice. What's said of asking and changing is about a fiber that isn't finished.
+These are proved of the code in site/src/rules. The rules about questions and changes are for a fiber that isn't finished. They use these words:
 
-- A cut is never the step to show while an unasked free question could narrow the suspects, whatever she has reopened. To narrow is to have a drawing that would rule out some of them but not all.
-- On a whole splice, the key neither ends nor offers a cut while Dirty lens or Mismatched fibers is a suspect, until the OTDR has been asked.
-- The next question always could narrow them, or is a double-check, or is that OTDR, and no such question is cheaper. The key ends only when there's none, or when each needs a cut and there's no retry to spare.
-- A repeat and its double-checks are just as described above. On a repeat, the next step is a free question for as long as a double-check is unasked.
-- A reopened question takes the next step's place just when it has been answered and needs no cut. A question that's asked is free or paid for, and each of its answers is taken.
-- "Can't tell" rules nothing out. Skipping a test or putting it back leaves the suspects as they were.
-- Any answer can be changed, and that changes no other. The suspects are then just the causes that fit them all.
-- An answer stands until she changes it, takes it back or counts a failed retry. But for Back, only a skip can be withdrawn.
-- After any move, Back leaves the fiber just as it was before: the answers, their order, the suspects, the next step, and what another press would take back. An adjustment adds no move and forgets none.
-- Back changes nothing but the answers and what's left to take back. So it leaves the lengths, the record, the marks and the paid tests alone.
-- There's nothing to take back on a new fiber, or straight after a test's cut or a retry. Nothing else makes Back forget a move.
-- A test's cut takes exactly one retry's length, pays for that test alone, and leaves at least one retry. The test stays paid for until she counts a failed retry.
-- While her answer says that the careful retry came out good, no cut is offered and no more fiber is counted as spent.
-- The same holds while "Within the limit" stands on a whole splice. That splice counts as passed just when some suspect is left, and no other ever does.
-- A new splice is whole. A test's cut breaks it, nothing else does, and only a failed retry starts a whole one.
-- The instructions for making a cut are chosen just when the test is paid for, it's unanswered, and she has a retry left. Their words are only tested.
-- A failed retry is counted only at the key's end, with a retry left. It takes exactly one retry's length, and leaves nothing answered, and nothing paid for but a half turn that's carried over.
-- A half turn is carried over just when its answer is a drawing at a failed retry, and then for good. It's never cut for again. If it could narrow the suspects, it comes before any other test on good fiber or any ending, and the instructions that are chosen have her last result.
-- A failed retry marks just the suspects that were standing, and nothing else adds or removes a mark. All 14 then stand, and only an answer strikes one, whether she gives it or Back restores it.
-- A retry that worked can be counted just when a failed one can, and takes the same length. It alone finishes a fiber, and nothing changes that fiber afterward.
-- Each test's cut and each retry adds one line to the record, with its test or its suspects and outcome, and the length that it took. Nothing else adds one, no line changes or goes, and their lengths add up to what's spent.
-- Only a cut, a retry and an adjustment change a fiber's tail, and what's spent never goes down. An adjustment sets the two lengths and nothing else.
-- The count of retries is as many as fit in the tail, and no more.
+- A question is *free* if it's a look, a test on scrap or a test with light.
+- It *could narrow* the suspects if it's unanswered, and one of its drawings would rule out some of them but not all. "Can't tell" and a skip count as answers. The OTDR can't narrow them once the splice is broken.
+- A test on good fiber is first *offered*. Pressing "Spend" *pays* for it, and then its question is asked.
+
+**What's asked**
+
+- No cut is offered while a free question could narrow the suspects. A test that's already paid for can still be reopened then.
+- On a whole splice, while Dirty lens or Mismatched fibers is a suspect, the OTDR is asked before any offer or ending.
+- The next question is always worth asking: it could narrow the suspects, or it's a double-check, or it's that OTDR. No other such question is cheaper.
+- The key ends only when no question is worth asking, or when each needs a cut and she has no retry to spare.
+- What counts as a repeat, and which questions are its double-checks, is as "What has been tried on this fiber" says. Double-checks come before any test on good fiber or any ending.
+- A question is only asked if it's free or paid for, and any of its answers is accepted.
 - The key ends on a cause's page if that's the one suspect left, on the page for several if there are more, and on the page for contradictions if there are none.
-- Three lists hold just what they say: the suspects that each result of a cut would leave, the questions that are worth a second look (free ones, and a half turn that's carried over), and the causes that only one answer rules out.
+
+**Her answers**
+
+- The suspects are just the causes that fit all of her answers.
+- "Can't tell" rules nothing out. Skipping a test or putting it back leaves the suspects as they were.
+- Any answer can be reopened and changed, and that changes no other. A skipped test has to be put back instead.
+- An answer stands until she changes it, takes it back or counts a failed retry.
+- These lists miss nothing and add nothing: the suspects that each result of a test would leave, the questions worth a second look, and the causes that only one answer rules out.
+
+**Back**
+
+- Back restores the answers, their order and the suspects to what they were before her last move. Another press takes back the move before.
+- It restores the step too, unless she has adjusted the lengths since. An adjustment adds no move and forgets none.
+- It leaves the lengths, the record, the "Tried" marks and the paid tests alone.
+- There's nothing to take back on a new fiber, or straight after "Spend" or a retry. Nothing else makes Back forget a move.
+
+**Cuts**
+
+- "Spend" takes exactly one retry's length, pays for that test alone, and leaves at least one retry. The test stays paid for until she counts a failed retry.
+- A splice counts as whole until she presses "Spend", and then as broken until she counts a failed retry.
+- A question tells her to cut just when its test is paid for and unanswered, and she has a retry left. That includes a test whose answer Back has withdrawn (open question 2). The choice of instructions is proved, and their words are only tested.
+- No cut is offered, and no retry can be counted, while her answer says that the careful retry came out good, or that a whole splice is within the limit.
+- A splice counts as passed just when it's whole, her OTDR answer is "Within the limit", and some suspect is left.
+
+**Retries**
+
+- The count of retries is as many as fit in the tail, and no more.
+- A retry can be counted only at the key's end, with a retry left. Whether it worked or failed, it takes exactly one retry's length.
+- A failed retry clears every answer, so all 14 suspects stand again. It marks as "Tried" just those that were standing, and nothing else adds or removes a mark.
+- After a failed retry, tests have to be paid for again. The exception is a half turn that she answered with a drawing, which is carried over for the rest of the fiber.
+- A half turn that's carried over is never cut for again, and its instructions have her last result. If it could narrow the suspects, it comes before any other test on good fiber or any ending.
+- Only a retry that worked finishes a fiber, and nothing changes that fiber afterward.
+
+**The tail and the record**
+
+- Only "Spend", a retry and an adjustment change the tail, and what's spent never goes down. An adjustment sets the two lengths and nothing else.
+- Each "Spend" adds one line to the record, with its test. Each retry adds one, with its suspects and whether it worked. Nothing else adds a line, and none changes or goes.
+- Each line has the length that it took, and those add up to what's spent.
 
 The rules about keeping answers, paid tests, the record and spent fiber are claims on the type `Inquiry`, so a method that's added later has to keep them too.
 
@@ -124,6 +150,7 @@ The claims in app.stet cover every handler, as far as Stet's experimental model 
 - No claim says what a view draws, or that a button passes on the right question or lengths. That includes `NextStep` drawing the step that the rules chose, the record's words, and the ending saying to keep a splice or that it has already failed.
 - The claims in app.stet say who may call what. That each of the session's changes does no more than call its rule is only tested. So is that a yes applies to the fiber that she was asked about.
 - The claims on `Inquiry` about what may change bind its methods. They don't bind a plain function in its file, or code that replaces the whole value.
+- The proofs are about the fiber that the page has counted, and not what's in the tray. A "Spend" with no cut still counts, and a longer cut counts as one retry's length.
 - The proofs take on trust the tables of what each question costs and which faults fit which signs.
 
 ### Checked as the page runs
