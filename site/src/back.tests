@@ -1,8 +1,9 @@
 // The Back button, with the owner's cases from start to finish.
 import test_tabs { BrowserTab, css, open_tab, wait }
 import ./steps {
-  both_retries, choose, count_a_failure, gauge, heading, keep_it, page, reach_the_cut, record_on,
-  retry_buttons, set_length, standing, start_key, the_bulge,
+  both_retries, choose, count_a_failure, cut_once, dont_cut, gauge, heading, instructions_on,
+  keep_it, page, reach_the_cut, record_on, retry_buttons, set_length, standing, start_key,
+  the_bulge,
 }
 
 with test_tabs
@@ -148,6 +149,26 @@ test "Back stops at a test's cut, which stays paid for" {
   expect tab.is_disabled("Back") and answers(tab).size == 7
   expect gauge(tab) == ["5 retries left", "205 mm of tail, 35 mm a retry", "35 mm spent"]
   expect record_on(tab) == ["A fresh strip | 35 mm"]
+}
+
+test "Back from a careful retry that came out good doesn't have her cut again" {
+  tab = reach_the_cut(240)
+  choose(tab, ["Skip this test", "Spend 35 mm"])
+  after_paying = instructions_on(tab)
+  tab.click("A good splice")
+  expect page(tab) == "Page 3" and tab.has_text(css(".step .alert"), "so keep it")
+
+  tab.click("Back")
+  for _ in 0..2 {
+    expect heading(tab) == "What does one careful retry give?"
+    expect instructions_on(tab).starts_with(cut_once) and instructions_on(tab) == after_paying
+    expect gauge(tab) == ["5 retries left", "205 mm of tail, 35 mm a retry", "35 mm spent"]
+    expect record_on(tab) == ["A careful retry | 35 mm"]
+    tab.reload()
+  }
+
+  set_length(tab, "Tail left (mm)", 30)
+  expect instructions_on(tab) == dont_cut
 }
 
 test "Back stops at a failed retry, and a finished fiber has none" {

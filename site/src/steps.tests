@@ -30,6 +30,9 @@ pub fn page(tab: BrowserTab) -> Text { tab.texts(css(".step .folio")).join(" | "
 
 pub fn instructions_on(tab: BrowserTab) -> Text { tab.texts(css("hgroup .muted")).join(" | ") }
 
+pub const cut_once = "You’ve paid for one cut. If you’ve already made it, don’t cut again: "
+  + "answer from what you saw. If not, break the splice, if it’s still whole."
+
 pub const dont_cut =
   "If you’ve already made this cut, answer from what you saw. If not, don’t cut: choose Can’t tell."
 
