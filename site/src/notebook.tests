@@ -6,7 +6,7 @@ import ./rules/faults { Fault }
 import ./rules/pages { all_pages }
 import ./rules/questions { Question, Sign }
 import ./steps {
-  both_retries, choose, dont_cut, gauge, heading, instructions_on, keep_it, record_on,
+  both_retries, choose, cut_once, dont_cut, gauge, heading, instructions_on, keep_it, record_on,
   retry_buttons, stage, standing, start_key, tried,
 }
 import ./words/manual
@@ -138,7 +138,11 @@ fn Notebook.compare_with(self, tab: BrowserTab) {
     orders = instructions_on(tab)
     expect (stage(tab) == "") == @remembers(question)
     expect orders.starts_with("Don’t cut yet.") == @is_unpaid(question)
-    expect orders.contains("Break the splice") == (@paid.has(question) and @left >= @loss)
+
+    // The page can't know whether she has cut, so an order to cut always allows for both.
+    may_cut = @paid.has(question) and @left >= @loss
+    expect orders.lower_ascii().contains("break the splice") == may_cut
+    expect (orders == "{cut_once} {prompt(question).method}") == may_cut
     expect (orders == dont_cut) == (@paid.has(question) and @left < @loss)
     expect orders.contains("last result was “{@half_turn?.label else ""}") == @remembers(question)
   } else {
