@@ -10,7 +10,6 @@ A question key that traces a bad fusion splice to its likely cause, and gathers 
 ## Open questions
 
 1. **Should Back go past a cut?** The ticket doesn't list "Spend" or a retry among the moves, and fiber that's cut stays spent. So Back stops there: it's disabled until her next move, and earlier answers still have "Change". Stepping over a cut couldn't show each step as it was, since a broken splice has no OTDR question and a paid test has no offer. The price is that a slip on "Spend" can only be made up for with "Adjust".
-2. **Should a paid test's question warn against a second cut after Back?** It's shown as it was, so it says "Break the splice, if it's still whole" again, though she may have made that cut already. "Change" says that there's no need to cut again.
 
 ## Using it
 
@@ -42,6 +41,7 @@ The key assumes one fault at a time. Its faults, signs and remedies come from ge
 - **A broken splice can't be measured.** The OTDR is then neither asked nor listed for a second look, and holds back no cut. An earlier answer to it can still be changed and still strikes suspects, but never means "keep it". If she reopens it, she's told to answer from what she saw at the time.
 - **A fiber that an older build saved** opens with its answers, paid tests and lengths, and gets any new questions in their turn.
 - **Until she presses "Spend", the offer says "Don't cut yet",** and what the test would involve. Its stage is still named "Break the splice".
+- **A question that tells her to cut allows for a cut that she has already made,** since the page can't know. Before its method, it says "You've paid for one cut. If you've already made it, don't cut again: answer from what you saw. If not, break the splice, if it's still whole."
 - **With no retry left, she isn't told to cut.** A test that's paid for and unanswered then has her answer from a cut that she has already made, or else choose "Can't tell". Nothing is refunded.
 - **A length entered after "Spend" counts as measured after that cut.** That's a limit: if she measures first and cuts afterward, the page counts one retry too many until she adjusts the tail again.
 - **The key says that no working splicer has checked it,** on the cover and on every manual page.
@@ -119,7 +119,7 @@ These are proved of the code in site/src/rules. The rules about questions and ch
 
 - "Spend" takes exactly one retry's length, pays for that test alone, and leaves at least one retry. The test stays paid for until she counts a failed retry.
 - A splice counts as whole until she presses "Spend", and then as broken until she counts a failed retry.
-- A question tells her to cut just when its test is paid for and unanswered, and she has a retry left. That includes a test whose answer Back has withdrawn (open question 2). The choice of instructions is proved, and their words are only tested.
+- A question tells her to cut just when its test is paid for and unanswered, and she has a retry left. That includes a test whose answer Back has withdrawn. The choice of instructions is proved, and their words are only tested.
 - No cut is offered, and no retry can be counted, while her answer says that the careful retry came out good, or that a whole splice is within the limit.
 - A splice counts as passed just when it's whole, her OTDR answer is "Within the limit", and some suspect is left.
 
@@ -163,7 +163,7 @@ The claims in app.stet cover every handler, as far as Stet's experimental model 
 
 - Those two tables. Given enough tail, every truthful way through the key finds its fault, and a fault in the machine costs no good fiber. That shows that they're consistent, and not that they're true of real splices.
 - That the page follows the rules. notebook.tests makes 36 sessions of 75 random moves in two tabs, Back among them. A third start at the OTDR, and a third after a half turn and a failed retry. After each move it compares the step, whether she's told to cut or to keep the splice, the price, the suspects and their marks, the answers, the record, the tail and whether Back can be pressed with a plain model. One tab is a phone, which has to show each suspect that a move strikes out.
-- That each test on good fiber says "Don't cut yet" before "Spend", and "don't cut" with no retry left.
+- That each test on good fiber says "Don't cut yet" before "Spend", "don't cut again" once it's paid for, and "don't cut" with no retry left.
 - That the jackets follow the cores, and the OTDR the locator. free_checks.tests has the owner's cases.
 - The order of the double-checks within a stage, and that the locator's comes before an OTDR that can't narrow the suspects. repeats.tests has the owner's cases, but for the older saves in views/so_far.tests and the two tabs in out_of_date.tests.
 - Where Back shows, that it's in view on a phone, and that it outlasts a reload. back.tests has the owner's cases, but for the two tabs in out_of_date.tests and the half turn in repeats.tests.

@@ -1,8 +1,8 @@
 // The owner's cases for the jackets, the fault locator and the OTDR, from start to finish.
 import test_tabs { BrowserTab, css, open_tab }
 import ./steps {
-  caveat, choose, dont_cut, gauge, heading, instructions_on, keep_it, page, set_length, stage,
-  standing, start_key,
+  caveat, choose, cut_once, dont_cut, gauge, heading, instructions_on, keep_it, page, set_length,
+  stage, standing, start_key,
 }
 
 with test_tabs
@@ -154,7 +154,7 @@ test "a paid test says not to cut for as long as there's no retry, and refunds n
   expect gauge(tab) == ["0 retries left", "10 mm of tail, 35 mm a retry", "35 mm spent"]
 
   set_length(tab, "Tail left (mm)", 35)
-  expect instructions_on(tab).starts_with("Break the splice, if it’s still whole. Strip each side")
+  expect instructions_on(tab).starts_with("{cut_once} Strip each side")
   tab.click("Can’t tell")
   expect page(tab) == "Page 15" and standing(tab) == ["Cracked glass", "Off-center core"]
   expect gauge(tab) == ["1 retry left", "35 mm of tail, 35 mm a retry", "35 mm spent"]

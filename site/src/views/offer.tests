@@ -1,7 +1,7 @@
 import test_tabs { BrowserTab, css, wait }
 import ../steps {
-  choose, dont_cut, expect_drawing, gauge, heading, instructions_on, reach_the_cut, set_length,
-  stage, standing, start_key,
+  choose, cut_once, dont_cut, expect_drawing, gauge, heading, instructions_on, reach_the_cut,
+  set_length, stage, standing, start_key,
 }
 
 with test_tabs
@@ -87,9 +87,9 @@ test "someone who can't tell anything gets every look, then every free test, and
 test "reopening a test on good fiber doesn't tell her to cut again" {
   tab = reach_the_cut(240)
   tab.click("Spend 35 mm")
-  expect tab.has_text(css("hgroup"), "Break the splice")
+  expect tab.has_text(css("hgroup"), "break the splice")
   choose(tab, ["It snaps", "Change answer 8"])
-  expect not tab.has_text(css("hgroup"), "Break the splice")
+  expect not instructions_on(tab).lower_ascii().contains("break the splice")
   expect tab.has_text(css("hgroup"), "no need to cut again") and tab.is_disabled("Change answer 8")
 }
 
@@ -118,7 +118,7 @@ test "each paid test has its instructions just while a retry is left, whichever 
   question = costly_tests[each(0..costly_tests.size)]
   tab = reach_the_offer(question)
   tab.click("Spend 35 mm")
-  make_the_cut = "Break the splice, if it’s still whole. {prompt(question).method}"
+  make_the_cut = "{cut_once} {prompt(question).method}"
   adjustments = [
     ("Lost per retry (mm)", 206, false),
     ("Lost per retry (mm)", 205, true),
@@ -148,6 +148,6 @@ test "each test on good fiber gives its orders after she has pressed Spend, and 
 
   tab.click("Spend 35 mm")
   orders = instructions_on(tab)
-  expect orders.starts_with("Break the splice")
+  expect orders.starts_with(cut_once)
   for order in orders.split_text(". ") { expect not offer.contains(order) }
 }

@@ -22,7 +22,8 @@ pub fn instructions(inquiry: Inquiry, question: Question) -> Text {
       involves = prompt(question).involves else panic("a test on good fiber says what it involves")
       "Don’t cut yet. This test would mean breaking the splice, if it’s still whole, and then {involves}."
     }
-    :cut => "Break the splice, if it’s still whole. {method}"
+    // The page can't know whether she has made the cut yet.
+    :cut => "You’ve paid for one cut. If you’ve already made it, don’t cut again: answer from what you saw. If not, break the splice, if it’s still whole. {method}"
     :dont_cut => "If you’ve already made this cut, answer from what you saw. If not, don’t cut: choose Can’t tell."
     :recall => "Answer from what you saw at the time. There’s no need to cut again."
     :reuse(sign) => "Don’t cut. A retry doesn’t move the core, so answer from the half turn that you’ve already made. Your last result was “{sign.label}”."
