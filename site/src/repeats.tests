@@ -3,7 +3,7 @@ import test_tabs { BrowserTab, css }
 import ./steps {
   both_retries, choose, count_a_failure, gauge, heading, instructions_on, keep_it, page,
   reach_the_cut, record_on, retry_buttons, set_length, stage, standing, start_key, the_bubble,
-  the_bulge, tried,
+  the_bulge, the_high_loss, tried,
 }
 
 with test_tabs
@@ -197,11 +197,6 @@ test "the double-checks stop when a changed answer brings back a suspect that's 
 }
 
 const half_turn = "Does the core move when you roll the fiber?"
-
-const the_high_loss = [
-  "No flaw, but high loss", "Square and clean", "The same width", "Different types",
-  "The scrap splices well", "No glow", "Over the limit",
-]
 
 fn after_a_half_turn() -> BrowserTab {
   tab = start_key(240)

@@ -16,6 +16,8 @@ pub fn choose(tab: BrowserTab, labels: [Str]) {
 
 pub const the_bulge = ["A bulge", "An even glow", "Sharp and bright", "Evenly rounded"]
 
+pub fn pay(tab: BrowserTab, loss: Int = 35) { tab.click("Spend {loss} mm") }
+
 pub fn count_a_failure(tab: BrowserTab) { choose(tab, ["I retried, and it failed", "Count it"]) }
 
 pub fn set_length(tab: BrowserTab, field: Str, length: Int) {
@@ -65,6 +67,11 @@ pub fn record_on(tab: BrowserTab) -> List<Text> {
 pub const the_bubble = [
   "A bubble", "Square and clean", "An even glow", "Sharp and bright", "The scrap splices well",
   "There are no marks", "No glow",
+]
+
+pub const the_high_loss = [
+  "No flaw, but high loss", "Square and clean", "The same width", "Different types",
+  "The scrap splices well", "No glow", "Over the limit",
 ]
 
 pub fn reach_the_cut(tail: Int) -> BrowserTab {

@@ -1,7 +1,7 @@
 import test_tabs { BrowserTab, css, wait }
 import ../steps {
-  choose, cut_once, dont_cut, expect_drawing, gauge, heading, instructions_on, reach_the_cut,
-  set_length, stage, standing, start_key,
+  choose, cut_once, dont_cut, expect_drawing, gauge, heading, instructions_on, pay, reach_the_cut,
+  set_length, stage, standing, start_key, the_high_loss,
 }
 
 with test_tabs
@@ -26,6 +26,19 @@ test "the fiber is spent once, even by a double click, and even if she then can'
   tab.click("Can’t tell")
   expect gauge(tab) == ["5 retries left", "205 mm of tail, 35 mm a retry", "35 mm spent"]
   expect standing(tab) == ["Dirty fiber ends", "Clinging coating", "Cracked glass"]
+}
+
+test "a late second tap that lands on the next offer's Spend takes no fiber" {
+  tab = start_key(140)
+  tab.resize(390, 800)
+  choose(tab, the_high_loss)
+  pay(tab)
+  wait(1s)
+  tab.tap("Can’t tell")
+  wait(550ms)
+  tab.tap("Spend 35 mm")
+  expect gauge(tab) == ["3 retries left", "105 mm of tail, 35 mm a retry", "35 mm spent"]
+  expect instructions_on(tab).starts_with("Don’t cut yet.")
 }
 
 test "changing an answer after a cut restores its causes, and the fiber stays spent" {
