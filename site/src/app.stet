@@ -1,6 +1,7 @@
 import site
 import widgets/dialog
 import ./rules/inquiry { Inquiry }
+import ./rules/tail { Tail }
 import ./session
 import ./views/bench { Bench }
 import ./views/cover { Cover }
@@ -40,6 +41,9 @@ claim never uses session.remeasure except [bench.TailBar]
 claim before session.fail_again(_) { dialog.confirm returned true }
 claim before session.finish(_) { dialog.confirm returned true }
 claim before session.put_away(_) { dialog.confirm returned true }
+
+// No fiber is counted as spent without her yes, whatever it's for.
+claim before Tail.cut() { dialog.confirm returned true }
 
 view Page() {
   if session.was_refused { <Refusal/> }
