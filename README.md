@@ -7,14 +7,10 @@ A question key that traces a bad fusion splice to its likely cause, and gathers 
     stet test           # runs the tests, some of them in Chromium; --scripts adds test/
     stet release        # writes the site to site/dist
 
-## Open questions
-
-1. **Should Back go past a cut?** The ticket doesn't list "Spend" or a retry among the moves, and fiber that's cut stays spent. So Back stops there: it's disabled until her next move, and earlier answers still have "Change". Stepping over a cut couldn't show each step as it was, since a broken splice has no OTDR question and a paid test has no offer. The price is that a slip on "Spend" can only be made up for with "Adjust".
-
 ## Using it
 
 1. Enter the tail that you can spare, and what a retry takes off it.
-2. Pick the drawing that matches what you see, or "Can't tell". The 14 suspects are struck through as you go. Looks come first, then tests on scrap, then tests with light, then tests on good fiber, each of which shows its price and can be skipped.
+2. Pick the drawing that matches what you see, or "Can't tell". The 14 suspects are struck through as you go. Looks come first, then tests on scrap, then tests with light, then tests on good fiber, each of which shows its price, asks for a yes and can be skipped.
 3. The key ends on a numbered page of the manual, with a remedy and your retries. Page 15 is for several suspects, and page 16 for answers that contradict each other.
 
 "Back" takes back your last move, as far as the last cut. You can change any answer, adjust either length, or press a suspect to read its page. If the remedy fails, "I retried, and it failed" counts that retry and starts the questions again. If it works, "I retried, and it worked" finishes the fiber. Your place is kept in the browser, even if that's killed, and after one visit the page opens with no signal. If a tab has missed what you did in another, or had asked for your yes before you did it, your change there is refused with a warning, and the tab catches up. An open form starts over if another tab changes its lengths.
@@ -40,10 +36,12 @@ The key assumes one fault at a time. Its faults, signs and remedies come from ge
 - **A whole splice that's within the limit is kept.** No failed retry can be counted, and every ending but page 16 tells her to keep it, and that the page is for the next fiber.
 - **A broken splice can't be measured.** The OTDR is then neither asked nor listed for a second look, and holds back no cut. An earlier answer to it can still be changed and still strikes suspects, but never means "keep it". If she reopens it, she's told to answer from what she saw at the time.
 - **A fiber that an older build saved** opens with its answers, paid tests and lengths, and gets any new questions in their turn.
-- **Until she presses "Spend", the offer says "Don't cut yet",** and what the test would involve. Its stage is still named "Break the splice".
+- **"Spend" asks for a yes, as a retry does.** That names the test and the length, with "Spend it" and "Cancel". Until the yes, nothing changes: the splice is whole, and Back has all its moves. A yes is refused, with the usual warning, if another tab has changed the fiber since she was asked.
+- **A late second tap may still give an answer,** or skip a test. That's a limit: the page drops a tap on whatever has taken a button's place for only half a second, and a slow phone can outlast that. Back undoes it.
+- **Until she has paid, the offer says "Don't cut yet",** and what the test would involve. Its stage is still named "Break the splice".
 - **A question that tells her to cut allows for a cut that she has already made,** since the page can't know. Before its method, it says "You've paid for one cut. If you've already made it, don't cut again: answer from what you saw. If not, break the splice, if it's still whole."
 - **With no retry left, she isn't told to cut.** A test that's paid for and unanswered then has her answer from a cut that she has already made, or else choose "Can't tell". Nothing is refunded.
-- **A length entered after "Spend" counts as measured after that cut.** That's a limit: if she measures first and cuts afterward, the page counts one retry too many until she adjusts the tail again.
+- **A length entered after she has paid counts as measured after that cut.** That's a limit: if she measures first and cuts afterward, the page counts one retry too many until she adjusts the tail again.
 - **The key says that no working splicer has checked it,** on the cover and on every manual page.
 - **One of two saves within a few milliseconds can be lost,** and neither tab is warned. That limit stays, since one person can't press that fast.
 
@@ -63,6 +61,7 @@ The key assumes one fault at a time. Its faults, signs and remedies come from ge
 - **Each question, offer and ending has "Back",** in view on a phone when the step appears. A reopened question has "Keep my answer" instead.
 - **It takes back her last move, and shows the step as it was.** The answers, their order and the suspects are just as they were before that move. Another press takes back the move before.
 - **A move is a first answer, a changed answer, a skip or a put-back.** Reopening a question, reading the manual and adjusting the lengths aren't moves, and Back leaves an adjustment alone.
+- **It stops at a cut,** whether for a test or a retry, and nothing undoes one. Earlier answers still have "Change".
 - **With nothing to take back, it's disabled.** It never returns to the cover or an earlier fiber.
 - **It works the same after a reload.** A fiber that an older build saved opens with nothing to take back.
 - **In an out-of-date tab it changes nothing,** and gives the usual warning.
@@ -74,7 +73,7 @@ The key assumes one fault at a time. Its faults, signs and remedies come from ge
 - **A test that's paid for can be reopened at any time,** even while a free question could help, since that uses up no more fiber.
 - **A half turn's last result is the latest drawing that stood at a failed retry.** "Can't tell" on a later splice leaves it, and it strikes nothing until she answers again.
 - **The careful retry is a test,** so it has a test's line, marks nothing as tried and doesn't finish the fiber.
-- **Back stops at a cut,** whether for a test or a retry, and "Spliced" has no Back. A paid test's answer can be taken back, and the test stays paid for.
+- **A paid test's answer can be taken back,** and the test stays paid for. "Spliced" has no Back.
 - **Choosing the same answer again isn't a move,** since Back would then seem to do nothing.
 - **A skip that's taken back is offered again only if there's a retry to spare,** which an adjustment may have taken away.
 - **Each test on good fiber costs one whole retry, and never the last,** which is kept for the remedy.
@@ -88,7 +87,7 @@ These are proved of the code in site/src/rules. The rules about questions and ch
 
 - A question is *free* if it's a look, a test on scrap or a test with light.
 - It *could narrow* the suspects if it's unanswered, and one of its drawings would rule out some of them but not all. "Can't tell" and a skip count as answers. The OTDR can't narrow them once the splice is broken.
-- A test on good fiber is first *offered*. Pressing "Spend" *pays* for it, and then its question is asked.
+- A test on good fiber is first *offered*. Pressing "Spend" and then "Spend it" *pays* for it, and then its question is asked.
 
 **What's asked**
 
@@ -113,12 +112,12 @@ These are proved of the code in site/src/rules. The rules about questions and ch
 - Back restores the answers, their order and the suspects to what they were before her last move. Another press takes back the move before.
 - It restores the step too, unless she has adjusted the lengths since. An adjustment adds no move and forgets none.
 - It leaves the lengths, the record, the "Tried" marks and the paid tests alone.
-- There's nothing to take back on a new fiber, or straight after "Spend" or a retry. Nothing else makes Back forget a move.
+- There's nothing to take back on a new fiber, or straight after a payment or a retry. Nothing else makes Back forget a move.
 
 **Cuts**
 
-- "Spend" takes exactly one retry's length, pays for that test alone, and leaves at least one retry. The test stays paid for until she counts a failed retry.
-- A splice counts as whole until she presses "Spend", and then as broken until she counts a failed retry.
+- A payment takes exactly one retry's length, pays for that test alone, and leaves at least one retry. The test stays paid for until she counts a failed retry.
+- A splice counts as whole until she pays for a test, and then as broken until she counts a failed retry.
 - A question tells her to cut just when its test is paid for and unanswered, and she has a retry left. That includes a test whose answer Back has withdrawn. The choice of instructions is proved, and their words are only tested.
 - No cut is offered, and no retry can be counted, while her answer says that the careful retry came out good, or that a whole splice is within the limit.
 - A splice counts as passed just when it's whole, her OTDR answer is "Within the limit", and some suspect is left.
@@ -134,15 +133,15 @@ These are proved of the code in site/src/rules. The rules about questions and ch
 
 **The tail and the record**
 
-- Only "Spend", a retry and an adjustment change the tail, and what's spent never goes down. An adjustment sets the two lengths and nothing else.
-- Each "Spend" adds one line to the record, with its test. Each retry adds one, with its suspects and whether it worked. Nothing else adds a line, and none changes or goes.
+- Only a payment, a retry and an adjustment change the tail, and what's spent never goes down. An adjustment sets the two lengths and nothing else.
+- Each payment adds one line to the record, with its test. Each retry adds one, with its suspects and whether it worked. Nothing else adds a line, and none changes or goes.
 - Each line has the length that it took, and those add up to what's spent.
 
 The rules about keeping answers, paid tests, the record and spent fiber are claims on the type `Inquiry`, so a method that's added later has to keep them too.
 
 The claims in app.stet cover every handler, as far as Stet's experimental model of a page is right:
 
-- It's proved that a fiber is put away, or either kind of retry counted, only after a yes in a dialog.
+- It's proved that fiber is counted as spent, for a test or either kind of retry, only after a yes in a dialog, and that a fiber is put away only after one.
 - The compiler checks that nothing is saved but by the session's ten changes, that only the cover starts a fiber, that only the offer makes a test's cut, and that only the tail's bar adjusts the lengths.
 
 ### Where the proofs stop
@@ -150,7 +149,7 @@ The claims in app.stet cover every handler, as far as Stet's experimental model 
 - No claim says what a view draws, or that a button passes on the right question or lengths. That includes `NextStep` drawing the step that the rules chose, the record's words, and the ending saying to keep a splice or that it has already failed.
 - The claims in app.stet say who may call what. That each of the session's changes does no more than call its rule is only tested. So is that a yes applies to the fiber that she was asked about.
 - The claims on `Inquiry` about what may change bind its methods. They don't bind a plain function in its file, or code that replaces the whole value.
-- The proofs are about the fiber that the page has counted, and not what's in the tray. A "Spend" with no cut still counts, and a longer cut counts as one retry's length.
+- The proofs are about the fiber that the page has counted, and not what's in the tray. A payment with no cut still counts, and a longer cut counts as one retry's length.
 - The proofs take on trust the tables of what each question costs and which faults fit which signs.
 
 ### Checked as the page runs
@@ -163,12 +162,13 @@ The claims in app.stet cover every handler, as far as Stet's experimental model 
 
 - Those two tables. Given enough tail, every truthful way through the key finds its fault, and a fault in the machine costs no good fiber. That shows that they're consistent, and not that they're true of real splices.
 - That the page follows the rules. notebook.tests makes 36 sessions of 75 random moves in two tabs, Back among them. A third start at the OTDR, and a third after a half turn and a failed retry. After each move it compares the step, whether she's told to cut or to keep the splice, the price, the suspects and their marks, the answers, the record, the tail and whether Back can be pressed with a plain model. One tab is a phone, which has to show each suspect that a move strikes out.
-- That each test on good fiber says "Don't cut yet" before "Spend", "don't cut again" once it's paid for, and "don't cut" with no retry left.
+- That each test on good fiber says "Don't cut yet" at its offer, "don't cut again" once it's paid for, and "don't cut" with no retry left.
+- That the yes for a test names it and its length, and that "Spend it" is never under "Spend" on a phone.
 - That the jackets follow the cores, and the OTDR the locator. free_checks.tests has the owner's cases.
 - The order of the double-checks within a stage, and that the locator's comes before an OTDR that can't narrow the suspects. repeats.tests has the owner's cases, but for the older saves in views/so_far.tests and the two tabs in out_of_date.tests.
 - Where Back shows, that it's in view on a phone, and that it outlasts a reload. back.tests has the owner's cases, but for the two tabs in out_of_date.tests and the half turn in repeats.tests.
 - That every answer which an older build saved is read as it was. Stet couldn't prove that once questions were added, so saved/ has it vouched for.
-- That an out-of-date tab changes nothing, even by Back, and says so. out_of_date.tests tries each dialog against a new tail, loss, answer and retry from another tab.
+- That an out-of-date tab changes nothing, even by Back, and says so. out_of_date.tests tries each dialog against several changes from another tab.
 - All else that the page shows and does: its figures, page numbers and drawings, the order of the answers and what each struck out, double clicks, half-filled forms, reloads, full storage, a fiber that an older build saved, the fit on a phone, and that Tab keeps the focus in view.
 - Opening with no signal, and keeping a cut when the browser is killed five seconds later. test/real_browser.py tries both on the built site in Chromium, a record of 9999 lines, and Back after 1000 moves. It needs Python 3. No other browser has been tried.
 

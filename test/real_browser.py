@@ -10,7 +10,7 @@ PATIENCE = 30  # seconds
 
 UP_TO_THE_CUT = [
     "A bubble", "Square and clean", "An even glow", "Sharp and bright",
-    "The scrap splices well", "There are no marks", "No glow", "Spend 35 mm",
+    "The scrap splices well", "There are no marks", "No glow", "Spend 35 mm", "Spend it",
 ]
 THE_BULGE = ["A bulge", "An even glow", "Sharp and bright", "Evenly rounded"]
 EVERY_FAULT = """poor_cleave dull_blade dirty_ends taut_tail dirty_grooves dirty_lens worn_electrodes

@@ -1,5 +1,5 @@
 import test_tabs { css }
-import ./steps { choose, gauge, heading, reach_the_cut, start_key }
+import ./steps { choose, gauge, heading, pay, reach_the_cut, start_key }
 
 with test_tabs
 
@@ -20,7 +20,7 @@ test "on a small phone, every step fits and has its heading in view" {
     "Change answer 8",
   ]
   for label in path {
-    tab.click(label)
+    if label == "Spend 35 mm" { pay(tab) } else { tab.click(label) }
     expect not tab.overflows_horizontally(css("html"))
     expect 0.0 <= tab.bounding_box(css(".step h2")).y < 500.0
   }
@@ -77,7 +77,7 @@ test "after one visit, the page opens with no signal, and she can finish the key
   tab = reach_the_cut(240)
   tab.set_network(:offline)
   tab.reload()
-  choose(tab, ["Spend 35 mm", "It snaps"])
+  choose(tab, ["Spend 35 mm", "Spend it", "It snaps"])
   expect heading(tab) == "Cracked glass"
   expect gauge(tab) == ["5 retries left", "205 mm of tail, 35 mm a retry", "35 mm spent"]
 }

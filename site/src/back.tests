@@ -2,7 +2,7 @@
 import test_tabs { BrowserTab, css, open_tab, wait }
 import ./steps {
   both_retries, choose, count_a_failure, cut_once, dont_cut, gauge, heading, instructions_on,
-  keep_it, page, reach_the_cut, record_on, retry_buttons, set_length, standing, start_key,
+  keep_it, page, pay, reach_the_cut, record_on, retry_buttons, set_length, standing, start_key,
   the_bulge,
 }
 
@@ -142,7 +142,7 @@ test "a fiber that an older build saved opens with nothing to take back" {
 
 test "Back stops at a test's cut, which stays paid for" {
   tab = reach_the_cut(240)
-  tab.click("Spend 35 mm")
+  pay(tab)
   expect tab.is_disabled("Back")
   choose(tab, ["It snaps", "Back"])
   expect heading(tab) == the_fresh_strip and not tab.is_visible("Spend 35 mm")
@@ -153,7 +153,7 @@ test "Back stops at a test's cut, which stays paid for" {
 
 test "Back from a careful retry that came out good doesn't have her cut again" {
   tab = reach_the_cut(240)
-  choose(tab, ["Skip this test", "Spend 35 mm"])
+  choose(tab, ["Skip this test", "Spend 35 mm", "Spend it"])
   after_paying = instructions_on(tab)
   tab.click("A good splice")
   expect page(tab) == "Page 3" and tab.has_text(css(".step .alert"), "so keep it")

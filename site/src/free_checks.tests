@@ -90,7 +90,7 @@ test "the OTDR isn't asked once the splice is broken, and holds back no cut" {
   tab = after_the_opening(types: "The same type")
   tab.click("No glow")
   expect is_offered(tab, fresh_strip)
-  choose(tab, ["Spend 35 mm", "It strips clean"])
+  choose(tab, ["Spend 35 mm", "Spend it", "It strips clean"])
   expect page(tab) == "Page 13" and gauge(tab) == one_cut
 
   choose(tab, ["Change answer 4", "Different types"])
@@ -102,7 +102,7 @@ test "a broken splice's OTDR answer can only be changed, and the next splice is 
   choose(tab, ["Can’t tell", "Can’t tell"])
   expect is_offered(tab, fresh_strip)
   expect tab.texts(css(".second-looks button")) == ["The fault locator", "The OTDR"]
-  choose(tab, ["Spend 35 mm", "It strips clean"])
+  choose(tab, ["Spend 35 mm", "Spend it", "It strips clean"])
   expect is_offered(tab, half_turn) and tab.count(css(".second-looks")) == 0
 
   tab.click("Change answer 7")
@@ -139,14 +139,14 @@ test "a reading that her other answers contradict isn't a pass, but still costs 
 test "page 15 neither lists a broken splice's OTDR nor takes it for a test that was held back" {
   tab = after_the_opening(types: each("The same type", "Different types"))
   while tab.is_visible(css(".choices")) { tab.click("Can’t tell") }
-  choose(tab, ["Spend 35 mm", "It strips clean", "Change answer 4", "Different types"])
+  choose(tab, ["Spend 35 mm", "Spend it", "It strips clean", "Change answer 4", "Different types"])
   tab.click("Skip this test")
   expect page(tab) == "Page 15" and tab.count(css(".second-looks, .held-back")) == 0
 }
 
 test "a paid test says not to cut for as long as there's no retry, and refunds nothing" {
   tab = after_the_opening(types: "The same type")
-  choose(tab, ["No glow", "Spend 35 mm"])
+  choose(tab, ["No glow", "Spend 35 mm", "Spend it"])
   set_length(tab, "Tail left (mm)", 10)
   expect heading(tab) == fresh_strip and instructions_on(tab) == dont_cut
   tab.reload()

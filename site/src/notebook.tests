@@ -6,8 +6,8 @@ import ./rules/faults { Fault }
 import ./rules/pages { all_pages }
 import ./rules/questions { Question, Sign }
 import ./steps {
-  both_retries, choose, cut_once, dont_cut, gauge, heading, instructions_on, keep_it, record_on,
-  retry_buttons, stage, standing, start_key, tried,
+  both_retries, choose, cut_once, dont_cut, gauge, heading, instructions_on, keep_it, pay,
+  record_on, retry_buttons, stage, standing, start_key, tried,
 }
 import ./words/manual
 import ./words/prompts { prompt }
@@ -174,8 +174,10 @@ fn Notebook.go_on(edit self, tab: BrowserTab, edit rng: random.Rng) {
   } else if rng.below(3) == 0 {
     tab.click("Skip this test")
     @add(Note { question, seen: none })
+  } else if rng.below(5) == 0 {
+    choose(tab, ["Spend {@loss} mm", "Cancel"])
   } else {
-    tab.click("Spend {@loss} mm")
+    pay(tab, loss: @loss)
     @paid.push(question)
     @is_broken = true
     @spend(prompt(question).topic)
@@ -263,7 +265,7 @@ fn Notebook.reach_the_otdr(edit self, tab: BrowserTab) {
 
 // Pays for a half turn, counts a failed retry, and comes back to the OTDR.
 fn Notebook.fail_after_a_half_turn(edit self, tab: BrowserTab, result: Sign) {
-  choose(tab, ["Over the limit", "Skip this test", "Spend 35 mm", result.label])
+  choose(tab, ["Over the limit", "Skip this test", "Spend 35 mm", "Spend it", result.label])
   @spend("A half turn")
   @notes.push(Note { question: :otdr, seen: :over_limit })
   @notes.push(Note { question: :restrip, seen: none })

@@ -1,7 +1,7 @@
 // She decides on a change from what one tab shows, and another tab changes the fiber first.
 import test_tabs { BrowserTab, css, open_tab }
 import ./steps {
-  choose, count_a_failure, gauge, heading, reach_the_cut, record_on, set_length, start_key,
+  choose, count_a_failure, gauge, heading, pay, reach_the_cut, record_on, set_length, start_key,
   the_bulge,
 }
 
@@ -12,7 +12,7 @@ test "a yes to putting one fiber away doesn't forget the next one" {
   first.click("New fiber")
   choose(open_tab("/"), ["New fiber", "Start over"])
   second = reach_the_cut(240)
-  second.click("Spend 35 mm")
+  pay(second)
   first.click("Start over")
   expect gauge(second) == ["5 retries left", "205 mm of tail, 35 mm a retry", "35 mm spent"]
 }
@@ -112,6 +112,38 @@ test "a yes to a retry that worked is refused once another tab has counted it as
   }
 }
 
+test "a yes to a test is refused once another tab has changed its price" {
+  first = reach_the_cut(140)
+  second = open_tab("/")
+  first.click("Spend 35 mm")
+  set_length(second, "Lost per retry (mm)", 50)
+  first.click("Spend it")
+  expect first.is_visible(warning)
+  for tab in [first, second] {
+    expect gauge(tab) == ["2 retries left", "140 mm of tail, 50 mm a retry"]
+    expect tab.is_visible("Spend 50 mm")
+  }
+}
+
+test "a yes to a test is refused with a warning, whatever another tab has done meanwhile" {
+  set_time_limit(120s)
+  changes: List<List<Text>> = [
+    ["Change answer 3", "Can’t tell"],
+    ["Skip this test"],
+    ["Back"],
+    ["Spend 35 mm", "Spend it"],
+    ["Skip this test", "Skip this test", "I retried, and it worked", "Count it"],
+    ["New fiber", "Start over"],
+  ]
+  labels = changes[each(0..changes.size)]
+  tab = reach_the_cut(240)
+  tab.click("Spend 35 mm")
+  meanwhile(tab, each(true, false), other => for label in labels { other.click(label) })
+  newest = saved_text(tab)
+  tab.click("Spend it")
+  expect saved_text(tab) == newest and tab.is_visible(warning)
+}
+
 test "a tab that hasn't heard that the fiber is finished doesn't change it" {
   labels = each(
     ["Adjust", "Save"],
@@ -167,7 +199,7 @@ test "each change is either saved, or refused with a warning" {
     ["Put back test 8"],
     ["Skip this test"],
     ["Back"],
-    ["Spend 35 mm"],
+    ["Spend 35 mm", "Spend it"],
     ["It snaps"],
     ["I retried, and it failed", "Count it"],
     ["New fiber", "Start over"],

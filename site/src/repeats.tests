@@ -1,7 +1,7 @@
 // What the key remembers after a failed retry, with the owner's cases from start to finish.
 import test_tabs { BrowserTab, css }
 import ./steps {
-  both_retries, choose, count_a_failure, gauge, heading, instructions_on, keep_it, page,
+  both_retries, choose, count_a_failure, gauge, heading, instructions_on, keep_it, page, pay,
   reach_the_cut, record_on, retry_buttons, set_length, stage, standing, start_key, the_bubble,
   the_bulge, the_high_loss, tried,
 }
@@ -182,7 +182,7 @@ test "double-checks follow the questions that could narrow, and come before any 
   expect heading(tab) == "How does the tail itself strip?"
 
   set_length(tab, "Lost per retry (mm)", 20)
-  tab.click("Spend 20 mm")
+  pay(tab, loss: 20)
   expect tab.texts(css(".record .length")) == ["35 mm", "20 mm"]
   expect gauge(tab) == ["9 retries left", "185 mm of tail, 20 mm a retry", "55 mm spent"]
 }
@@ -201,7 +201,9 @@ const half_turn = "Does the core move when you roll the fiber?"
 fn after_a_half_turn() -> BrowserTab {
   tab = start_key(240)
   choose(tab, the_high_loss)
-  choose(tab, ["Spend 35 mm", "It strips clean", "Spend 35 mm", "It changes sides"])
+  choose(tab, [
+    "Spend 35 mm", "Spend it", "It strips clean", "Spend 35 mm", "Spend it", "It changes sides",
+  ])
   tab
 }
 
@@ -269,7 +271,7 @@ test "page 15 lists that half turn too, but only while it would split the suspec
 test "a half turn that's paid for on this splice keeps its stage, and gets no second look" {
   tab = start_key(240)
   choose(tab, the_high_loss)
-  choose(tab, ["Skip this test", "Spend 35 mm"])
+  choose(tab, ["Skip this test", "Spend 35 mm", "Spend it"])
   expect heading(tab) == half_turn and stage(tab) == "Break the splice"
   tab.click("Can’t tell")
   expect page(tab) == "Page 15" and second_looks(tab).is_empty()

@@ -55,8 +55,6 @@ pub fn answer(question: Question, given: Answer) {
   if not @was_refused { @just_answered = question }
 }
 
-pub fn cut(question: Question) { change(@current, it => it.cut(question)) }
-
 pub fn skip(question: Question) { change(@current, it => it.skip(question)) }
 
 pub fn unskip(question: Question) { change(@current, it => it.unskip(question)) }
@@ -70,7 +68,9 @@ pub fn remeasure(tail: Tail) {
   change(@current, it => it.remeasure(tail.left, tail.loss_per_retry))
 }
 
-// These three wait for her yes, so they take the fiber as it was when she was asked.
+// These four wait for her yes, so they take the fiber as it was when she was asked.
+pub fn cut(seen: Inquiry, question: Question) { change(seen, it => it.cut(question)) }
+
 pub fn fail_again(seen: Inquiry) { change(seen, it => it.fail_again()) }
 
 pub fn finish(seen: Inquiry) { change(seen, it => it.finish()) }

@@ -1,11 +1,11 @@
 import test_tabs { BrowserTab, css, open_blank_tab, open_tab }
-import ./steps { choose, gauge, heading, reach_the_cut, standing, start_key }
+import ./steps { choose, gauge, heading, pay, reach_the_cut, standing, start_key }
 
 with test_tabs
 
 test "a reload keeps the answers in their order, and a cut that's waiting for its answer" {
   tab = reach_the_cut(240)
-  tab.click("Spend 35 mm")
+  pay(tab)
   answers = tab.texts(css(".answers li"))
   tab.reload()
   expect answers.size == 7 and tab.texts(css(".answers li")) == answers
@@ -25,7 +25,7 @@ test "a form that's open in one tab doesn't give back fiber that another tab cut
   first = reach_the_cut(240)
   second = open_tab("/")
   second.click("Adjust")
-  first.click("Spend 35 mm")
+  pay(first)
   choose(second, ["Save", "It snaps"])
   expect heading(first) == "Cracked glass"
   expect gauge(first) == ["5 retries left", "205 mm of tail, 35 mm a retry", "35 mm spent"]
@@ -35,7 +35,7 @@ test "a reopened question closes when another tab moves on" {
   first = reach_the_cut(240)
   first.click("Change answer 1")
   expect heading(first) == "What does the splice look like?"
-  open_tab("/").click("Spend 35 mm")
+  pay(open_tab("/"))
   expect heading(first) == "How does the tail itself strip?"
 }
 
@@ -44,7 +44,7 @@ fn miss_a_cut(tab: BrowserTab) {
   before = tab.stored(:unsent, "splice")
   tab.store(:unsent, "splice", none)
   other = reach_the_cut(240)
-  other.click("Spend 35 mm")
+  pay(other)
   after = other.stored(:unsent, "splice")
   other.close()
   tab.store(:unsent, "splice", before)
@@ -54,7 +54,7 @@ fn miss_a_cut(tab: BrowserTab) {
 test "a tab that hasn't heard of a cut doesn't make it again" {
   tab = reach_the_cut(240)
   miss_a_cut(tab)
-  tab.click("Spend 35 mm")
+  pay(tab)
   expect tab.is_visible("35 mm spent")
 }
 
@@ -90,7 +90,7 @@ test "a tab that still shows the last fiber doesn't put away the one that she's 
 test "when nothing can be saved, she's told so, and the key still counts her cut" {
   tab = reach_the_cut(240)
   tab.set_storage_full(true)
-  choose(tab, ["Spend 35 mm", "It snaps"])
+  choose(tab, ["Spend 35 mm", "Spend it", "It snaps"])
   expect tab.is_visible("Your changes couldn't be saved on this device.")
   expect heading(tab) == "Cracked glass"
   expect gauge(tab) == ["5 retries left", "205 mm of tail, 35 mm a retry", "35 mm spent"]
@@ -120,7 +120,7 @@ test "saved text isn't believed with an unpaid result, a misplaced answer or a b
     (`"history":[`, `"history":[{"answers":[["joint",{"saw":"snaps"}]]},`),
   )
   tab = reach_the_cut(240)
-  choose(tab, ["Spend 35 mm", "It snaps"])
+  choose(tab, ["Spend 35 mm", "Spend it", "It snaps"])
   tab.reload()
   expect heading(tab) == "Cracked glass"
 

@@ -16,7 +16,7 @@ pub fn choose(tab: BrowserTab, labels: [Str]) {
 
 pub const the_bulge = ["A bulge", "An even glow", "Sharp and bright", "Evenly rounded"]
 
-pub fn pay(tab: BrowserTab, loss: Int = 35) { tab.click("Spend {loss} mm") }
+pub fn pay(tab: BrowserTab, loss: Int = 35) { choose(tab, ["Spend {loss} mm", "Spend it"]) }
 
 pub fn count_a_failure(tab: BrowserTab) { choose(tab, ["I retried, and it failed", "Count it"]) }
 

@@ -5,7 +5,7 @@ with test_tabs
 
 test "a new loss per retry counts from now on, and what was cut stays spent" {
   tab = reach_the_cut(240)
-  choose(tab, ["Spend 35 mm", "It snaps", "Adjust"])
+  choose(tab, ["Spend 35 mm", "Spend it", "It snaps", "Adjust"])
   expect tab.value("Tail left (mm)") == "205"
   tab.type("Lost per retry (mm)", "60")
   tab.click("Save")
@@ -47,7 +47,7 @@ test "a retry that fails is taken off the tail, and the key starts again" {
 
 test "a test that was paid for on the last splice has to be paid for on the next" {
   tab = reach_the_cut(240)
-  choose(tab, ["Spend 35 mm", "It snaps", "I retried, and it failed", "Count it"])
+  choose(tab, ["Spend 35 mm", "Spend it", "It snaps", "I retried, and it failed", "Count it"])
   while tab.is_visible(css(".choices")) { tab.click("Can’t tell") }
   expect heading(tab) == "How does the tail itself strip?"
   expect tab.is_visible("This takes 35 mm for good, and leaves 135 mm, or 3 retries.")

@@ -20,7 +20,7 @@ test "a fault in the machine ends on its page, with every retry in hand" {
 
 test "the retries on the last page allow for the fiber that the key cut" {
   tab = reach_the_cut(70)
-  choose(tab, ["Spend 35 mm", "Flecks cling to it"])
+  choose(tab, ["Spend 35 mm", "Spend it", "Flecks cling to it"])
   expect ending(tab) == ["Page 11", "Clinging coating", "1 retry left"]
   expect tab.has_text(css(".outlook"), "This is the last one.")
 }
@@ -70,7 +70,10 @@ test "answers that contradict each other end on a page that says which to check"
 test "when the careful retry comes out good, she's told to keep it" {
   tab = reach_the_cut(240)
   choose(tab, ["Change answer 1", "A dark line", "The same width", "Different types"])
-  choose(tab, ["Over the limit", "Spend 35 mm", "It strips clean", "Spend 35 mm", "A good splice"])
+  choose(tab, [
+    "Over the limit", "Spend 35 mm", "Spend it", "It strips clean", "Spend 35 mm", "Spend it",
+    "A good splice",
+  ])
   expect ending(tab) == ["Page 3", "Dirty fiber ends", "4 retries left"]
   expect tab.has_text(css(".alert"), "so keep it")
   expect not tab.is_visible("I retried, and it failed")

@@ -1,5 +1,5 @@
 import test_tabs { BrowserTab, css }
-import ../steps { reach_the_cut, start_key }
+import ../steps { pay, reach_the_cut, start_key }
 
 with test_tabs
 
@@ -21,7 +21,7 @@ test "a tail with no retries has no blocks, and a very long one has just one" {
 test "a cut turns one block into a dashed line of the same length" {
   tab = reach_the_cut(110)
   tab.set_reduced_motion(true)
-  tab.click("Spend 35 mm")
+  pay(tab)
   expect tab.count(css(".block")) == 2
   expect (width(tab, ".offcut") - width(tab, ".stub + .block")).abs() < 1.0
 }

@@ -13,3 +13,8 @@ li {
 small { display: block; color: var(--muted-foreground) }
 .price { padding-top: 1rem; border-top: 2px dashed var(--signal) }
 .price strong { white-space: nowrap }
+
+/* On the narrowest phones, this keeps Spend clear of where its dialog puts the yes. */
+@media (max-width: 22rem) {
+  .price button.large { padding-inline: 0.625rem }
+}

@@ -1,5 +1,6 @@
 // The pause before good fiber is cut: what the test would cost, and what it could show.
 import icons { Icon }
+import widgets/dialog
 import ../drawings/plate { Plate }
 import ../drawings/signs
 import ../rules/evidence { Evidence }
@@ -30,7 +31,7 @@ pub view Offer(inquiry: Inquiry, question: Question) {
         <strong>"{tail.left - tail.loss_per_retry} mm, or {retries_after}."</strong>
       </p>
       <div class="row">
-        <button class="primary large" on.click={session.cut(question)}>
+        <button class="primary large" on.click={ask_to_spend(inquiry, question)}>
           <Icon name={icons.scissors}/>
           "Spend {tail.loss_per_retry} mm"
         </button>
@@ -38,6 +39,17 @@ pub view Offer(inquiry: Inquiry, question: Question) {
       </div>
     </div>
   </section>
+}
+
+action ask_to_spend(inquiry: Inquiry, question: Question) {
+  skip if running
+
+  loss = inquiry.tail.loss_per_retry
+  title = "Spend {loss} mm on {prompt(question).topic.lower_ascii()}?"
+  detail = "This takes {loss} mm off the tail for good. Back can’t undo it."
+  if await dialog.confirm(title, detail: detail, accept: "Spend it") {
+    session.cut(inquiry, question)
+  }
 }
 
 view Outcome(evidence: Evidence, sign: Sign) {

@@ -1,7 +1,8 @@
 import test_tabs { BrowserTab, css, wait }
 import ../steps {
-  choose, cut_once, dont_cut, expect_drawing, gauge, heading, instructions_on, pay, reach_the_cut,
-  set_length, stage, standing, start_key, the_high_loss,
+  choose, cut_once, dont_cut, expect_drawing, gauge, heading, instructions_on, keep_it, page, pay,
+  reach_the_cut, record_on, retry_buttons, set_length, stage, standing, start_key, the_bubble,
+  the_high_loss,
 }
 
 with test_tabs
@@ -21,8 +22,11 @@ test "the offer says what the cut costs and could show, and spends nothing yet" 
 
 test "the fiber is spent once, even by a double click, and even if she then can't tell" {
   tab = reach_the_cut(240)
-  tab.double_click("Spend 35 mm")
-  wait(1s)
+  for label in ["Spend 35 mm", "Spend it"] {
+    tab.double_click(label)
+    wait(1s)
+  }
+
   tab.click("Can’t tell")
   expect gauge(tab) == ["5 retries left", "205 mm of tail, 35 mm a retry", "35 mm spent"]
   expect standing(tab) == ["Dirty fiber ends", "Clinging coating", "Cracked glass"]
@@ -41,9 +45,59 @@ test "a late second tap that lands on the next offer's Spend takes no fiber" {
   expect instructions_on(tab).starts_with("Don’t cut yet.")
 }
 
+test "Spend asks for a yes, and Cancel leaves the offer and Back as they were" {
+  tab = start_key(140)
+  choose(tab, the_high_loss)
+  choose(tab, ["Spend 35 mm", "Spend it", "Can’t tell"])
+  before = (tab.screen(), tab.stored(:unsent, "splice"))
+  tab.click("Spend 35 mm")
+  expect tab.texts(css("dialog h2, dialog button"))
+    == ["Spend 35 mm on a half turn?", "Cancel", "Spend it"]
+  tab.click("Cancel")
+  expect (tab.screen(), tab.stored(:unsent, "splice")) == before
+  expect instructions_on(tab).starts_with("Don’t cut yet.")
+  expect gauge(tab) == ["3 retries left", "105 mm of tail, 35 mm a retry", "35 mm spent"]
+  expect record_on(tab) == ["A fresh strip | 35 mm"]
+
+  tab.click("Back")
+  expect heading(tab) == "How does the tail itself strip?"
+  choose(tab, ["Can’t tell", "Spend 35 mm", "Spend it"])
+  expect gauge(tab) == ["2 retries left", "70 mm of tail, 35 mm a retry", "70 mm spent"]
+  expect record_on(tab) == ["A fresh strip | 35 mm", "A half turn | 35 mm"]
+  expect tab.is_disabled("Back") and tab.is_focused(css(".step h2"))
+}
+
+test "a reload with no yes spends nothing, and leaves the splice whole" {
+  tab = start_key(240)
+  choose(tab, the_high_loss[..6])
+  choose(tab, ["Can’t tell", "Spend 35 mm"])
+  tab.reload()
+  expect heading(tab) == "How does the tail itself strip?" and tab.is_visible("Spend 35 mm")
+  expect gauge(tab) == ["6 retries left", "240 mm of tail, 35 mm a retry"]
+
+  tab.click(css(".second-looks button", text: "The OTDR"))
+  tab.click("Within the limit")
+  expect page(tab) == "Page 14" and tab.is_visible(keep_it) and retry_buttons(tab).is_empty()
+}
+
+test "a second press on Spend, by thumb or by Enter, isn't a yes" {
+  set_time_limit(120s)
+  tab = start_key(9999, loss: 999)
+  choose(tab, the_bubble)
+  tab.resize(each(320, 360, 390), 800)
+  spend = tab.bounding_box("Spend 999 mm")
+  tab.press_in("Spend 999 mm", "enter")
+  wait(1s)
+
+  // They're side by side, so however far she has scrolled, one is never under the other.
+  expect spend.x + spend.width <= tab.bounding_box("Spend it").x
+  tab.press("enter")
+  expect gauge(tab) == ["10 retries left", "9999 mm of tail, 999 mm a retry"]
+}
+
 test "changing an answer after a cut restores its causes, and the fiber stays spent" {
   tab = reach_the_cut(240)
-  choose(tab, ["Spend 35 mm", "It snaps"])
+  choose(tab, ["Spend 35 mm", "Spend it", "It snaps"])
   expect standing(tab) == ["Cracked glass"]
 
   choose(tab, ["Change answer 8", "It strips clean", "Change answer 1", "A dark line"])
@@ -58,7 +112,7 @@ test "changing an answer after a cut restores its causes, and the fiber stays sp
 
 test "a cut that she leaves unanswered isn't charged again when she comes back to it" {
   tab = reach_the_cut(240)
-  choose(tab, ["Spend 35 mm", "Change answer 1", "A dark line", "The same width"])
+  choose(tab, ["Spend 35 mm", "Spend it", "Change answer 1", "A dark line", "The same width"])
   choose(tab, ["Different types", "It snaps"])
   expect standing(tab) == ["Cracked glass"] and tab.is_visible("35 mm spent")
 }
@@ -99,7 +153,7 @@ test "someone who can't tell anything gets every look, then every free test, and
 
 test "reopening a test on good fiber doesn't tell her to cut again" {
   tab = reach_the_cut(240)
-  tab.click("Spend 35 mm")
+  pay(tab)
   expect tab.has_text(css("hgroup"), "break the splice")
   choose(tab, ["It snaps", "Change answer 8"])
   expect not instructions_on(tab).lower_ascii().contains("break the splice")
@@ -108,7 +162,7 @@ test "reopening a test on good fiber doesn't tell her to cut again" {
 
 test "a test that's paid for doesn't tell her to cut once she has measured no retry" {
   tab = reach_the_cut(240)
-  tab.click("Spend 35 mm")
+  pay(tab)
   set_length(tab, "Tail left (mm)", 10)
   expect gauge(tab) == ["0 retries left", "10 mm of tail, 35 mm a retry", "35 mm spent"]
   expect instructions_on(tab) == dont_cut
@@ -130,7 +184,7 @@ test "each paid test has its instructions just while a retry is left, whichever 
   set_time_limit(120s)
   question = costly_tests[each(0..costly_tests.size)]
   tab = reach_the_offer(question)
-  tab.click("Spend 35 mm")
+  pay(tab)
   make_the_cut = "{cut_once} {prompt(question).method}"
   adjustments = [
     ("Lost per retry (mm)", 206, false),
@@ -153,13 +207,26 @@ test "the offer says what the test would involve, and not to cut yet" {
       + "stripping each side afresh, flexing the bare glass and looking it over with a loupe."
 }
 
-test "each test on good fiber gives its orders after she has pressed Spend, and none before" {
+test "the yes names the test that's on offer, and its length" {
+  set_time_limit(120s)
+  (question, name) = each(
+    (Question.restrip, "a fresh strip"),
+    (Question.roll, "a half turn"),
+    (Question.resplice, "a careful retry"),
+  )
+  tab = reach_the_offer(question)
+  set_length(tab, "Lost per retry (mm)", 50)
+  tab.click("Spend 50 mm")
+  expect tab.texts(css("dialog h2")) == ["Spend 50 mm on {name}?"]
+}
+
+test "each test on good fiber gives its orders after she has paid, and none before" {
   set_time_limit(120s)
   tab = reach_the_offer(costly_tests[each(0..costly_tests.size)])
   offer = tab.screen()
   expect instructions_on(tab).starts_with("Don’t cut yet. This test would mean breaking the splice")
 
-  tab.click("Spend 35 mm")
+  pay(tab)
   orders = instructions_on(tab)
   expect orders.starts_with(cut_once)
   for order in orders.split_text(". ") { expect not offer.contains(order) }

@@ -9,7 +9,7 @@ with test_tabs
 test "each cut gets a line with the length that it took at the time, which a reload keeps" {
   tab = reach_the_cut(240)
   expect not tab.is_visible("This fiber so far")
-  choose(tab, ["Spend 35 mm", "It snaps"])
+  choose(tab, ["Spend 35 mm", "Spend it", "It snaps"])
   set_length(tab, "Lost per retry (mm)", 20)
   count_a_failure(tab)
   set_length(tab, "Lost per retry (mm)", 50)
@@ -30,7 +30,7 @@ test "a retry from page 15 names its suspects, and a skipped test has no line" {
 
 test "a new fiber has no record" {
   tab = reach_the_cut(240)
-  choose(tab, ["Spend 35 mm", "New fiber", "Start over"])
+  choose(tab, ["Spend 35 mm", "Spend it", "New fiber", "Start over"])
   expect record_on(start_key(240)).is_empty()
 }
 
