@@ -38,6 +38,9 @@ pub const cut_once = "You’ve paid for one cut. If you’ve already made it, do
 pub const dont_cut =
   "If you’ve already made this cut, answer from what you saw. If not, don’t cut: choose Can’t tell."
 
+pub const no_retry =
+  "Don’t cut: no retry is left. Free more slack before any step below that needs a cut, or call it in."
+
 pub const keep_it = "This splice is within the limit, so keep it. This page is for the next fiber."
 
 pub const caveat = "No working splicer has checked this key. Your machine’s manual comes first."
@@ -48,6 +51,8 @@ pub fn stage(tab: BrowserTab) -> Text { tab.texts(css(".stages [aria-current]"))
 pub fn standing(tab: BrowserTab) -> List<Text> { tab.texts(css(".suspects li:not(.struck) .name")) }
 
 pub fn tried(tab: BrowserTab) -> List<Text> { tab.texts(css(".suspects li:has(.tried) .name")) }
+
+pub fn alerts(tab: BrowserTab) -> List<Text> { tab.texts(css(".step .alert")) }
 
 pub fn retry_buttons(tab: BrowserTab) -> List<Text> { tab.texts(css(".outlook button")) }
 

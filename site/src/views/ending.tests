@@ -1,6 +1,8 @@
 import test_tabs { BrowserTab, css }
 import ../drawings/figures { figure }
-import ../steps { choose, expect_drawing, reach_the_cut, start_key }
+import ../steps {
+  alerts, choose, expect_drawing, no_retry, reach_the_cut, set_length, start_key, the_bubble,
+}
 
 with test_tabs
 
@@ -43,6 +45,30 @@ test "with no retries, the free questions are still asked, and she's told not to
   tab = reach_the_cut(10)
   expect ending(tab) == ["Page 15", "Several causes still fit", "0 retries left"]
   expect tab.has_text(css(".outlook"), "Don’t cut.")
+}
+
+fn expect_in_view(tab: BrowserTab, target: Str, height: Int) {
+  box = tab.bounding_box(target)
+  expect 0.0 <= box.y and box.y + box.height <= F64(height)
+}
+
+test "with no retry left, a phone's first screen says not to cut" {
+  set_time_limit(120s)
+  tab = start_key(30)
+  tab.resize(390, 800)
+  choose(tab, the_bubble[..6])
+  tab.click("It glows")
+  expect ending(tab) == ["Page 12", "Cracked glass", "0 retries left"] and alerts(tab) == [no_retry]
+  expect tab.texts(css(".remedy")) == ["Find where the damage ends, and cut back past it once."]
+  expect_in_view(tab, no_retry, 800)
+
+  choose(tab, ["Change answer 7", "No glow"])
+  expect ending(tab) == ["Page 15", "Several causes still fit", "0 retries left"]
+  expect_in_view(tab, no_retry, 800)
+
+  set_length(tab, "Tail left (mm)", 35)
+  expect ending(tab) == ["Page 15", "Several causes still fit", "1 retry left"]
+  expect alerts(tab).is_empty()
 }
 
 test "skipping every useful test ends the key, without blaming the tail" {
