@@ -6,7 +6,7 @@ import ./rules/faults { Fault }
 import ./rules/pages { all_pages }
 import ./rules/questions { Question, Sign }
 import ./steps {
-  both_retries, choose, cut_once, dont_cut, gauge, heading, instructions_on, keep_it, pay,
+  both_retries, choose, cut_once, dont_cut, gauge, heading, instructions_on, keep_it, no_retry, pay,
   record_on, retry_buttons, stage, standing, start_key, tried,
 }
 import ./words/manual
@@ -151,6 +151,12 @@ fn Notebook.compare_with(self, tab: BrowserTab) {
     expect tab.texts(css(".step .folio, .outlook strong")) == ["Page {page}", retries]
     expect tab.is_visible(keep_it) == (@is_sound() and page != 16)
     expect tab.has_text(css(".step"), "already failed on this fiber") == @is_repeat()
+
+    // Any remedy may need a cut, so with no retry it has to come after a warning not to make one.
+    is_kept = @is_good() or (@is_sound() and page != 16)
+    has_no_retry = @left < @loss and not is_kept
+    expect (tab.texts(css(".step .leaf > :first-child")) == [no_retry]) == has_no_retry
+    expect tab.is_visible(no_retry) == has_no_retry
   }
 }
 
