@@ -40,7 +40,8 @@ The key assumes one fault at a time. Its faults, signs and remedies come from ge
 - **A late second tap may still give an answer,** or skip a test. That's a limit: the page drops a tap on whatever has taken a button's place for only half a second, and a slow phone can outlast that. Back undoes it.
 - **Until she has paid, the offer says "Don't cut yet",** and what the test would involve. Its stage is still named "Break the splice".
 - **A question that tells her to cut allows for a cut that she has already made,** since the page can't know. Before its method, it says "You've paid for one cut. If you've already made it, don't cut again: answer from what you saw. If not, break the splice, if it's still whole."
-- **With no retry left, she isn't told to cut.** A test that's paid for and unanswered then has her answer from a cut that she has already made, or else choose "Can't tell". Nothing is refunded.
+- **With no retry left, no question tells her to cut.** A test that's paid for and unanswered then has her answer from a cut that she has already made, or else choose "Can't tell". Nothing is refunded.
+- **With no retry left, an ending begins with a warning,** in view on a phone and above a repeat's: "Don't cut: no retry is left. Free more slack before any step below that needs a cut, or call it in." Its remedy stays. An ending that tells her to keep the splice has no such warning, and nor has a page that she opens in the manual.
 - **A length entered after she has paid counts as measured after that cut.** That's a limit: if she measures first and cuts afterward, the page counts one retry too many until she adjusts the tail again.
 - **The key says that no working splicer has checked it,** on the cover and on every manual page.
 - **One of two saves within a few milliseconds can be lost,** and neither tab is warned. That limit stays, since one person can't press that fast.
@@ -146,7 +147,7 @@ The claims in app.stet cover every handler, as far as Stet's experimental model 
 
 ### Where the proofs stop
 
-- No claim says what a view draws, or that a button passes on the right question or lengths. That includes `NextStep` drawing the step that the rules chose, the record's words, and the ending saying to keep a splice or that it has already failed.
+- No claim says what a view draws, or that a button passes on the right question or lengths. That includes `NextStep` drawing the step that the rules chose, the record's words, and the ending saying to keep a splice, that no retry is left or that it has already failed.
 - The claims in app.stet say who may call what. That each of the session's changes does no more than call its rule is only tested. So is that a yes applies to the fiber that she was asked about.
 - The claims on `Inquiry` about what may change bind its methods. They don't bind a plain function in its file, or code that replaces the whole value.
 - The proofs are about the fiber that the page has counted, and not what's in the tray. A payment with no cut still counts, and a longer cut counts as one retry's length.
@@ -161,9 +162,10 @@ The claims in app.stet cover every handler, as far as Stet's experimental model 
 ### Only tested
 
 - Those two tables. Given enough tail, every truthful way through the key finds its fault, and a fault in the machine costs no good fiber. That shows that they're consistent, and not that they're true of real splices.
-- That the page follows the rules. notebook.tests makes 36 sessions of 75 random moves in two tabs, Back among them. A third start at the OTDR, and a third after a half turn and a failed retry. After each move it compares the step, whether she's told to cut or to keep the splice, the price, the suspects and their marks, the answers, the record, the tail and whether Back can be pressed with a plain model. One tab is a phone, which has to show each suspect that a move strikes out.
+- That the page follows the rules. notebook.tests makes 36 sessions of 75 random moves in two tabs, Back among them. A third start at the OTDR, and a third after a half turn and a failed retry. After each move it compares the step, whether she's told to cut, warned not to or told to keep the splice, the price, the suspects and their marks, the answers, the record, the tail and whether Back can be pressed with a plain model. One tab is a phone, which has to show each suspect that a move strikes out.
 - That each test on good fiber says "Don't cut yet" at its offer, "don't cut again" once it's paid for, and "don't cut" with no retry left.
 - That the yes for a test names it and its length, and that "Spend it" is never under "Spend" on a phone.
+- That an ending's warning of no retry is in view on a phone, along with Back.
 - That the jackets follow the cores, and the OTDR the locator. free_checks.tests has the owner's cases.
 - The order of the double-checks within a stage, and that the locator's comes before an OTDR that can't narrow the suspects. repeats.tests has the owner's cases, but for the older saves in views/so_far.tests and the two tabs in out_of_date.tests.
 - Where Back shows, that it's in view on a phone, and that it outlasts a reload. back.tests has the owner's cases, but for the two tabs in out_of_date.tests and the half turn in repeats.tests.

@@ -1,9 +1,9 @@
 // What the key remembers after a failed retry, with the owner's cases from start to finish.
 import test_tabs { BrowserTab, css }
 import ./steps {
-  both_retries, choose, count_a_failure, gauge, heading, instructions_on, keep_it, page, pay,
-  reach_the_cut, record_on, retry_buttons, set_length, stage, standing, start_key, the_bubble,
-  the_bulge, the_high_loss, tried,
+  already_failed, both_retries, choose, count_a_failure, gauge, heading, instructions_on, keep_it,
+  page, pay, reach_the_cut, record_on, retry_buttons, set_length, stage, standing, start_key,
+  the_bubble, the_bulge, the_high_loss, tried,
 }
 
 with test_tabs
@@ -24,9 +24,7 @@ fn after_a_failed_bubble() -> BrowserTab {
   tab
 }
 
-fn says_it_failed(tab: BrowserTab) -> Bool {
-  tab.is_visible("This has already failed on this fiber. Recheck your answers, or call it in.")
-}
+fn says_it_failed(tab: BrowserTab) -> Bool { tab.is_visible(already_failed) }
 
 fn is_double_check(tab: BrowserTab) -> Bool { tab.is_visible("Double-check") }
 

@@ -43,6 +43,9 @@ pub const no_retry =
 
 pub const keep_it = "This splice is within the limit, so keep it. This page is for the next fiber."
 
+pub const already_failed =
+  "This has already failed on this fiber. Recheck your answers, or call it in."
+
 pub const caveat = "No working splicer has checked this key. Your machine’s manual comes first."
 
 pub fn stage(tab: BrowserTab) -> Text { tab.texts(css(".stages [aria-current]")).join(" | ") }

@@ -12,8 +12,15 @@ import ./parts { SecondLooks, StepHeading }
 
 pub view Ending(inquiry: Inquiry) {
   page = page_for(inquiry.evidence)
+  must_not_cut = inquiry.tail.retries() == 0 and not inquiry.is_kept()
 
   <section class="leaf stack">
+    if must_not_cut {
+      // It takes the focus in place of the heading, so that it's scrolled to and read out first.
+      <p class="alert danger" tabindex="-1" autofocus>
+        "Don’t cut: no retry is left. Free more slack before any step below that needs a cut, or call it in."
+      </p>
+    }
     if inquiry.evidence.has_good_splice() {
       <p class="alert success">
         "Your careful retry came out good, so keep it. This page is for the next fiber."
@@ -27,7 +34,7 @@ pub view Ending(inquiry: Inquiry) {
         "This has already failed on this fiber. Recheck your answers, or call it in."
       </p>
     }
-    <PageText page={page} is_verdict={page is :cause(_)}/>
+    <PageText page={page} is_verdict={page is :cause(_)} takes_focus={not must_not_cut}/>
     if page == :several_fit { <Shortlist inquiry={inquiry}/> }
     if page == :nothing_fits or inquiry.is_repeat() { <NearMisses evidence={inquiry.evidence}/> }
     <footer class="outlook" class.low={inquiry.tail.retries() <= 1}>

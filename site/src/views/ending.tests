@@ -1,7 +1,8 @@
-import test_tabs { BrowserTab, css }
+import test_tabs { BrowserTab, css, wait }
 import ../drawings/figures { figure }
 import ../steps {
-  alerts, choose, expect_drawing, no_retry, reach_the_cut, set_length, start_key, the_bubble,
+  alerts, already_failed, choose, count_a_failure, expect_drawing, keep_it, no_retry, reach_the_cut,
+  set_length, start_key, the_bubble,
 }
 
 with test_tabs
@@ -60,15 +61,51 @@ test "with no retry left, a phone's first screen says not to cut" {
   tab.click("It glows")
   expect ending(tab) == ["Page 12", "Cracked glass", "0 retries left"] and alerts(tab) == [no_retry]
   expect tab.texts(css(".remedy")) == ["Find where the damage ends, and cut back past it once."]
-  expect_in_view(tab, no_retry, 800)
+  expect_in_view(tab, css(".alert", text: no_retry), 800)
 
   choose(tab, ["Change answer 7", "No glow"])
   expect ending(tab) == ["Page 15", "Several causes still fit", "0 retries left"]
-  expect_in_view(tab, no_retry, 800)
+  expect_in_view(tab, css(".alert", text: no_retry), 800)
 
   set_length(tab, "Tail left (mm)", 35)
   expect ending(tab) == ["Page 15", "Several causes still fit", "1 retry left"]
   expect alerts(tab).is_empty()
+}
+
+test "an ending that says to keep the splice has no warning about retries" {
+  tab = start_key(30)
+  choose(tab, ["No flaw, but high loss", "Square and clean", "One is wider", "Within the limit"])
+  expect ending(tab)[0] == "Page 14" and alerts(tab) == [keep_it]
+  choose(tab, ["Back", "Can’t tell"])
+  expect ending(tab)[0] == "Page 14" and alerts(tab) == [no_retry]
+}
+
+test "nor has a careful retry that came out good, if she then measures no retry" {
+  tab = reach_the_cut(70)
+  choose(tab, ["Skip this test", "Spend 35 mm", "Spend it", "A good splice"])
+  set_length(tab, "Tail left (mm)", 0)
+  expect alerts(tab)
+    == ["Your careful retry came out good, so keep it. This page is for the next fiber."]
+}
+
+test "the warning goes above a repeat's, and is in view with Back under the longest recap" {
+  set_time_limit(120s)
+  tab = start_key(35)
+  choose(tab, ["A bulge", "It wandered or sputtered"])
+  count_a_failure(tab)
+  while tab.is_visible(css(".choices")) { tab.click("Can’t tell") }
+  for (width, height) in [(390, 800), (360, 640), (320, 560), (844, 390)] {
+    tab.resize(width, height)
+    tab.click("Change answer 7")
+    wait(1s)
+    tab.click("Blunt or crusted")
+    expect alerts(tab) == [no_retry, already_failed]
+    for part in [css(".over-step button"), css(".alert", text: no_retry)] {
+      expect_in_view(tab, part, height)
+    }
+
+    expect tab.is_focused(css(".alert", text: no_retry))
+  }
 }
 
 test "skipping every useful test ends the key, without blaming the tail" {

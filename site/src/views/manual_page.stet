@@ -8,7 +8,7 @@ import ../session
 import ../words/manual
 import ./parts { Caveat, StepHeading }
 
-pub view PageText(page: ManualPage, is_verdict: Bool = false) {
+pub view PageText(page: ManualPage, is_verdict: Bool = false, takes_focus: Bool = true) {
   entry = manual.entry(page)
 
   <article class="stack">
@@ -19,7 +19,7 @@ pub view PageText(page: ManualPage, is_verdict: Bool = false) {
     <div class="opening">
       <div>
         if is_verdict { <p class="eyebrow verdict">"The likely cause"</p> }
-        <StepHeading>{manual.title(page)}</StepHeading>
+        <StepHeading takes_focus={takes_focus}>{manual.title(page)}</StepHeading>
         <p class="why">{entry.why}</p>
       </div>
       <figure><Plate drawing={figure(page)}/></figure>

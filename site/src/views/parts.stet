@@ -6,8 +6,8 @@ import ../session
 import ../words/prompts { prompt, stage_name }
 
 // It takes the focus when it appears, so that a new step is scrolled to and read out.
-pub view StepHeading(children: view()) {
-  <h2 tabindex="-1" autofocus>children()</h2>
+pub view StepHeading(children: view(), takes_focus: Bool = true) {
+  <h2 tabindex="-1" autofocus={takes_focus}>children()</h2>
 }
 
 pub view Stages(current: Cost?) {
