@@ -1,5 +1,5 @@
 import test_tabs { css, open_tab }
-import ../steps { caveat, heading, start_key }
+import ../steps { caveat, choose, heading, page, start_key, the_bulge }
 
 with test_tabs
 
@@ -46,4 +46,21 @@ test "page 12's step with the locator says never to look into the fiber" {
   tab.click(css(".suspects .name", text: "Cracked glass"))
   expect tab.texts(css("dialog .cure li")).first()
     == "Never look into the fiber. Send a visual fault locator down it, and look along its side for a red glow."
+}
+
+const re_arc = "If the splice is still whole, try one re-arc before you break it. "
+  + "A re-arc cuts nothing, so don’t count it as a retry. "
+  + "If it works, keep the splice and press New fiber."
+
+test "page 9 says not to count a re-arc as a retry, as an ending and in the manual" {
+  tab = start_key(35)
+  choose(tab, the_bulge[..3])
+  tab.click("Barely melted")
+  expect page(tab) == "Page 9" and tab.texts(css(".outlook strong")) == ["1 retry left"]
+  expect tab.texts(css(".step .cure li")).last() == re_arc
+
+  choose(tab, ["New fiber", "Start over", "Read the manual"])
+  for _ in 0..8 { tab.click("Next page") }
+  expect tab.texts(css("dialog .folio")) == ["Page 9"]
+  expect tab.texts(css("dialog .cure li")).last() == re_arc
 }
