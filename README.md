@@ -51,6 +51,7 @@ The key assumes one fault at a time. Its faults, signs and remedies come from ge
 - **"This fiber so far" has a line for each cut,** oldest first, with the length that it took at the time. A test's line names the test. A retry's gives the ending's page and title, page 15's suspects, and "failed" or "worked". The lengths add up to the fiber spent, and no line changes or goes until "New fiber" forgets it all.
 - **A fiber that was saved before there was a record** opens with nothing tried, and anything spent as one line, "Earlier cuts".
 - **Wherever she can count a failed retry, she can count one that worked.** After a yes, that takes one retry's length and finishes the fiber. The page says "Spliced", with the record and the tail that's left, and no answer or length can be changed.
+- **Re-arcs aren't recorded,** since they cut nothing. Page 9 tells her not to count one as a retry, and if it works, to keep the splice and press "New fiber".
 - **A failed retry marks each suspect that was standing as "Tried",** for the rest of this fiber, so page 16 marks none. The mark rules nothing out. Only her answers on this splice strike a suspect.
 - **A repeat** is when some suspect stands, all that stand are tried, and she isn't being told to keep the splice.
 - **A repeat gets double-checks,** once no free question could narrow the suspects. They're the unanswered free questions with a drawing that would strike every suspect, except the OTDR: looks, then scrap, then the locator. They come before any test on good fiber or any ending. Each is headed "Double-check", and says why it's asked. Their answers are like any others, and they stop as soon as it's no longer a repeat.

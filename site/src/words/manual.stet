@@ -121,7 +121,7 @@ fn fault_entry(fault: Fault) -> Entry {
       steps: [
         "Shut out drafts, and let the machine come to the van’s temperature.",
         "Run the arc calibration on scrap until it passes twice.",
-        "If the splice is still whole, try one re-arc before you break it.",
+        "If the splice is still whole, try one re-arc before you break it. A re-arc cuts nothing, so don’t count it as a retry. If it works, keep the splice and press New fiber.",
       ],
     }
     :overfeed => Entry {
