@@ -1,7 +1,7 @@
 import test_tabs { BrowserTab, css, open_tab }
 import ../steps {
-  both_retries, choose, gauge, heading, page, reach_the_cut, record_on, retry_buttons, start_key,
-  the_bulge, tried,
+  both_retries, choose, gauge, heading, page, reach_the_cut, record_on, retry_buttons, set_length,
+  start_key, the_bubble, the_bulge, tried,
 }
 
 with test_tabs
@@ -46,6 +46,43 @@ test "a finished fiber has no answer, skip or length to change, even after a rel
   if each(false, true) { tab.reload() }
   expect heading(tab) == "Spliced" and tab.texts(css(".answers strong")) == answers
   expect ways_to_change(tab) == 0 and not tab.is_visible("Change any, at any time")
+}
+
+fn at_page_12_on_a_phone() -> BrowserTab {
+  tab = start_key(240)
+  tab.resize(390, 800)
+  choose(tab, the_bubble[..6])
+  tab.click("It glows")
+  tab
+}
+
+test "a finished fiber's tail can be corrected, and it stays finished" {
+  tab = at_page_12_on_a_phone()
+  choose(tab, [worked, "Count it"])
+  expect tab.texts(css(".outlook")) == ["205 mm of tail left"]
+  answers = tab.texts(css(".answers li"))
+  set_length(tab, "Tail left (mm)", 120)
+  tab.reload()
+  expect heading(tab) == "Spliced" and tab.texts(css(".outlook")) == ["120 mm of tail left"]
+  expect gauge(tab) == ["3 retries left", "120 mm of tail, 35 mm a retry", "35 mm spent"]
+  expect record_on(tab) == ["Page 12, Cracked glass | worked | 35 mm"]
+  expect tab.texts(css(".answers li")) == answers
+  expect tab.count(css(".step button, .answers button")) == 0
+}
+
+test "the yes for a retry that worked says that the tail can still be adjusted" {
+  tab = at_page_12_on_a_phone()
+  tab.click(worked)
+  expect tab.texts(css("dialog p")) == [
+    "This takes 35 mm off the tail and finishes the fiber. If you cut more, adjust the tail afterward.",
+  ]
+}
+
+test "a phone counts no suspects above Spliced" {
+  tab = at_page_12_on_a_phone()
+  expect tab.texts(css(".recap > *")) == ["1 suspect left", "Dirty fiber ends", "Clinging coating"]
+  choose(tab, [worked, "Count it"])
+  expect heading(tab) == "Spliced" and tab.count(css(".recap")) == 0
 }
 
 test "an open form or question closes when another tab finishes the fiber" {
