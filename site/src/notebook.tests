@@ -127,7 +127,8 @@ fn Notebook.compare_with(self, tab: BrowserTab) {
   if not @is_finished { expect tab.is_disabled("Back") == @drafts.is_empty() }
 
   if @is_finished {
-    expect heading(tab) == "Spliced" and tab.count(css(".tail button, .answers button")) == 0
+    expect heading(tab) == "Spliced" and tab.texts(css(".outlook")) == ["{@left} mm of tail left"]
+    expect tab.count(css(".recap, .step button, .answers button")) == 0
   } else if question_on(tab) is some(question) {
     expect @allowed().has(question)
     expect tab.is_visible("Double-check") == @double_checks().has(question)
@@ -320,8 +321,10 @@ test "whatever she does, and in whichever tab, the page agrees with her notes" {
     notebook.compare_with(tabs[rng.below(2)])
   }
 
-  // A retry that works leaves no more moves, so it comes last.
+  // A retry that works leaves her nothing to do but adjust the lengths, so it comes last.
   while not notebook.allowed().is_empty() { notebook.go_on(phone, edit rng) }
   notebook.retry(phone, true)
+  for tab in tabs { notebook.compare_with(tab) }
+  notebook.adjust(tabs[rng.below(2)], edit rng)
   for tab in tabs { notebook.compare_with(tab) }
 }

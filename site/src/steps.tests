@@ -38,8 +38,7 @@ pub const cut_once = "You’ve paid for one cut. If you’ve already made it, do
 pub const dont_cut =
   "If you’ve already made this cut, answer from what you saw. If not, don’t cut: choose Can’t tell."
 
-pub const no_retry =
-  "Don’t cut: no retry is left. Free more slack before any step below that needs a cut, or call it in."
+pub const no_retry = "Don’t cut: no retry is left. Free more slack before any step below that needs a cut, or call it in."
 
 pub const keep_it = "This splice is within the limit, so keep it. This page is for the next fiber."
 

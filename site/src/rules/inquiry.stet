@@ -586,10 +586,8 @@ pub fn Inquiry.last_answered(self) -> Question? {
 }
 
 pub fn Inquiry.remeasure(edit self, left: Length, loss_per_retry: Loss) {
-  claim if not @is_finished() {
-    @tail.left == left and @tail.loss_per_retry == loss_per_retry
-  }
-
+  // Only she knows what's in the tray, so her measurement always counts, even on a finished fiber.
+  claim @tail.left == left and @tail.loss_per_retry == loss_per_retry
   claim @tail.spent == old @tail.spent
   claim identical(self, Inquiry { ..old self, tail: @tail })
 
