@@ -50,7 +50,8 @@ The key assumes one fault at a time. Its faults, signs and remedies come from ge
 
 - **"This fiber so far" has a line for each cut,** oldest first, with the length that it took at the time. A test's line names the test. A retry's gives the ending's page and title, page 15's suspects, and "failed" or "worked". The lengths add up to the fiber spent, and no line changes or goes until "New fiber" forgets it all.
 - **A fiber that was saved before there was a record** opens with nothing tried, and anything spent as one line, "Earlier cuts".
-- **Wherever she can count a failed retry, she can count one that worked.** After a yes, that takes one retry's length and finishes the fiber. The page says "Spliced", with the record and the tail that's left, and no answer or length can be changed.
+- **Wherever she can count a failed retry, she can count one that worked.** After a yes, that takes one retry's length and finishes the fiber. The page says "Spliced", with the record and the tail that's left, and no count of suspects above it.
+- **A finished fiber keeps "Adjust",** since a remedy may have taken more than one retry's length. That sets the two lengths and nothing else. Nothing reopens the fiber, or changes its answers, its record or what it has spent.
 - **Re-arcs aren't recorded,** since they cut nothing. Page 9 tells her not to count one as a retry, and if it works, to keep the splice and press "New fiber".
 - **A failed retry marks each suspect that was standing as "Tried",** for the rest of this fiber, so page 16 marks none. The mark rules nothing out. Only her answers on this splice strike a suspect.
 - **A repeat** is when some suspect stands, all that stand are tried, and she isn't being told to keep the splice.
@@ -131,11 +132,11 @@ These are proved of the code in site/src/rules. The rules about questions and ch
 - A failed retry clears every answer, so all 14 suspects stand again. It marks as "Tried" just those that were standing, and nothing else adds or removes a mark.
 - After a failed retry, tests have to be paid for again. The exception is a half turn that she answered with a drawing, which is carried over for the rest of the fiber.
 - A half turn that's carried over is never cut for again, and its instructions have her last result. If it could narrow the suspects, it comes before any other test on good fiber or any ending.
-- Only a retry that worked finishes a fiber, and nothing changes that fiber afterward.
+- Only a retry that worked finishes a fiber. Afterward only its two lengths can change, by an adjustment, and never its answers, its record or what it has spent.
 
 **The tail and the record**
 
-- Only a payment, a retry and an adjustment change the tail, and what's spent never goes down. An adjustment sets the two lengths and nothing else.
+- Only a payment, a retry and an adjustment change the tail, and what's spent never goes down. An adjustment sets the two lengths and nothing else, even on a finished fiber.
 - Each payment adds one line to the record, with its test. Each retry adds one, with its suspects and whether it worked. Nothing else adds a line, and none changes or goes.
 - Each line has the length that it took, and those add up to what's spent.
 

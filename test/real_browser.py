@@ -96,9 +96,12 @@ class Browser:
         self.wait_for(f"""[...document.querySelectorAll('button')]
             .some(button => button.textContent == '{label}' && (button.click(), true))""")
 
+    def enter_tail(self, length):
+        self.wait_for(f"""document.querySelector('input').select(),
+            document.execCommand('insertText', false, '{length}')""")
+
     def start_key(self):
-        self.wait_for("""document.querySelector('input').select(),
-            document.execCommand('insertText', false, '240')""")
+        self.enter_tail(240)
         self.click("Start the key")
 
     def open_saved(self, inquiry):
@@ -155,6 +158,10 @@ class RealBrowser(unittest.TestCase):
             for label in THE_BULGE + ["Can’t tell"] * 8 + ["I retried, and it worked", "Count it"]:
                 browser.click(label)
             browser.expect_texts(".step h2", ["Spliced"])
+            browser.click("Adjust")
+            browser.enter_tail(120)
+            browser.click("Save")
+            browser.expect_texts(".outlook", ["120 mm of tail left"])
             browser.visit("about:blank")
             browser.visit(address)
             browser.expect_texts(".spent, .step h2", ["9999 mm spent", "Spliced"])

@@ -153,7 +153,7 @@ test "a double-check that strikes every suspect ends them, and leads to the retr
   expect tab.screen() == before
   choose(tab, ["I retried, and it worked", "Count it"])
   for _ in 0..2 {
-    expect heading(tab) == "Spliced" and tab.count(css(".tail button, .answers button")) == 0
+    expect heading(tab) == "Spliced" and tab.count(css(".step button, .answers button")) == 0
     expect gauge(tab) == ["2 retries left", "70 mm of tail, 35 mm a retry", "70 mm spent"]
     expect record_on(tab)
       == ["Page 10, Too much overlap | failed | 35 mm", "Page 4, Tail pulled taut | worked | 35 mm"]

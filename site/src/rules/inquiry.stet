@@ -35,10 +35,19 @@ pub type Inquiry {
   claim every method { @record().starts_with(old @record()) }
   claim every method except [cut, fail_again, finish] { @record() == old @record() }
 
-  // Only a retry that worked finishes a fiber, and then nothing changes it.
+  // Only a retry that worked finishes a fiber, and then only an adjustment changes it.
   claim every method except [finish] { @is_finished() == old @is_finished() }
-  claim every method {
+  claim every method except [remeasure] {
     if old @is_finished() { identical(self, old self) }
+  }
+
+  // Nothing changes a finished fiber's answers, its record or what it has spent.
+  claim every method {
+    if old @is_finished() {
+      identical(@evidence, old @evidence)
+        and @record() == old @record()
+        and @tail.spent == old @tail.spent
+    }
   }
 
   // Only a failed retry marks a cause as tried.
@@ -591,7 +600,7 @@ pub fn Inquiry.remeasure(edit self, left: Length, loss_per_retry: Loss) {
   claim @tail.spent == old @tail.spent
   claim identical(self, Inquiry { ..old self, tail: @tail })
 
-  if not @is_finished() { @tail.remeasure(left, loss_per_retry) }
+  @tail.remeasure(left, loss_per_retry)
 }
 
 // She tried the remedy, and the new splice is bad too. That took a retry, and the answers were

@@ -125,7 +125,7 @@ test "no fiber is counted against a whole splice that's within the limit" {
   expect inquiry.has_passed() and inquiry.tail == Tail(200, 35)
 }
 
-test "nothing changes a fiber that's finished" {
+test "nothing changes a fiber that's finished, but for an adjustment of its two lengths" {
   var inquiry = out_of_free_questions(Tail(200, 35))
   while inquiry.next_step() is :offer_cut(question) { inquiry.skip(question) }
   inquiry.finish()
@@ -133,11 +133,14 @@ test "nothing changes a fiber that's finished" {
   see(edit inquiry, :bulge)
   inquiry.unskip(:restrip)
   inquiry.go_back()
-  inquiry.remeasure(500, 20)
   inquiry.fail_again()
   inquiry.finish()
   expect inquiry == finished and inquiry.step_to_show(:joint) == :spliced
   expect (inquiry.tail.left, inquiry.tail.spent) == (165, 35)
+
+  inquiry.remeasure(500, 20)
+  expect inquiry == Inquiry { ..finished, tail: inquiry.tail }
+  expect (inquiry.tail.left, inquiry.tail.loss_per_retry, inquiry.tail.spent) == (500, 20, 35)
 }
 
 test "Back undoes an answer, a change, a skip and a put-back, in turn and to the letter" {

@@ -21,13 +21,13 @@ pub view Bench(inquiry: Inquiry) {
       <button class="ghost" on.click={ask_to_put_away(inquiry)}>"New fiber"</button>
     </header>
     // The key closes the bar's form if another tab finishes the fiber.
-    <TailBar key={inquiry.is_finished()} tail={inquiry.tail} is_finished={inquiry.is_finished()}/>
+    <TailBar key={inquiry.is_finished()} tail={inquiry.tail}/>
     <main>
       <div class="at-hand">
         <div class="step">
           <div class="over-step">
             <Back inquiry={inquiry}/>
-            <Recap evidence={inquiry.evidence}/>
+            if not inquiry.is_finished() { <Recap evidence={inquiry.evidence}/> }
           </div>
           <NextStep inquiry={inquiry}/>
         </div>
@@ -48,7 +48,7 @@ action ask_to_put_away(inquiry: Inquiry) {
   }
 }
 
-view TailBar(tail: Tail, is_finished: Bool) {
+view TailBar(tail: Tail) {
   var is_adjusting = false
 
   fn save(measured: Tail) {
@@ -58,7 +58,7 @@ view TailBar(tail: Tail, is_finished: Bool) {
 
   <section class="tail" aria-label="The tail">
     <Gauge tail={tail}/>
-    if not is_finished { <button on.click={@is_adjusting = true}>"Adjust"</button> }
+    <button on.click={@is_adjusting = true}>"Adjust"</button>
   </section>
   if @is_adjusting {
     <dialog.Dialog aria-label="Adjust the lengths" on.close={@is_adjusting = false}>

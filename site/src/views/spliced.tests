@@ -32,15 +32,13 @@ test "her last retry can be the one that works" {
   ]
 }
 
-fn ways_to_change(tab: BrowserTab) -> Int {
-  tab.count(css(".tail button, .outlook button, .answers button"))
-}
+fn ways_to_change(tab: BrowserTab) -> Int { tab.count(css(".outlook button, .answers button")) }
 
-test "a finished fiber has no answer, skip or length to change, even after a reload" {
+test "a finished fiber has no answer or skip to change, even after a reload" {
   tab = reach_the_cut(240)
   choose(tab, ["Skip this test", "Skip this test"])
   answers = tab.texts(css(".answers strong"))
-  expect ways_to_change(tab) == 12 and tab.is_visible("Change any, at any time")
+  expect ways_to_change(tab) == 11 and tab.is_visible("Change any, at any time")
 
   choose(tab, [worked, "Count it"])
   if each(false, true) { tab.reload() }
