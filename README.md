@@ -37,7 +37,7 @@ The key assumes one fault at a time. Its faults, signs and remedies come from ge
 - **A broken splice can't be measured.** The OTDR is then neither asked nor listed for a second look, and holds back no cut. An earlier answer to it can still be changed and still strikes suspects, but never means "keep it". If she reopens it, she's told to answer from what she saw at the time.
 - **A fiber that an older build saved** opens with its answers, paid tests and lengths, and gets any new questions in their turn.
 - **"Spend" asks for a yes, as a retry does.** That names the test and the length, with "Spend it" and "Cancel". Until the yes, nothing changes: the splice is whole, and Back has all its moves. A yes is refused, with the usual warning, if another tab has changed the fiber since she was asked.
-- **A late second tap may still give an answer,** or skip a test. That's a limit: the page drops a tap on whatever has taken a button's place for only half a second, and a slow phone can outlast that. Back undoes it.
+- **A late second tap may still give an answer,** or skip a test. That's a limit: the page drops a tap on whatever has taken a button's place for only half a second, and a slow phone can outlast that. Back undoes it. At some window widths, a late second tap on a retry's own button could also land on its "Count it", which Back can't undo. At 390 px the two are clear of each other.
 - **Until she has paid, the offer says "Don't cut yet",** and what the test would involve. Its stage is still named "Break the splice".
 - **A question that tells her to cut allows for a cut that she has already made,** since the page can't know. Before its method, it says "You've paid for one cut. If you've already made it, don't cut again: answer from what you saw. If not, break the splice, if it's still whole."
 - **With no retry left, no question tells her to cut.** A test that's paid for and unanswered then has her answer from a cut that she has already made, or else choose "Can't tell". Nothing is refunded.
@@ -174,7 +174,7 @@ The claims in app.stet cover every handler, as far as Stet's experimental model 
 - That every answer which an older build saved is read as it was. Stet couldn't prove that once questions were added, so saved/ has it vouched for.
 - That an out-of-date tab changes nothing, even by Back, and says so. out_of_date.tests tries each dialog against several changes from another tab.
 - All else that the page shows and does: its figures, page numbers and drawings, the order of the answers and what each struck out, double clicks, half-filled forms, reloads, full storage, a fiber that an older build saved, the fit on a phone, and that Tab keeps the focus in view.
-- Opening with no signal, and keeping a cut when the browser is killed five seconds later. test/real_browser.py tries both on the built site in Chromium, a record of 9999 lines, and Back after 1000 moves. It needs Python 3. No other browser has been tried.
+- Opening with no signal, and keeping a cut when the browser is killed five seconds later. test/real_browser.py tries both on the built site in Chromium, a record of 9999 lines with an adjustment after it, and Back after 1000 moves. It needs Python 3. No other browser has been tried.
 
 How the drawings and the strike-through look was checked by eye.
 
