@@ -70,8 +70,7 @@ action report_success(inquiry: Inquiry) {
   skip if running
 
   loss = inquiry.tail.loss_per_retry
-  detail =
-    "This takes {loss} mm off the tail and finishes the fiber. If you cut more, adjust the tail afterward."
+  detail = "This takes {loss} mm off the tail and finishes the fiber. If you cut more, adjust the tail afterward."
   if await dialog.confirm("Count a retry that worked?", detail: detail, accept: "Count it") {
     session.finish(inquiry)
   }
