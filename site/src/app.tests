@@ -57,6 +57,18 @@ test "on a phone, a changed answer shows what it struck out, and not what a late
     == ["2 suspects left", "Dull cleaver blade", "Worn electrodes", "Cracked glass"]
 }
 
+test "a reload turns the recap to the last answer in the list, and Back to her last move" {
+  tab = reach_the_cut(240)
+  tab.resize(390, 800)
+  choose(tab, ["Change answer 3", "Sparks off the fiber"])
+  changed = tab.texts(css(".recap > *"))
+  expect changed == ["2 suspects left", "Dull cleaver blade", "Worn electrodes", "Cracked glass"]
+  tab.reload()
+  expect tab.texts(css(".recap > *")) == ["2 suspects left"]
+  choose(tab, ["Skip this test", "Back"])
+  expect tab.texts(css(".recap > *")) == changed
+}
+
 test "whatever the window's size, each control that she tabs to comes into view" {
   set_time_limit(120s)
   (width, height) = each((960, 460), (844, 390), (1280, 560), (1280, 640), (390, 800))

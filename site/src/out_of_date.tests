@@ -158,6 +158,22 @@ test "a tab that hasn't heard that the fiber is finished doesn't change it" {
   expect saved_text(tab) == finished and tab.is_visible(warning) and heading(tab) == "Spliced"
 }
 
+test "a finished fiber's open form takes another tab's length, in place of what she had typed" {
+  first = start_key(140)
+  choose(first, the_bulge)
+  choose(first, ["I retried, and it worked", "Count it", "Adjust"])
+  first.type("Tail left (mm)", "90")
+  second = open_tab("/")
+  set_length(second, "Tail left (mm)", 60)
+  expect first.value("Tail left (mm)") == "60"
+
+  first.click("Save")
+  for tab in [first, second] {
+    expect heading(tab) == "Spliced" and not tab.is_visible(warning)
+    expect gauge(tab) == ["1 retry left", "60 mm of tail, 35 mm a retry", "35 mm spent"]
+  }
+}
+
 test "a tab that has missed one Back doesn't make another, and a new fiber has nothing to take back" {
   first = start_key(140)
   choose(first, the_bulge)

@@ -1,5 +1,5 @@
 import test_tabs { css, open_tab }
-import ../steps { caveat }
+import ../steps { caveat, gauge, start_key }
 
 with test_tabs
 
@@ -19,6 +19,15 @@ test "the key doesn't start without two lengths that make sense" {
   tab.type("Lost per retry (mm)", loss)
   tab.click("Start the key")
   expect tab.is_visible("Start the key") and tab.count(css(".gauge")) == 0
+}
+
+test "the key starts with the longest tail, and not with a length past its limit" {
+  for (left, loss) in [(10000, 35), (9999, 1000)] {
+    tab = start_key(left, loss: loss)
+    expect tab.is_visible("Start the key") and gauge(tab).is_empty()
+  }
+
+  expect gauge(start_key(9999, loss: 1)) == ["9,999 retries left", "9999 mm of tail, 1 mm a retry"]
 }
 
 test "the cover says that no splicer has checked the key" {

@@ -1,8 +1,8 @@
 import test_tabs { BrowserTab, css, wait }
 import ../drawings/figures { figure }
 import ../steps {
-  alerts, already_failed, choose, count_a_failure, expect_drawing, keep_it, no_retry, reach_the_cut,
-  set_length, start_key, the_bubble,
+  alerts, already_failed, choose, count_a_failure, expect_drawing, gauge, keep_it, no_retry, pay,
+  reach_the_cut, retry_buttons, set_length, start_key, the_bubble, the_high_loss,
 }
 
 with test_tabs
@@ -106,6 +106,43 @@ test "the warning goes above a repeat's, and is in view with Back under the long
 
     expect tab.is_focused(css(".alert", text: no_retry))
   }
+}
+
+test "the warning of no retry takes the focus on an ending, and isn't on a page that she opens" {
+  tab = reach_the_cut(30)
+  expect ending(tab)[0] == "Page 15" and tab.texts(css(".step .leaf > :first-child")) == [no_retry]
+  expect tab.is_focused(css(".alert", text: no_retry))
+
+  tab.click("Page 12")
+  expect tab.texts(css("dialog h2")) == ["Cracked glass"] and tab.is_focused(css("dialog h2"))
+  expect tab.count(css("dialog .alert")) == 0
+  tab.click("Close")
+  expect ending(tab)[0] == "Page 15" and alerts(tab) == [no_retry]
+}
+
+test "page 16 doesn't say to keep a splice for its reading, and counts no retry against it" {
+  tab = start_key(30)
+  choose(tab, the_high_loss[..6])
+  tab.click("Within the limit")
+  expect ending(tab)[0] == "Page 14" and alerts(tab) == [keep_it]
+  choose(tab, ["Change answer 1", "A bubble"])
+  expect ending(tab)[0] == "Page 16" and alerts(tab) == [no_retry]
+  expect tab.texts(css(".step .leaf > :first-child")) == [no_retry]
+
+  set_length(tab, "Tail left (mm)", 240)
+  expect ending(tab) == ["Page 16", "No single cause fits", "6 retries left"]
+  expect alerts(tab).is_empty() and retry_buttons(tab).is_empty()
+}
+
+test "page 16 still says to keep a careful retry that came out good" {
+  tab = reach_the_cut(240)
+  tab.click("Skip this test")
+  pay(tab)
+  choose(tab, ["A good splice", "Change answer 1", "A bulge"])
+  expect ending(tab) == ["Page 16", "No single cause fits", "5 retries left"]
+  expect alerts(tab)
+    == ["Your careful retry came out good, so keep it. This page is for the next fiber."]
+  expect retry_buttons(tab).is_empty() and gauge(tab)[1] == "205 mm of tail, 35 mm a retry"
 }
 
 test "skipping every useful test ends the key, without blaming the tail" {

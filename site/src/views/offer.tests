@@ -67,6 +67,18 @@ test "Spend asks for a yes, and Cancel leaves the offer and Back as they were" {
   expect tab.is_disabled("Back") and tab.is_focused(css(".step h2"))
 }
 
+test "Escape isn't a yes, and leaves Back its moves" {
+  tab = reach_the_cut(240)
+  tab.click("Spend 35 mm")
+  expect tab.count(css("dialog")) == 1
+  tab.press("escape")
+  expect tab.count(css("dialog")) == 0 and instructions_on(tab).starts_with("Don’t cut yet.")
+  expect gauge(tab) == ["6 retries left", "240 mm of tail, 35 mm a retry"]
+  expect record_on(tab).is_empty()
+  tab.click("Back")
+  expect heading(tab) == "Does a fault locator glow along the tail?"
+}
+
 test "a reload with no yes spends nothing, and leaves the splice whole" {
   tab = start_key(240)
   choose(tab, the_high_loss[..6])

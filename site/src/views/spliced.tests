@@ -68,6 +68,19 @@ test "a finished fiber's tail can be corrected, and it stays finished" {
   expect tab.count(css(".step button, .answers button")) == 0
 }
 
+test "a finished fiber's loss per retry can be corrected, and the next fiber starts with it" {
+  tab = start_key(140)
+  choose(tab, the_bulge)
+  choose(tab, [worked, "Count it"])
+  set_length(tab, "Lost per retry (mm)", 50)
+  expect heading(tab) == "Spliced"
+  expect gauge(tab) == ["2 retries left", "105 mm of tail, 50 mm a retry", "35 mm spent"]
+  expect record_on(tab) == ["Page 10, Too much overlap | worked | 35 mm"]
+
+  choose(tab, ["New fiber", "Start over"])
+  expect (tab.value("Tail left (mm)"), tab.value("Lost per retry (mm)")) == ("", "50")
+}
+
 test "the yes for a retry that worked says that the tail can still be adjusted" {
   tab = at_page_12_on_a_phone()
   tab.click(worked)
