@@ -19,43 +19,12 @@ pub type Inquiry {
   // The answers as they were before each move since the last cut, from the oldest.
   history: List<Evidence> = [],
 }
+  // --- What's true of every fiber, and is tested of saved text as it's read ---
   // A half turn that has outlasted a retry stays paid for, and is never cut for again.
   claim if @last_half_turn is some(sign) { sign.question == :roll and not @cut_for.has(:roll) }
-  claim every method except [fail_again] { @last_half_turn == old @last_half_turn }
 
   // The rest of what's spent was cut under an older build, which kept no record.
   claim @cuts.sum(cut => cut.length) <= @tail.spent
-
-  // No line of the record changes or goes.
-  claim every method { @record().starts_with(old @record()) }
-  claim every method except [cut, fail_again, finish] { @record() == old @record() }
-
-  // Only a retry that worked finishes a fiber, and then only an adjustment changes it.
-  claim every method except [finish] { @is_finished() == old @is_finished() }
-  claim every method except [remeasure] {
-    if old @is_finished() { identical(self, old self) }
-  }
-
-  // Nothing changes a finished fiber's answers, its record or what it has spent.
-  claim every method {
-    if old @is_finished() {
-      identical(@evidence, old @evidence)
-        and @record() == old @record()
-        and @tail.spent == old @tail.spent
-    }
-  }
-
-  // Only a failed retry marks a cause as tried.
-  claim every method except [fail_again] {
-    every fault: Fault { @is_tried(fault) == old @is_tried(fault) }
-  }
-
-  // Only an answer strikes a suspect, whether she gives it or Back restores it.
-  claim every method except [answer, go_back] {
-    every fault: Fault {
-      if old @evidence.is_suspect(fault) { @evidence.is_suspect(fault) }
-    }
-  }
 
   // No result of a test on good fiber is recorded without its cut.
   claim every question, answer in @evidence.answers {
@@ -72,6 +41,15 @@ pub type Inquiry {
         or question.cost != :good_fiber
         or @cut_for.has(question)
         or (question == :roll and @last_half_turn is not none)
+    }
+  }
+
+  // --- Her answers and Back ---
+
+  // Only an answer strikes a suspect, whether she gives it or Back restores it.
+  claim every method except [answer, go_back] {
+    every fault: Fault {
+      if old @evidence.is_suspect(fault) { @evidence.is_suspect(fault) }
     }
   }
 
@@ -99,29 +77,7 @@ pub type Inquiry {
     identical(self, old self) or @goes_back_to(old self)
   }
 
-  // Fiber that has been cut stays spent.
-  claim every method { @tail.spent >= old @tail.spent }
-  claim every method except [cut, remeasure, fail_again, finish] { @tail == old @tail }
-
-  // Unless she measures again, what comes off the tail is just what's counted as spent.
-  claim every method except [remeasure] {
-    @tail.left + @tail.spent == old @tail.left + old @tail.spent
-      and @tail.loss_per_retry == old @tail.loss_per_retry
-  }
-
-  // Once a splice has come out good, it costs her no more fiber.
-  claim every method {
-    if old @evidence.answers.get(:resplice) == some(:saw(:retry_good)) {
-      @tail.spent == old @tail.spent
-    }
-  }
-
-  // Nor does a whole one that an OTDR has shown to be within the limit.
-  claim every method {
-    if old @cut_for.is_empty() and old @evidence.answers.get(:otdr) == some(:saw(:within_limit)) {
-      @tail.spent == old @tail.spent
-    }
-  }
+  // --- Paying for tests ---
 
   // She never pays twice for a test on the same splice, and only a cut pays for one.
   claim every method except [fail_again] {
@@ -137,6 +93,61 @@ pub type Inquiry {
 
   // Only a test's cut breaks the splice, and only a failed retry starts a whole one.
   claim every method except [cut, fail_again] { @is_whole() == old @is_whole() }
+
+  // --- The tail and the record ---
+
+  // Fiber that has been cut stays spent.
+  claim every method { @tail.spent >= old @tail.spent }
+  claim every method except [cut, remeasure, fail_again, finish] { @tail == old @tail }
+
+  // Unless she measures again, what comes off the tail is just what's counted as spent.
+  claim every method except [remeasure] {
+    @tail.left + @tail.spent == old @tail.left + old @tail.spent
+      and @tail.loss_per_retry == old @tail.loss_per_retry
+  }
+
+  // No line of the record changes or goes.
+  claim every method { @record().starts_with(old @record()) }
+  claim every method except [cut, fail_again, finish] { @record() == old @record() }
+
+  // --- A splice to keep ---
+
+  // Once a splice has come out good, it costs her no more fiber.
+  claim every method {
+    if old @evidence.answers.get(:resplice) == some(:saw(:retry_good)) {
+      @tail.spent == old @tail.spent
+    }
+  }
+
+  // Nor does a whole one that an OTDR has shown to be within the limit.
+  claim every method {
+    if old @cut_for.is_empty() and old @evidence.answers.get(:otdr) == some(:saw(:within_limit)) {
+      @tail.spent == old @tail.spent
+    }
+  }
+
+  // --- Retries ---
+
+  // Only a failed retry marks a cause as tried, or carries a half turn over.
+  claim every method except [fail_again] {
+    every fault: Fault { @is_tried(fault) == old @is_tried(fault) }
+  }
+  claim every method except [fail_again] { @last_half_turn == old @last_half_turn }
+
+  // Only a retry that worked finishes a fiber, and then only an adjustment changes it.
+  claim every method except [finish] { @is_finished() == old @is_finished() }
+  claim every method except [remeasure] {
+    if old @is_finished() { identical(self, old self) }
+  }
+
+  // Nothing changes a finished fiber's answers, its record or what it has spent.
+  claim every method {
+    if old @is_finished() {
+      identical(@evidence, old @evidence)
+        and @record() == old @record()
+        and @tail.spent == old @tail.spent
+    }
+  }
 
 pub Inquiry is Json
 

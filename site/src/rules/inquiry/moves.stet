@@ -27,10 +27,6 @@ pub fn Inquiry.answer(edit self, question: Question, answer: Answer) {
     identical(self, old self)
   }
 
-  // Fiber that has been cut stays spent, and doesn't have to be cut again.
-  claim @tail == old @tail
-  claim every other: Question { @needs_cut(other) == old @needs_cut(other) }
-
   // Choosing the same answer again isn't a move.
   if not @accepts(question, answer) or @evidence.answers.get(question) == answer { return }
   @history.push(@evidence)
@@ -54,7 +50,6 @@ fn Inquiry.can_change(self, question: Question) -> Bool {
 
 // Turns down the test that's on offer, which counts as not being able to tell.
 pub fn Inquiry.skip(edit self, question: Question) {
-  claim @tail == old @tail
   claim every fault: Fault {
     @evidence.is_suspect(fault) == old @evidence.is_suspect(fault)
   }
@@ -73,7 +68,6 @@ pub fn Inquiry.skip(edit self, question: Question) {
 
 // Puts a skipped test back, to be offered in its turn.
 pub fn Inquiry.unskip(edit self, question: Question) {
-  claim @tail == old @tail
   claim every fault: Fault {
     @evidence.is_suspect(fault) == old @evidence.is_suspect(fault)
   }

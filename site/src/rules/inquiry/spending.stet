@@ -26,7 +26,7 @@ pub fn Inquiry.cut(edit self, question: Question) {
   }
 
   if @next_step() != :offer_cut(question) { return }
-  spend(edit @tail, edit @cuts, edit @history, :test(question))
+  spend(edit self, :test(question))
   @cut_for.add(question)
 }
 
@@ -79,7 +79,7 @@ pub fn Inquiry.fail_again(edit self) {
   }
 
   if not @can_retry() { return }
-  spend(edit @tail, edit @cuts, edit @history, :retry(@evidence.suspects(), :failed))
+  spend(edit self, :retry(@evidence.suspects(), :failed))
   if @evidence.answers.get(:roll) is some(:saw(sign)) { @last_half_turn = sign }
   @evidence = Evidence()
   @cut_for = Set()
@@ -96,26 +96,22 @@ pub fn Inquiry.finish(edit self) {
     identical(self, old self)
   }
 
-  if @can_retry() {
-    spend(edit @tail, edit @cuts, edit @history, :retry(@evidence.suspects(), :worked))
-  }
+  if @can_retry() { spend(edit self, :retry(@evidence.suspects(), :worked)) }
 }
 
 pub fn Inquiry.is_finished(self) -> Bool {
   @cuts.last() is some(cut) and cut.purpose is :retry(_, :worked)
 }
 
-// A cut can't be taken back, and the steps before it can't be shown as they were, so Back stops
-// here.
-fn spend(
-  edit tail: Tail,
-  edit cuts: List<Cut>,
-  edit history: List<Evidence>,
-  take purpose: Purpose,
-) {
-  tail.cut()
-  cuts.push(Cut { purpose, length: tail.loss_per_retry })
-  history.clear()
+// Counts one retry's length as cut. A cut can't be taken back, and the steps before it can't be
+// shown as they were, so Back stops here.
+//
+// This isn't a method, since it's only half of a change. As one, it would have to be excused from
+// the claims on every method, which bind its callers.
+fn spend(edit inquiry: Inquiry, take purpose: Purpose) {
+  inquiry.tail.cut()
+  inquiry.cuts.push(Cut { purpose, length: inquiry.tail.loss_per_retry })
+  inquiry.history.clear()
 }
 
 pub fn Inquiry.remeasure(edit self, left: Length, loss_per_retry: Loss) {
