@@ -21,7 +21,7 @@ claim never uses session.change except [
   session.skip,
   session.unskip,
   session.go_back,
-  session.cut,
+  session.pay_for,
   session.remeasure,
   session.fail_again,
   session.finish,
@@ -29,14 +29,14 @@ claim never uses session.change except [
 
 // Only six of them change the tail. Any other method of an Inquiry is proved to leave it alone.
 claim never uses Inquiry.new except [session.begin]
-claim never uses Inquiry.cut except [session.cut]
+claim never uses Inquiry.pay_for except [session.pay_for]
 claim never uses Inquiry.remeasure except [session.remeasure]
 claim never uses Inquiry.fail_again except [session.fail_again]
 claim never uses Inquiry.finish except [session.finish]
 
 // Each of those is reached only from its own part of the screen, or after she has agreed to it.
 claim never uses session.begin except [Cover]
-claim never uses session.cut except [Offer]
+claim never uses session.pay_for except [Offer]
 claim never uses session.remeasure except [bench.TailBar]
 claim before session.fail_again(_) { dialog.confirm returned true }
 claim before session.finish(_) { dialog.confirm returned true }

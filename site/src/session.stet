@@ -69,7 +69,7 @@ pub fn remeasure(tail: Tail) {
 }
 
 // These four wait for her yes, so they take the fiber as it was when she was asked.
-pub fn cut(seen: Inquiry, question: Question) { change(seen, it => it.cut(question)) }
+pub fn pay_for(seen: Inquiry, question: Question) { change(seen, it => it.pay_for(question)) }
 
 pub fn fail_again(seen: Inquiry) { change(seen, it => it.fail_again()) }
 

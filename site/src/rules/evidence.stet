@@ -51,7 +51,7 @@ pub spec fn Evidence.agrees_except(self, question: Question, earlier: Evidence) 
 }
 
 // Gives a question its first answer, or a different one.
-pub fn Evidence.record(edit self, question: Question, answer: Answer) {
+pub fn Evidence.give(edit self, question: Question, answer: Answer) {
   require answer.belongs_to(question)
 
   // The answer that's replaced counts for nothing, and all the others count as they did.

@@ -1,6 +1,6 @@
 fn having_seen(signs: [Sign]) -> Evidence {
   var evidence = Evidence()
-  for sign in signs { evidence.record(sign.question, :saw(sign)) }
+  for sign in signs { evidence.give(sign.question, :saw(sign)) }
   evidence
 }
 
@@ -12,14 +12,14 @@ expect having_seen([:bulge, :rides_high]).suspects().is_empty()
 test "can't tell rules nothing out, and closes its question" {
   var evidence = having_seen([:bulge])
   expect evidence.could_narrow(:electrodes)
-  evidence.record(:electrodes, :cant_tell)
+  evidence.give(:electrodes, :cant_tell)
   expect evidence.suspects() == [Fault.worn_electrodes, :cold_arc, :overfeed]
   expect not evidence.could_narrow(:electrodes)
 }
 
 test "a changed answer restores its causes, except for one that another answer rules out" {
   var evidence = having_seen([:bulge, :sharp_tips])
-  evidence.record(:joint, :saw(:waist))
+  evidence.give(:joint, :saw(:waist))
   expect evidence.suspects() == [Fault.poor_cleave, :taut_tail, :hot_arc]
 }
 

@@ -12,7 +12,9 @@ part inquiry/asking, inquiry/repeats, inquiry/step, inquiry/keeping, inquiry/mov
 pub type Inquiry {
   pub readonly tail: Tail,
   pub readonly evidence: Evidence,
-  cut_for: Set<Question>,
+  // The tests on good fiber that she has paid for on this splice. The page can't know whether she
+  // has then cut.
+  paid_for: Set<Question>,
   cuts: List<Cut> = [],
   // What the half turn last showed on an earlier splice. A retry doesn't move the core.
   last_half_turn: Sign? = none,
@@ -20,17 +22,17 @@ pub type Inquiry {
   history: List<Evidence> = [],
 }
   // --- What's true of every fiber, and is tested of saved text as it's read ---
-  // A half turn that has outlasted a retry stays paid for, and is never cut for again.
-  claim if @last_half_turn is some(sign) { sign.question == :roll and not @cut_for.has(:roll) }
+  // A half turn that has outlasted a retry is carried over, and isn't paid for again.
+  claim if @last_half_turn is some(sign) { sign.question == :roll and not @paid_for.has(:roll) }
 
   // The rest of what's spent was cut under an older build, which kept no record.
   claim @cuts.sum(cut => cut.length) <= @tail.spent
 
-  // No result of a test on good fiber is recorded without its cut.
+  // A test on good fiber has no result unless it's paid for.
   claim every question, answer in @evidence.answers {
     answer == :cant_tell
       or question.cost != :good_fiber
-      or @cut_for.has(question)
+      or @paid_for.has(question)
       or (question == :roll and @last_half_turn is not none)
   }
 
@@ -39,7 +41,7 @@ pub type Inquiry {
     every question, answer in earlier.answers {
       answer == :cant_tell
         or question.cost != :good_fiber
-        or @cut_for.has(question)
+        or @paid_for.has(question)
         or (question == :roll and @last_half_turn is not none)
     }
   }
@@ -57,7 +59,7 @@ pub type Inquiry {
   // skip can be withdrawn.
   claim every method except [answer, go_back, fail_again] {
     every question, given in old @evidence.answers {
-      @evidence.answers.get(question) == given or (given == :cant_tell and old @needs_cut(question))
+      @evidence.answers.get(question) == given or (given == :cant_tell and old @is_unpaid(question))
     }
   }
 
@@ -73,32 +75,32 @@ pub type Inquiry {
   }
 
   // Back undoes any change but a cut or an adjustment.
-  claim every method except [go_back, cut, fail_again, finish, remeasure] {
+  claim every method except [go_back, pay_for, fail_again, finish, remeasure] {
     identical(self, old self) or @goes_back_to(old self)
   }
 
   // --- Paying for tests ---
 
-  // She never pays twice for a test on the same splice, and only a cut pays for one.
+  // She never pays twice for a test on the same splice, and nothing else pays for one.
   claim every method except [fail_again] {
     every test: Question {
-      if @needs_cut(test) { old @needs_cut(test) }
+      if @is_unpaid(test) { old @is_unpaid(test) }
     }
   }
-  claim every method except [cut] {
+  claim every method except [pay_for] {
     every test: Question {
-      if old @needs_cut(test) { @needs_cut(test) }
+      if old @is_unpaid(test) { @is_unpaid(test) }
     }
   }
 
-  // Only a test's cut breaks the splice, and only a failed retry starts a whole one.
-  claim every method except [cut, fail_again] { @is_whole() == old @is_whole() }
+  // Only a payment counts the splice as broken, and only a failed retry starts a whole one.
+  claim every method except [pay_for, fail_again] { @is_whole() == old @is_whole() }
 
   // --- The tail and the record ---
 
-  // Fiber that has been cut stays spent.
+  // What's spent stays spent.
   claim every method { @tail.spent >= old @tail.spent }
-  claim every method except [cut, remeasure, fail_again, finish] { @tail == old @tail }
+  claim every method except [pay_for, remeasure, fail_again, finish] { @tail == old @tail }
 
   // Unless she measures again, what comes off the tail is just what's counted as spent.
   claim every method except [remeasure] {
@@ -108,7 +110,7 @@ pub type Inquiry {
 
   // No line of the record changes or goes.
   claim every method { @record().starts_with(old @record()) }
-  claim every method except [cut, fail_again, finish] { @record() == old @record() }
+  claim every method except [pay_for, fail_again, finish] { @record() == old @record() }
 
   // --- A splice to keep ---
 
@@ -121,7 +123,7 @@ pub type Inquiry {
 
   // Nor does a whole one that an OTDR has shown to be within the limit.
   claim every method {
-    if old @cut_for.is_empty() and old @evidence.answers.get(:otdr) == some(:saw(:within_limit)) {
+    if old @paid_for.is_empty() and old @evidence.answers.get(:otdr) == some(:saw(:within_limit)) {
       @tail.spent == old @tail.spent
     }
   }
@@ -149,21 +151,22 @@ pub type Inquiry {
     }
   }
 
-pub Inquiry is Json
+// Fibers that are already saved have this name for the field.
+pub Inquiry is Json { paid_for as "cut_for" }
 
 pub fn Inquiry.new(tail: Tail) -> Inquiry {
-  claim result.tail == tail and result.is_fresh() and result.needs_cut(:roll)
+  claim result.tail == tail and result.is_fresh() and result.is_unpaid(:roll)
   claim if tail.spent == 0 { result.record().is_empty() }
   claim every fault: Fault { not result.is_tried(fault) }
   claim not result.can_go_back()
 
-  Inquiry { tail, evidence: Evidence(), cut_for: Set() }
+  Inquiry { tail, evidence: Evidence(), paid_for: Set() }
 }
 
 // The splice is whole, nothing has been answered, and no test on good fiber has been paid for,
 // unless it's carried over.
 pub spec fn Inquiry.is_fresh(self) -> Bool {
   @is_whole() and @evidence.answers.is_empty() and every question: Question {
-    @needs_cut(question) == (question.cost == :good_fiber and not @is_carried_over(question))
+    @is_unpaid(question) == (question.cost == :good_fiber and not @is_carried_over(question))
   }
 }

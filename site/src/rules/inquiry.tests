@@ -50,7 +50,7 @@ fn with_a_half_turn_carried_over() -> Inquiry {
   var inquiry = Inquiry(Tail(400, 35))
   see_all(edit inquiry, the_high_loss)
   inquiry.skip(:restrip)
-  inquiry.cut(:roll)
+  inquiry.pay_for(:roll)
   see_all(edit inquiry, [:core_stays])
   inquiry.fail_again()
   inquiry

@@ -33,7 +33,7 @@ pub view Answers(inquiry: Inquiry) {
 view AnswerRow(inquiry: Inquiry, question: Question, answer: Answer) {
   number = inquiry.evidence.number_of(question)
   struck = inquiry.evidence.struck_by(question).map(fault => fault.title)
-  is_skipped = inquiry.needs_cut(question)
+  is_skipped = inquiry.is_skipped(question)
 
   <div class="thumbnail">
     match answer {

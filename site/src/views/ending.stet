@@ -12,7 +12,7 @@ import ./parts { SecondLooks, StepHeading }
 
 pub view Ending(inquiry: Inquiry) {
   page = page_for(inquiry.evidence)
-  must_not_cut = inquiry.tail.retries() == 0 and not inquiry.is_kept()
+  must_not_cut = inquiry.tail.retries() == 0 and not inquiry.should_keep()
 
   <section class="leaf stack">
     if must_not_cut {
@@ -25,7 +25,7 @@ pub view Ending(inquiry: Inquiry) {
       <p class="alert success">
         "Your careful retry came out good, so keep it. This page is for the next fiber."
       </p>
-    } else if inquiry.has_passed() {
+    } else if inquiry.should_keep_for_reading() {
       <p class="alert success">
         "This splice is within the limit, so keep it. This page is for the next fiber."
       </p>
@@ -40,7 +40,7 @@ pub view Ending(inquiry: Inquiry) {
     <footer class="outlook" class.low={inquiry.tail.retries() <= 1}>
       <div>
         <strong>{retries_left(inquiry.tail)}</strong>
-        if not inquiry.is_kept() { <p>{advice(inquiry.tail.retries())}</p> }
+        if not inquiry.should_keep() { <p>{advice(inquiry.tail.retries())}</p> }
       </div>
       if inquiry.can_retry() {
         <div class="row">

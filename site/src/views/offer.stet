@@ -48,7 +48,7 @@ action ask_to_spend(inquiry: Inquiry, question: Question) {
   title = "Spend {loss} mm on {prompt(question).topic.lower_ascii()}?"
   detail = "This takes {loss} mm off the tail for good. Back can’t undo it."
   if await dialog.confirm(title, detail: detail, accept: "Spend it") {
-    session.cut(inquiry, question)
+    session.pay_for(inquiry, question)
   }
 }
 

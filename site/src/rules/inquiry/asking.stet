@@ -8,8 +8,8 @@ pub fn Inquiry.best_question(self) -> Question? {
     none => every question: Question { not @is_worth_asking(question) }
   }
 
-  claim if result is some(best) and @needs_cut(best) {
-    every question: Question { @needs_cut(question) or not @is_worth_asking(question) }
+  claim if result is some(best) and @is_unpaid(best) {
+    every question: Question { @is_unpaid(question) or not @is_worth_asking(question) }
   }
 
   Question.all
@@ -18,7 +18,7 @@ pub fn Inquiry.best_question(self) -> Question? {
       question => (
         Int(question.cost),
         not @is_carried_over(question),
-        @needs_cut(question),
+        @is_unpaid(question),
         @tiebreak(question),
       )
     )
@@ -37,19 +37,23 @@ pub spec fn Inquiry.is_cheapest(self, question: Question) -> Bool {
 }
 
 // Two kinds of question are worth asking though they can't narrow the suspects: a double-check, and
-// an OTDR that might pass the splice.
+// an OTDR that might show the splice to be within the limit.
 fn Inquiry.is_worth_asking(self, question: Question) -> Bool {
-  spec might_pass = @is_whole() and @evidence.answers.get(:otdr) is none and any fault: Fault {
-    @evidence.is_suspect(fault) and Sign.within_limit.fits(fault)
-  }
+  spec could_show_it_good = @is_whole()
+    and @evidence.answers.get(:otdr) is none
+    and any fault: Fault {
+      @evidence.is_suspect(fault) and Sign.within_limit.fits(fault)
+    }
 
   claim if question == :otdr {
-    result == might_pass
+    result == could_show_it_good
   } else {
     result == (@could_narrow(question) or @is_double_check(question))
   }
 
-  @could_narrow(question) or @is_double_check(question) or (question == :otdr and @might_pass())
+  @could_narrow(question)
+    or @is_double_check(question)
+    or (question == :otdr and @is_otdr_worth_trying())
 }
 
 fn Inquiry.could_narrow(self, question: Question) -> Bool {
@@ -65,7 +69,7 @@ pub spec fn Inquiry.has_free_question(self) -> Bool {
 // An OTDR has nothing to measure once the splice is broken.
 fn Inquiry.can_still_check(self, question: Question) -> Bool { question != :otdr or @is_whole() }
 
-fn Inquiry.might_pass(self) -> Bool {
+fn Inquiry.is_otdr_worth_trying(self) -> Bool {
   @is_whole()
     and not @evidence.answers.has(:otdr)
     and (@evidence.is_suspect(:dirty_lens) or @evidence.is_suspect(:mismatch))

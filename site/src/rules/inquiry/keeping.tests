@@ -1,7 +1,7 @@
 test "no failed retry is counted against a splice that came out good" {
   var inquiry = out_of_free_questions(Tail(200, 35))
   inquiry.skip(:restrip)
-  inquiry.cut(:resplice)
+  inquiry.pay_for(:resplice)
   see(edit inquiry, :retry_good)
   inquiry.fail_again()
   expect (inquiry.tail.left, inquiry.tail.spent) == (165, 35)
@@ -11,7 +11,7 @@ test "no fiber is counted against a whole splice that's within the limit" {
   var inquiry = Inquiry(Tail(200, 35))
   while inquiry.next_step() is :ask(question) { inquiry.answer(question, :cant_tell) }
   see(edit inquiry, :within_limit)
-  for question in Question.all { inquiry.cut(question) }
+  for question in Question.all { inquiry.pay_for(question) }
   inquiry.fail_again()
-  expect inquiry.has_passed() and inquiry.tail == Tail(200, 35)
+  expect inquiry.should_keep_for_reading() and inquiry.tail == Tail(200, 35)
 }

@@ -30,13 +30,13 @@ pub fn Inquiry.answer(edit self, question: Question, answer: Answer) {
   // Choosing the same answer again isn't a move.
   if not @accepts(question, answer) or @evidence.answers.get(question) == answer { return }
   @history.push(@evidence)
-  @evidence.record(question, answer)
+  @evidence.give(question, answer)
 }
 
 pub fn Inquiry.accepts(self, question: Question, answer: Answer) -> Bool {
-  // Any answer can be changed. A test that was skipped has none, and has to be cut for first.
+  // Any answer can be changed. A test that was skipped has none, and has to be paid for first.
   claim if @evidence.answers.has(question) or @next_step() == :ask(question) {
-    result == (answer.belongs_to(question) and not @needs_cut(question) and not @is_finished())
+    result == (answer.belongs_to(question) and not @is_unpaid(question) and not @is_finished())
   } else {
     not result
   }
@@ -45,7 +45,7 @@ pub fn Inquiry.accepts(self, question: Question, answer: Answer) -> Bool {
 }
 
 fn Inquiry.can_change(self, question: Question) -> Bool {
-  @evidence.answers.has(question) and not @needs_cut(question) and not @is_finished()
+  @evidence.answers.has(question) and not @is_unpaid(question) and not @is_finished()
 }
 
 // Turns down the test that's on offer, which counts as not being able to tell.
@@ -63,7 +63,13 @@ pub fn Inquiry.skip(edit self, question: Question) {
 
   if @next_step() != :offer_cut(question) { return }
   @history.push(@evidence)
-  @evidence.record(question, :cant_tell)
+  @evidence.give(question, :cant_tell)
+}
+
+pub fn Inquiry.is_skipped(self, question: Question) -> Bool {
+  claim result == (@evidence.answers.get(question) == some(:cant_tell) and @is_unpaid(question))
+
+  @evidence.answers.has(question) and @is_unpaid(question)
 }
 
 // Puts a skipped test back, to be offered in its turn.
@@ -72,13 +78,13 @@ pub fn Inquiry.unskip(edit self, question: Question) {
     @evidence.is_suspect(fault) == old @evidence.is_suspect(fault)
   }
 
-  claim if old @needs_cut(question) and not old @is_finished() {
+  claim if old @is_unpaid(question) and not old @is_finished() {
     not @evidence.answers.has(question) and @evidence.agrees_except(question, old @evidence)
   } else {
     identical(self, old self)
   }
 
-  if not @evidence.answers.has(question) or not @needs_cut(question) or @is_finished() { return }
+  if not @is_skipped(question) or @is_finished() { return }
   @history.push(@evidence)
   @evidence.withdraw(question)
 }

@@ -8,7 +8,7 @@ test "a skipped test is offered again once it's put back" {
 
 test "only a skipped test can be put back, and not a free answer or one that she paid for" {
   var inquiry = out_of_free_questions(Tail(200, 35))
-  inquiry.cut(:restrip)
+  inquiry.pay_for(:restrip)
   inquiry.answer(:restrip, each(Answer.saw(:snaps), Answer.cant_tell))
   before = copy inquiry
   for question in Question.all { inquiry.unskip(question) }
@@ -48,7 +48,7 @@ test "a press that changes no answer leaves nothing to take back" {
   see(edit inquiry, :snaps)
   inquiry.skip(:restrip)
   inquiry.unskip(:restrip)
-  inquiry.cut(:restrip)
+  inquiry.pay_for(:restrip)
   inquiry.fail_again()
   inquiry.go_back()
   expect inquiry == Inquiry(Tail(200, 35))
@@ -56,7 +56,7 @@ test "a press that changes no answer leaves nothing to take back" {
 
 test "Back withdraws a paid test's answer, and stops at its cut" {
   var inquiry = out_of_free_questions(Tail(200, 35))
-  inquiry.cut(:restrip)
+  inquiry.pay_for(:restrip)
   paid = copy inquiry
   see(edit inquiry, :snaps)
   for _ in 0..2 {

@@ -12,10 +12,10 @@ pub fn Inquiry.is_repeat(self) -> Bool {
     == ((any fault: Fault { @evidence.is_suspect(fault) })
       and (every fault: Fault { @is_tried(fault) or not @evidence.is_suspect(fault) })
       and not @evidence.has_good_splice()
-      and not @has_passed())
+      and not @should_keep_for_reading())
 
   suspects = @evidence.suspects()
-  not suspects.is_empty() and suspects.all(fault => @is_tried(fault)) and not @is_kept()
+  not suspects.is_empty() and suspects.all(fault => @is_tried(fault)) and not @should_keep()
 }
 
 // Whether this question could show that a repeat's suspects are all wrong, and is now due.

@@ -23,7 +23,7 @@ test "a careful retry that comes out good ends a repeat" {
   see(edit inquiry, :bubble)
   _ = tell_nothing(edit inquiry)
   inquiry.skip(:restrip)
-  inquiry.cut(:resplice)
+  inquiry.pay_for(:resplice)
   expect inquiry.is_repeat()
   see(edit inquiry, :retry_good)
   expect not inquiry.is_repeat()

@@ -1,12 +1,12 @@
 // The changes to the tail: a test on good fiber, a retry and an adjustment, and the record of cuts.
 part of inquiry
 
-// Breaks the splice for the test that's on offer.
-pub fn Inquiry.cut(edit self, question: Question) {
+// Pays for the test that's on offer. The splice then counts as broken, though she has yet to cut.
+pub fn Inquiry.pay_for(edit self, question: Question) {
   claim if old @next_step() == :offer_cut(question) {
     @tail.spent == old @tail.spent + @tail.loss_per_retry
       and @tail.left == old @tail.left - @tail.loss_per_retry
-      and not @needs_cut(question)
+      and not @is_unpaid(question)
       and not @is_whole()
       and @has_recorded(:test(question), old self)
   } else {
@@ -15,23 +15,24 @@ pub fn Inquiry.cut(edit self, question: Question) {
 
   // It pays for this test alone, and answers nothing.
   claim every other: Question {
-    other == question or @needs_cut(other) == old @needs_cut(other)
+    other == question or @is_unpaid(other) == old @is_unpaid(other)
   }
 
   claim identical(@evidence, old @evidence)
 
-  // No fiber is cut too soon, twice for one test, or from the last retry.
+  // No fiber is spent too soon, twice for one test, or from the last retry.
   claim if @tail != old @tail {
-    not old @has_free_question() and old @needs_cut(question) and @tail.left >= @tail.loss_per_retry
+    not old @has_free_question() and old @is_unpaid(question) and @tail.left >= @tail.loss_per_retry
   }
 
   if @next_step() != :offer_cut(question) { return }
   spend(edit self, :test(question))
-  @cut_for.add(question)
+  @paid_for.add(question)
 }
 
-pub fn Inquiry.needs_cut(self, question: Question) -> Bool {
-  question.cost == :good_fiber and not @cut_for.has(question) and not @is_carried_over(question)
+// Whether it's a test on good fiber that she would have to pay for before it's asked.
+pub fn Inquiry.is_unpaid(self, question: Question) -> Bool {
+  question.cost == :good_fiber and not @paid_for.has(question) and not @is_carried_over(question)
 }
 
 // Whether she paid for this test on an earlier splice, and has its result.
@@ -44,9 +45,9 @@ pub fn Inquiry.can_retry(self) -> Bool {
     == (@next_step() == :conclude
       and @tail.left >= @tail.loss_per_retry
       and not @evidence.has_good_splice()
-      and not @is_within_limit())
+      and not @reading_forbids_retry())
 
-  if @evidence.has_good_splice() or @is_within_limit() { return false }
+  if @evidence.has_good_splice() or @reading_forbids_retry() { return false }
   @next_step() == :conclude and @tail.retries() > 0
 }
 
@@ -82,7 +83,7 @@ pub fn Inquiry.fail_again(edit self) {
   spend(edit self, :retry(@evidence.suspects(), :failed))
   if @evidence.answers.get(:roll) is some(:saw(sign)) { @last_half_turn = sign }
   @evidence = Evidence()
-  @cut_for = Set()
+  @paid_for = Set()
 }
 
 // She tried the remedy, and the new splice is good. That took a retry too.

@@ -1,6 +1,6 @@
-test "a test on good fiber can't be cut for early, or answered without its cut" {
+test "a test on good fiber can't be paid for early, or answered before it's paid for" {
   var early = Inquiry(Tail(200, 35))
-  early.cut(:restrip)
+  early.pay_for(:restrip)
   expect early.tail.left == 200
 
   var ready = out_of_free_questions(Tail(200, 35))
@@ -10,19 +10,19 @@ test "a test on good fiber can't be cut for early, or answered without its cut" 
 
 test "a cut is paid for once, however often it's pressed or its answer is changed" {
   var inquiry = out_of_free_questions(Tail(200, 35))
-  inquiry.cut(:restrip)
-  inquiry.cut(:restrip)
+  inquiry.pay_for(:restrip)
+  inquiry.pay_for(:restrip)
   see(edit inquiry, :snaps)
   see(edit inquiry, :strips_flecked)
   expect inquiry.evidence.suspects() == [Fault.clinging_coating]
   expect (inquiry.tail.left, inquiry.tail.spent) == (165, 35)
 }
 
-test "a second cut leaves the first test paid for" {
+test "a second payment leaves the first test paid for" {
   var inquiry = out_of_free_questions(Tail(200, 35))
-  inquiry.cut(:restrip)
+  inquiry.pay_for(:restrip)
   see(edit inquiry, :strips_clean)
-  inquiry.cut(:resplice)
+  inquiry.pay_for(:resplice)
   see(edit inquiry, :snaps)
   expect inquiry.evidence.suspects() == [Fault.cracked_glass]
   expect (inquiry.tail.left, inquiry.tail.spent) == (130, 70)

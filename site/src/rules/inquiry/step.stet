@@ -1,7 +1,7 @@
 // The step that she sees, and what its instructions tell her to do.
 part of inquiry
 
-// A question that uses good fiber is first offered, and only asked once she has made the cut.
+// A question that uses good fiber is first offered, and only asked once she has paid for it.
 pub type Step = ask(Question) | offer_cut(Question) | conclude | spliced
 
 pub fn Inquiry.next_step(self) -> Step {
@@ -20,11 +20,11 @@ pub fn Inquiry.next_step(self) -> Step {
     result is :ask(question) and question.cost != :good_fiber
   }
 
-  // No test is asked ahead of its cut, and one that's been cut for comes before another cut.
-  claim if result is :ask(question) { not @needs_cut(question) }
+  // No test is asked before it's paid for, and one that's paid for comes before another offer.
+  claim if result is :ask(question) { not @is_unpaid(question) }
   claim if result is :offer_cut(_) {
     every question: Question {
-      if @is_worth_asking(question) { @needs_cut(question) }
+      if @is_worth_asking(question) { @is_unpaid(question) }
     }
   }
 
@@ -36,15 +36,15 @@ pub fn Inquiry.next_step(self) -> Step {
   // The key only stops early to keep the last retry for the remedy.
   claim if result is :conclude {
     every question: Question {
-      if @is_worth_asking(question) { @needs_cut(question) and @tail.retries() <= 1 }
+      if @is_worth_asking(question) { @is_unpaid(question) and @tail.retries() <= 1 }
     }
   }
 
-  // She's never told to break a splice that came out good, or that an OTDR has passed.
+  // She's never told to break a splice that came out good, or that's within the limit.
   claim if result is :offer_cut(_) { not @evidence.has_good_splice() }
-  claim if result is :offer_cut(_) { not @is_within_limit() }
+  claim if result is :offer_cut(_) { not @reading_forbids_retry() }
 
-  // If an OTDR might pass it, the key neither offers a cut nor ends until she's been asked to try.
+  // If an OTDR might show it to be good, the key asks for one before it offers a cut or ends.
   claim if result is :offer_cut(_) | :conclude
       and @is_whole()
       and not @evidence.answers.has(:otdr) {
@@ -53,7 +53,7 @@ pub fn Inquiry.next_step(self) -> Step {
 
   if @is_finished() { return :spliced }
   question = @best_question() else return :conclude
-  if not @needs_cut(question) { return :ask(question) }
+  if not @is_unpaid(question) { return :ask(question) }
 
   // No cut tells apart the faults that a good reading leaves, so some other fault is a suspect too.
   prove any fault: Fault {
@@ -69,7 +69,7 @@ pub fn Inquiry.next_step(self) -> Step {
 pub fn Inquiry.step_to_show(self, reopened: Question?) -> Step {
   claim match reopened {
     _ if @is_finished() => result == :spliced
-    some(question) if @evidence.answers.has(question) and not @needs_cut(question) =>
+    some(question) if @evidence.answers.has(question) and not @is_unpaid(question) =>
       result == :ask(question)
     else => result == @next_step()
   }
@@ -84,7 +84,7 @@ pub fn Inquiry.step_to_show(self, reopened: Question?) -> Step {
 
   // A question that she's asked is free or paid for, and each of its answers will be taken.
   claim if result is :ask(question) {
-    (question.cost != :good_fiber or @cut_for.has(question) or @is_carried_over(question))
+    (question.cost != :good_fiber or @paid_for.has(question) or @is_carried_over(question))
       and @accepts(question, :cant_tell)
       and every sign: Sign { sign.question != question or @accepts(question, :saw(sign)) }
   }
@@ -105,10 +105,10 @@ pub fn Inquiry.direction(self, question: Question) -> Direction {
   claim if result == :cut { @tail.left >= @tail.loss_per_retry }
 
   // Nor does one before its fiber is counted.
-  claim if result == :cut { question.cost == :good_fiber and @cut_for.has(question) }
+  claim if result == :cut { question.cost == :good_fiber and @paid_for.has(question) }
 
   // Otherwise, a test that's unanswered does.
-  claim if question.cost == :good_fiber and @cut_for.has(question) {
+  claim if question.cost == :good_fiber and @paid_for.has(question) {
     (result == :cut) == (not @evidence.answers.has(question) and @tail.retries() > 0)
   }
 
@@ -120,7 +120,7 @@ pub fn Inquiry.direction(self, question: Question) -> Direction {
   if question == :roll and @last_half_turn is some(sign) { return :reuse(sign) }
   if not @can_still_check(question) { return :recall }
   if question.cost != :good_fiber { return :check }
-  if @needs_cut(question) { return :wait }
+  if @is_unpaid(question) { return :wait }
   if @evidence.answers.has(question) { return :recall }
   if @tail.retries() > 0 { :cut } else { :dont_cut }
 }

@@ -11,7 +11,7 @@ fn expect_to_find(fault: Fault, inquiry: Inquiry) -> Int {
     }
     :offer_cut(question) => {
       var next = copy inquiry
-      next.cut(question)
+      next.pay_for(question)
       expect_to_find(fault, next)
     }
     :ask(question) => {
@@ -48,12 +48,12 @@ test "truthful answers still find any fault after a failed retry" {
 
 test "a test that's paid for is still asked if she then measures no tail at all" {
   var inquiry = out_of_free_questions(Tail(200, 35))
-  inquiry.cut(:restrip)
+  inquiry.pay_for(:restrip)
   inquiry.remeasure(0, 50)
   expect inquiry.next_step() == :ask(:restrip)
 }
 
-test "reopening a test that was skipped, or never reached, doesn't get around its cut" {
+test "reopening a test that was skipped, or never reached, doesn't get around its price" {
   var inquiry = out_of_free_questions(Tail(200, 35))
   inquiry.skip(:restrip)
   expect inquiry.step_to_show(:joint) == :ask(:joint)
@@ -65,7 +65,7 @@ test "a half turn that's carried over goes ahead of a cut that's paid for and no
   var inquiry = with_a_half_turn_carried_over()
   see(edit inquiry, :bubble)
   _ = tell_nothing(edit inquiry)
-  inquiry.cut(:restrip)
+  inquiry.pay_for(:restrip)
   see(edit inquiry, :offset_cores)
   expect tell_nothing(edit inquiry).ends_with([Question.roll, :restrip])
 }
