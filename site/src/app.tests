@@ -1,5 +1,5 @@
 import test_tabs { css }
-import ./steps { choose, gauge, heading, pay, reach_the_cut, start_key }
+import ./steps { after_the_bubble, choose, gauge, heading, pay, start_key }
 
 with test_tabs
 
@@ -28,7 +28,7 @@ test "on a small phone, every step fits and has its heading in view" {
 
 test "all four stages fit side by side on a phone" {
   set_time_limit(120s)
-  tab = reach_the_cut(240)
+  tab = after_the_bubble(240)
   expect tab.texts(css(".stages li"))
     == ["Look now", "Test on scrap", "Test with light", "Break the splice"]
   for width in [320, 360, 390, 600] {
@@ -50,7 +50,7 @@ test "on a phone, what the last answer struck out shows above the question" {
 }
 
 test "on a phone, a changed answer shows what it struck out, and not what a later one did" {
-  tab = reach_the_cut(240)
+  tab = after_the_bubble(240)
   tab.resize(390, 800)
   choose(tab, ["Change answer 3", "Sparks off the fiber"])
   expect tab.texts(css(".recap > *"))
@@ -58,7 +58,7 @@ test "on a phone, a changed answer shows what it struck out, and not what a late
 }
 
 test "a reload turns the recap to the last answer in the list, and Back to her last move" {
-  tab = reach_the_cut(240)
+  tab = after_the_bubble(240)
   tab.resize(390, 800)
   choose(tab, ["Change answer 3", "Sparks off the fiber"])
   changed = tab.texts(css(".recap > *"))
@@ -72,7 +72,7 @@ test "a reload turns the recap to the last answer in the list, and Back to her l
 test "whatever the window's size, each control that she tabs to comes into view" {
   set_time_limit(120s)
   (width, height) = each((960, 460), (844, 390), (1280, 560), (1280, 640), (390, 800))
-  tab = reach_the_cut(240)
+  tab = after_the_bubble(240)
   tab.resize(width, height)
 
   // The focus starts on the heading, and Back is the one control before that.
@@ -86,7 +86,7 @@ test "whatever the window's size, each control that she tabs to comes into view"
 }
 
 test "after one visit, the page opens with no signal, and she can finish the key" {
-  tab = reach_the_cut(240)
+  tab = after_the_bubble(240)
   tab.set_network(:offline)
   tab.reload()
   choose(tab, ["Spend 35 mm", "Spend it", "It snaps"])
@@ -103,5 +103,5 @@ test "every file in public/ is kept for when there's no signal" {
 
 test "pressing things at random breaks nothing" {
   set_time_limit(120s)
-  simulate(only: [], () => reach_the_cut(240).run_random_steps(30))
+  simulate(only: [], () => after_the_bubble(240).run_random_steps(30))
 }

@@ -1,63 +1,48 @@
 // The Back button, with the owner's cases from start to finish.
 import test_tabs { BrowserTab, css, open_tab, wait }
 import ./steps {
-  both_retries, choose, count_a_failure, cut_once, dont_cut, gauge, heading, instructions_on,
-  keep_it, page, pay, reach_the_cut, record_on, retry_buttons, set_length, standing, start_key,
-  the_bulge,
+  after_the_bubble, answers_on, both_retries, choose, count_a_failure, cut_once, dont_cut,
+  expect_in_view, gauge, heading, instructions_on, is_offered, keep_it, page, pay, record_on,
+  retry_buttons, set_length, standing, start_key, the_arc_test, the_bulge, the_careful_retry,
+  the_electrodes, the_fresh_strip, the_joint, the_locator, the_otdr,
 }
 
 with test_tabs
-
-const the_joint = "What does the splice look like?"
-const the_electrodes = "How do the electrode tips look?"
-const the_fresh_strip = "How does the tail itself strip?"
-const the_otdr = "What loss does an OTDR show?"
-
-fn answers(tab: BrowserTab) -> List<Text> { tab.texts(css(".answers strong")) }
-
-fn offers(tab: BrowserTab, question: Str) -> Bool {
-  heading(tab) == question and tab.is_visible("Skip this test")
-}
-
-fn expect_back_in_view(tab: BrowserTab, height: Int) {
-  box = tab.bounding_box("Back")
-  expect 0.0 <= box.y and box.y + box.height <= F64(height)
-}
 
 test "Back withdraws a first answer, and is in view on a phone at each step" {
   set_time_limit(120s)
   tab = start_key(140)
   tab.resize(390, 800)
   expect tab.is_disabled("Back")
-  expect_back_in_view(tab, 800)
+  expect_in_view(tab, "Back", 800)
   tab.click("A bubble")
   expect standing(tab).size == 6
-  expect_back_in_view(tab, 800)
+  expect_in_view(tab, "Back", 800)
 
   tab.click("Back")
   expect heading(tab) == the_joint and tab.count(css(".step [aria-pressed]")) == 0
-  expect standing(tab).size == 14 and answers(tab).is_empty() and tab.is_disabled("Back")
+  expect standing(tab).size == 14 and answers_on(tab).is_empty() and tab.is_disabled("Back")
   for label in the_bulge {
-    expect_back_in_view(tab, 800)
+    expect_in_view(tab, "Back", 800)
     tab.click(label)
   }
 
   expect page(tab) == "Page 10"
-  expect_back_in_view(tab, 800)
+  expect_in_view(tab, "Back", 800)
 }
 
 test "Back leaves an ending, and works the same after a reload" {
   tab = start_key(140)
   choose(tab, the_bulge)
   tab.click("Back")
-  expect heading(tab) == "How does scrap melt in an arc test?"
+  expect heading(tab) == the_arc_test
   expect standing(tab) == ["Arc too cold", "Too much overlap"]
   tab.click("Barely melted")
   expect page(tab) == "Page 9"
 
   tab.reload()
   choose(tab, ["Back", "Back"])
-  expect heading(tab) == the_electrodes and answers(tab) == ["A bulge", "An even glow"]
+  expect heading(tab) == the_electrodes and answers_on(tab) == ["A bulge", "An even glow"]
   expect standing(tab).size == 3
 }
 
@@ -71,7 +56,7 @@ test "Back restores a changed answer, and reopening one isn't a move" {
   tab.click("A bulge")
   expect page(tab) == "Page 16"
   tab.click("Back")
-  expect page(tab) == "Page 4" and answers(tab) == path and tab.is_focused(css(".step h2"))
+  expect page(tab) == "Page 4" and answers_on(tab) == path and tab.is_focused(css(".step h2"))
 
   choose(tab, ["Change answer 2", "Keep my answer", "Back"])
   expect heading(tab) == "How does the tail lie?"
@@ -87,24 +72,24 @@ test "nor is reading the manual, or choosing the same answer again" {
 }
 
 test "Back skips a test again in its old place, and then offers each that she skipped" {
-  tab = reach_the_cut(240)
+  tab = after_the_bubble(240)
   choose(tab, ["Skip this test", "Skip this test"])
   expect page(tab) == "Page 15"
   tab.click("Put back test 8")
-  expect offers(tab, the_fresh_strip)
+  expect is_offered(tab, the_fresh_strip)
 
   for press in 0..4 {
     tab.click("Back")
     expect gauge(tab) == ["6 retries left", "240 mm of tail, 35 mm a retry"]
     match press {
       0 => {
-        expect page(tab) == "Page 15" and answers(tab)[7..] == ["Skipped", "Skipped"]
+        expect page(tab) == "Page 15" and answers_on(tab)[7..] == ["Skipped", "Skipped"]
         expect tab.texts(css(".answers .eyebrow"))[7..]
           == ["8. A fresh strip", "9. A careful retry"]
       }
-      1 => expect offers(tab, "What does one careful retry give?")
-      2 => expect offers(tab, the_fresh_strip)
-      else => expect heading(tab) == "Does a fault locator glow along the tail?"
+      1 => expect is_offered(tab, the_careful_retry)
+      2 => expect is_offered(tab, the_fresh_strip)
+      else => expect heading(tab) == the_locator
     }
   }
 }
@@ -137,22 +122,22 @@ test "a fiber that an older build saved opens with nothing to take back" {
   expect heading(tab) == the_electrodes and tab.is_disabled("Back")
   choose(tab, ["Sharp and bright", "Back"])
   expect heading(tab) == the_electrodes and tab.is_disabled("Back")
-  expect answers(tab) == ["A bulge", "An even glow"]
+  expect answers_on(tab) == ["A bulge", "An even glow"]
 }
 
 test "Back stops at a test's cut, which stays paid for" {
-  tab = reach_the_cut(240)
+  tab = after_the_bubble(240)
   pay(tab)
   expect tab.is_disabled("Back")
   choose(tab, ["It snaps", "Back"])
   expect heading(tab) == the_fresh_strip and not tab.is_visible("Spend 35 mm")
-  expect tab.is_disabled("Back") and answers(tab).size == 7
+  expect tab.is_disabled("Back") and answers_on(tab).size == 7
   expect gauge(tab) == ["5 retries left", "205 mm of tail, 35 mm a retry", "35 mm spent"]
   expect record_on(tab) == ["A fresh strip | 35 mm"]
 }
 
 test "Back from a careful retry that came out good doesn't have her cut again" {
-  tab = reach_the_cut(240)
+  tab = after_the_bubble(240)
   choose(tab, ["Skip this test", "Spend 35 mm", "Spend it"])
   after_paying = instructions_on(tab)
   tab.click("A good splice")
@@ -160,7 +145,7 @@ test "Back from a careful retry that came out good doesn't have her cut again" {
 
   tab.click("Back")
   for _ in 0..2 {
-    expect heading(tab) == "What does one careful retry give?"
+    expect heading(tab) == the_careful_retry
     expect instructions_on(tab).starts_with(cut_once) and instructions_on(tab) == after_paying
     expect gauge(tab) == ["5 retries left", "205 mm of tail, 35 mm a retry", "35 mm spent"]
     expect record_on(tab) == ["A careful retry | 35 mm"]
@@ -188,7 +173,7 @@ test "two quick presses take back two moves" {
 }
 
 test "on a phone, Back brings back all that showed, with what a changed answer had struck out" {
-  tab = reach_the_cut(240)
+  tab = after_the_bubble(240)
   tab.resize(390, 800)
   choose(tab, ["Change answer 3", "Sparks off the fiber"])
   before = tab.screen()
@@ -215,14 +200,14 @@ test "however far she had scrolled, a question, an offer or an ending brings Bac
   // Back is furthest from the heading when a long recap and a warning stand between them.
   while tab.is_visible(css(".choices")) {
     press_scrolled(tab, "Can’t tell", distance)
-    expect_back_in_view(tab, height)
+    expect_in_view(tab, "Back", height)
   }
 
-  expect offers(tab, the_fresh_strip)
+  expect is_offered(tab, the_fresh_strip)
   choose(tab, ["Change answer 7", "Blunt or crusted", "Change answer 7"])
   press_scrolled(tab, "Blunt or crusted", distance)
   expect tab.is_visible("1 of 14 left") and tab.is_visible(css(".step .alert"))
-  expect_back_in_view(tab, height)
+  expect_in_view(tab, "Back", height)
   expect not tab.overflows_horizontally(css("html"))
   expect 0.0 <= tab.bounding_box(css(".step h2")).y < F64(height - 30)
 }

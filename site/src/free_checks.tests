@@ -1,17 +1,12 @@
 // The owner's cases for the jackets, the fault locator and the OTDR, from start to finish.
 import test_tabs { BrowserTab, css, open_tab }
 import ./steps {
-  caveat, choose, cut_once, dont_cut, gauge, heading, instructions_on, keep_it, page, set_length,
-  stage, standing, start_key,
+  answers_on, caveat, choose, cut_once, dont_cut, gauge, heading, instructions_on, is_offered,
+  keep_it, page, second_looks, set_length, stage, standing, start_key, tell_nothing,
+  the_fresh_strip, the_half_turn, the_high_loss, the_jackets, the_locator, the_otdr,
 }
 
 with test_tabs
-
-const jackets = "Do the jackets name the same fiber?"
-const locator = "Does a fault locator glow along the tail?"
-const otdr = "What loss does an OTDR show?"
-const fresh_strip = "How does the tail itself strip?"
-const half_turn = "Does the core move when you roll the fiber?"
 
 const failed_retry = "I retried, and it failed"
 
@@ -19,27 +14,18 @@ const three_suspects: List<Text> = ["Cracked glass", "Off-center core", "Mismatc
 const nothing_spent: List<Text> = ["6 retries left", "240 mm of tail, 35 mm a retry"]
 const one_cut: List<Text> = ["5 retries left", "205 mm of tail, 35 mm a retry", "35 mm spent"]
 
-fn give_the_opening(tab: BrowserTab, types: Str = "Different types") {
-  choose(tab, ["No flaw, but high loss", "Square and clean", "The same width", types])
-  tab.click("The scrap splices well")
-}
-
-fn after_the_opening(types: Str = "Different types") -> BrowserTab {
+// The high loss as far as the locator, with either answer about the jackets.
+fn at_the_locator(jackets: Str = "Different types") -> BrowserTab {
   tab = start_key(240)
-  give_the_opening(tab, types: types)
+  choose(tab, the_high_loss[..3])
+  choose(tab, [jackets, "The scrap splices well"])
   tab
 }
 
-fn is_offered(tab: BrowserTab, question: Str) -> Bool {
-  heading(tab) == question
-    and tab.is_visible("Spend 35 mm")
-    and instructions_on(tab).starts_with("Don’t cut yet.")
-}
-
 test "the locator follows scrap, and says how to use it safely" {
-  tab = after_the_opening()
+  tab = at_the_locator()
   expect standing(tab) == three_suspects
-  expect heading(tab) == locator and stage(tab) == "Test with light"
+  expect heading(tab) == the_locator and stage(tab) == "Test with light"
   cautions = [
     "Never look into the fiber",
     "Lay the tail slack",
@@ -50,15 +36,15 @@ test "the locator follows scrap, and says how to use it safely" {
 }
 
 test "a glow finds cracked glass, with no fiber spent" {
-  tab = after_the_opening()
+  tab = at_the_locator()
   tab.click("It glows")
   expect page(tab) == "Page 12" and gauge(tab) == nothing_spent and tab.is_visible(caveat)
 }
 
 test "the OTDR follows the locator, and can end the key with no fiber spent" {
-  tab = after_the_opening()
+  tab = at_the_locator()
   tab.click("No glow")
-  expect heading(tab) == otdr and stage(tab) == "Test with light"
+  expect heading(tab) == the_otdr and stage(tab) == "Test with light"
   for words in ["both directions", "average", "the job’s limit", "Can’t tell"] {
     expect instructions_on(tab).contains(words)
   }
@@ -68,7 +54,7 @@ test "the OTDR follows the locator, and can end the key with no fiber spent" {
   expect tab.is_visible(keep_it) and not tab.is_visible(failed_retry)
 
   choose(tab, ["Change answer 7", "Over the limit"])
-  expect standing(tab) == three_suspects and is_offered(tab, fresh_strip)
+  expect standing(tab) == three_suspects and is_offered(tab, the_fresh_strip)
 }
 
 test "the OTDR is the last free question when only a dirty lens or a mismatch stands" {
@@ -77,7 +63,7 @@ test "the OTDR is the last free question when only a dirty lens or a mismatch st
   tab = start_key(240)
   tab.click("No flaw, but high loss")
   choose(tab, signs)
-  expect standing(tab).size == 1 and heading(tab) == otdr
+  expect standing(tab).size == 1 and heading(tab) == the_otdr
 
   reading = each("Within the limit", "Over the limit", "Can’t tell")
   tab.click(reading)
@@ -87,23 +73,24 @@ test "the OTDR is the last free question when only a dirty lens or a mismatch st
 }
 
 test "the OTDR isn't asked once the splice is broken, and holds back no cut" {
-  tab = after_the_opening(types: "The same type")
+  tab = at_the_locator(jackets: "The same type")
   tab.click("No glow")
-  expect is_offered(tab, fresh_strip)
+  expect is_offered(tab, the_fresh_strip)
   choose(tab, ["Spend 35 mm", "Spend it", "It strips clean"])
   expect page(tab) == "Page 13" and gauge(tab) == one_cut
 
   choose(tab, ["Change answer 4", "Different types"])
-  expect standing(tab) == ["Off-center core", "Mismatched fibers"] and is_offered(tab, half_turn)
+  expect standing(tab) == ["Off-center core", "Mismatched fibers"]
+    and is_offered(tab, the_half_turn)
 }
 
 test "a broken splice's OTDR answer can only be changed, and the next splice is measured afresh" {
-  tab = after_the_opening()
+  tab = at_the_locator()
   choose(tab, ["Can’t tell", "Can’t tell"])
-  expect is_offered(tab, fresh_strip)
-  expect tab.texts(css(".second-looks button")) == ["The fault locator", "The OTDR"]
+  expect is_offered(tab, the_fresh_strip)
+  expect second_looks(tab) == ["The fault locator", "The OTDR"]
   choose(tab, ["Spend 35 mm", "Spend it", "It strips clean"])
-  expect is_offered(tab, half_turn) and tab.count(css(".second-looks")) == 0
+  expect is_offered(tab, the_half_turn) and tab.count(css(".second-looks")) == 0
 
   tab.click("Change answer 7")
   expect instructions_on(tab).starts_with("Answer from what you saw at the time.")
@@ -112,45 +99,44 @@ test "a broken splice's OTDR answer can only be changed, and the next splice is 
 
   choose(tab, [failed_retry, "Count it"])
   expect gauge(tab) == ["4 retries left", "170 mm of tail, 35 mm a retry", "70 mm spent"]
-  give_the_opening(tab)
-  tab.click("No glow")
-  expect heading(tab) == otdr
+  choose(tab, the_high_loss[..6])
+  expect heading(tab) == the_otdr
 }
 
 test "pages 6 and 15 say to keep a splice that's within the limit too, and advise no retry" {
-  tab = after_the_opening()
+  tab = at_the_locator()
   choose(tab, ["No glow", "Within the limit", "Change answer 5", "The scrap fails too"])
   expect page(tab) == "Page 6" and tab.is_visible(keep_it)
   expect tab.texts(css(".outlook")) == ["6 retries left"]
 
   tab.click("Change answer 5")
-  while tab.is_visible(css(".choices")) { tab.click("Can’t tell") }
+  tell_nothing(tab)
   expect page(tab) == "Page 15" and tab.is_visible(keep_it)
   expect tab.texts(css(".outlook")) == ["6 retries left"]
 }
 
 test "a reading that her other answers contradict isn't a pass, but still costs her no fiber" {
-  tab = after_the_opening()
+  tab = at_the_locator()
   choose(tab, ["No glow", "Within the limit", "Change answer 1", "A bubble"])
   expect page(tab) == "Page 16" and gauge(tab) == nothing_spent
   expect not tab.is_visible(keep_it) and not tab.is_visible(failed_retry)
 }
 
 test "page 15 neither lists a broken splice's OTDR nor takes it for a test that was held back" {
-  tab = after_the_opening(types: each("The same type", "Different types"))
-  while tab.is_visible(css(".choices")) { tab.click("Can’t tell") }
+  tab = at_the_locator(jackets: each("The same type", "Different types"))
+  tell_nothing(tab)
   choose(tab, ["Spend 35 mm", "Spend it", "It strips clean", "Change answer 4", "Different types"])
   tab.click("Skip this test")
   expect page(tab) == "Page 15" and tab.count(css(".second-looks, .held-back")) == 0
 }
 
 test "a paid test says not to cut for as long as there's no retry, and refunds nothing" {
-  tab = after_the_opening(types: "The same type")
+  tab = at_the_locator(jackets: "The same type")
   choose(tab, ["No glow", "Spend 35 mm", "Spend it"])
   set_length(tab, "Tail left (mm)", 10)
-  expect heading(tab) == fresh_strip and instructions_on(tab) == dont_cut
+  expect heading(tab) == the_fresh_strip and instructions_on(tab) == dont_cut
   tab.reload()
-  expect heading(tab) == fresh_strip and instructions_on(tab) == dont_cut
+  expect heading(tab) == the_fresh_strip and instructions_on(tab) == dont_cut
   expect gauge(tab) == ["0 retries left", "10 mm of tail, 35 mm a retry", "35 mm spent"]
 
   set_length(tab, "Tail left (mm)", 35)
@@ -170,12 +156,12 @@ test "a fiber that was saved before these questions gets them in turn, and keeps
   tab = open_tab("/")
   tab.store(:unsent, "splice", saved_earlier)
   tab.reload()
-  expect tab.texts(css(".answers strong"))
+  expect answers_on(tab)
     == ["No flaw, but high loss", "Square and clean", "The same width", "The scrap splices well"]
-  expect gauge(tab) == one_cut and heading(tab) == jackets
+  expect gauge(tab) == one_cut and heading(tab) == the_jackets
 
   choose(tab, ["Different types", "No glow"])
-  expect heading(tab) == fresh_strip and not tab.is_visible("Spend 35 mm")
+  expect heading(tab) == the_fresh_strip and not tab.is_visible("Spend 35 mm")
   tab.click("It snaps")
   expect page(tab) == "Page 12" and gauge(tab) == one_cut
 }

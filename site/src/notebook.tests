@@ -6,8 +6,8 @@ import ./rules/faults { Fault }
 import ./rules/pages { all_pages }
 import ./rules/questions { Question, Sign }
 import ./steps {
-  both_retries, choose, cut_once, dont_cut, gauge, heading, instructions_on, keep_it, no_retry, pay,
-  record_on, retry_buttons, stage, standing, start_key, tried,
+  answers_on, both_retries, choose, cut_once, dont_cut, gauge, heading, instructions_on, keep_it,
+  no_retry, pay, record_on, retry_buttons, stage, standing, start_key, tried,
 }
 import ./words/manual
 import ./words/prompts { prompt }
@@ -119,7 +119,7 @@ fn Notebook.compare_with(self, tab: BrowserTab) {
   if @spent > 0 { figures.push("{@spent} mm spent") }
   expect gauge(tab) == figures
   expect standing(tab) == @suspects().map(fault => "{fault.title}")
-  expect tab.texts(css(".answers strong")) == @notes.map(note => @label(note))
+  expect answers_on(tab) == @notes.map(note => @label(note))
   expect record_on(tab) == @lines
   expect tried(tab) == Fault.all.filter(fault => @tried.has(fault)).map(fault => "{fault.title}")
 

@@ -1,8 +1,8 @@
 // She decides on a change from what one tab shows, and another tab changes the fiber first.
-import test_tabs { BrowserTab, css, open_tab }
+import test_tabs { css, open_tab }
 import ./steps {
-  choose, count_a_failure, gauge, heading, pay, reach_the_cut, record_on, set_length, start_key,
-  the_bulge,
+  after_the_bubble, choose, count_a_failure, gauge, heading, meanwhile, pay, record_on, saved_text,
+  set_length, start_key, the_arc_test, the_bulge, the_joint,
 }
 
 with test_tabs
@@ -11,7 +11,7 @@ test "a yes to putting one fiber away doesn't forget the next one" {
   first = start_key(100)
   first.click("New fiber")
   choose(open_tab("/"), ["New fiber", "Start over"])
-  second = reach_the_cut(240)
+  second = after_the_bubble(240)
   pay(second)
   first.click("Start over")
   expect gauge(second) == ["5 retries left", "205 mm of tail, 35 mm a retry", "35 mm spent"]
@@ -32,19 +32,6 @@ test "a form that's open in one tab doesn't undo another's loss per retry" {
   set_length(open_tab("/"), "Lost per retry (mm)", 100)
   first.click("Save")
   expect gauge(first) == ["2 retries left", "240 mm of tail, 100 mm a retry"]
-}
-
-fn saved_text(tab: BrowserTab) -> Text? { tab.stored(:unsent, "splice") }
-
-// Takes some steps on a copy of the fiber, and saves the result as another tab would. This tab
-// hears of it all at once, as on waking, or not at all.
-fn meanwhile(tab: BrowserTab, is_heard: Bool, take_steps: fn(BrowserTab)) {
-  other = open_tab("/", browser: "other")
-  other.store(:unsent, "splice", saved_text(tab))
-  take_steps(other)
-  expect saved_text(other) != saved_text(tab)
-  tab.store(:unsent, "splice", saved_text(other), is_heard: is_heard)
-  other.close()
 }
 
 type Change = tail | loss | answer | retry
@@ -108,12 +95,12 @@ test "a yes to a retry that worked is refused once another tab has counted it as
   for tab in [first, second] {
     expect gauge(tab) == ["3 retries left", "105 mm of tail, 35 mm a retry", "35 mm spent"]
     expect record_on(tab) == ["Page 10, Too much overlap | failed | 35 mm"]
-    expect heading(tab) == "What does the splice look like?"
+    expect heading(tab) == the_joint
   }
 }
 
 test "a yes to a test is refused once another tab has changed its price" {
-  first = reach_the_cut(140)
+  first = after_the_bubble(140)
   second = open_tab("/")
   first.click("Spend 35 mm")
   set_length(second, "Lost per retry (mm)", 50)
@@ -136,7 +123,7 @@ test "a yes to a test is refused with a warning, whatever another tab has done m
     ["New fiber", "Start over"],
   ]
   labels = changes[each(0..changes.size)]
-  tab = reach_the_cut(240)
+  tab = after_the_bubble(240)
   tab.click("Spend 35 mm")
   meanwhile(tab, each(true, false), other => for label in labels { other.click(label) })
   newest = saved_text(tab)
@@ -186,7 +173,7 @@ test "a tab that has missed one Back doesn't make another, and a new fiber has n
   second.click("Back")
   expect second.is_visible(warning) and saved_text(second) == saved_text(first)
   for tab in [first, second] {
-    expect heading(tab) == "How does scrap melt in an arc test?"
+    expect heading(tab) == the_arc_test
     expect tab.count(css(".answers li")) == 3
   }
 
@@ -220,7 +207,7 @@ test "each change is either saved, or refused with a warning" {
     ["I retried, and it failed", "Count it"],
     ["New fiber", "Start over"],
   ]
-  tab = reach_the_cut(240)
+  tab = after_the_bubble(240)
   for i, labels in changes {
     meanwhile(tab, false, other => set_length(other, "Tail left (mm)", 300 + i))
     newest = saved_text(tab)

@@ -1,9 +1,10 @@
 // What the key remembers after a failed retry, with the owner's cases from start to finish.
 import test_tabs { BrowserTab, css }
 import ./steps {
-  already_failed, both_retries, choose, count_a_failure, gauge, heading, instructions_on, keep_it,
-  page, pay, reach_the_cut, record_on, retry_buttons, set_length, stage, standing, start_key,
-  the_bubble, the_bulge, the_high_loss, tried,
+  after_the_bubble, already_failed, both_retries, choose, count_a_failure, gauge, heading,
+  instructions_on, is_offered, keep_it, page, pay, record_on, retry_buttons, second_looks,
+  set_length, stage, standing, start_key, tell_nothing, the_bubble, the_bulge, the_fresh_strip,
+  the_half_turn, the_high_loss, the_otdr, tried,
 }
 
 with test_tabs
@@ -17,7 +18,7 @@ fn after_a_failed_bulge() -> BrowserTab {
 }
 
 fn after_a_failed_bubble() -> BrowserTab {
-  tab = reach_the_cut(240)
+  tab = after_the_bubble(240)
   choose(tab, ["Skip this test", "Skip this test"])
   expect page(tab) == "Page 15"
   count_a_failure(tab)
@@ -73,7 +74,7 @@ test "page 16 marks nothing" {
 test "a suspect that's struck through stays marked" {
   tab = start_key(35)
   choose(tab, ["No flaw, but high loss", "Square and clean", "One is wider"])
-  expect heading(tab) == "What loss does an OTDR show?" and not is_double_check(tab)
+  expect heading(tab) == the_otdr and not is_double_check(tab)
   tab.click("Within the limit")
   expect page(tab) == "Page 14" and tab.is_visible(keep_it) and retry_buttons(tab).is_empty()
   choose(tab, ["Change answer 4", "Over the limit"])
@@ -90,7 +91,7 @@ test "a suspect that's struck through stays marked" {
 test "with every suspect marked, the list fits at any width" {
   set_time_limit(120s)
   tab = start_key(35)
-  while tab.is_visible(css(".choices")) { tab.click("Can’t tell") }
+  tell_nothing(tab)
   count_a_failure(tab)
   expect tab.texts(css(".suspects .tried")) == List.filled(14, "Tried")
   for width in [320, 360, 390, 1280] {
@@ -177,7 +178,7 @@ test "double-checks follow the questions that could narrow, and come before any 
   double_check(tab, ["Can’t tell"; 5])
   expect tab.texts(css(".answers .eyebrow"))[7..]
     == ["8. The cores", "9. The slack", "10. Scrap cleaves", "11. The grooves", "12. The arc test"]
-  expect heading(tab) == "How does the tail itself strip?"
+  expect heading(tab) == the_fresh_strip
 
   set_length(tab, "Lost per retry (mm)", 20)
   pay(tab, loss: 20)
@@ -194,8 +195,6 @@ test "the double-checks stop when a changed answer brings back a suspect that's 
   expect not says_it_failed(tab)
 }
 
-const half_turn = "Does the core move when you roll the fiber?"
-
 fn after_a_half_turn() -> BrowserTab {
   tab = start_key(240)
   choose(tab, the_high_loss)
@@ -206,7 +205,7 @@ fn after_a_half_turn() -> BrowserTab {
 }
 
 fn asks_to_reuse(tab: BrowserTab, result: Str) -> Bool {
-  heading(tab) == half_turn
+  heading(tab) == the_half_turn
     and not tab.is_visible("Spend 35 mm")
     and instructions_on(tab).starts_with("Don’t cut. ")
     and instructions_on(tab).ends_with("Your last result was “{result}”.")
@@ -228,28 +227,26 @@ test "the half turn stays paid for, comes before any cut, and leaves the new spl
   choose(tab, the_high_loss)
   expect asks_to_reuse(tab, "It changes sides") and standing(tab).size == 3
   tab.click("Can’t tell")
-  expect heading(tab) == "How does the tail itself strip?" and tab.is_visible("Spend 35 mm")
+  expect is_offered(tab, the_fresh_strip)
 
   choose(tab, ["Change answer 7", "Within the limit"])
   expect page(tab) == "Page 14" and tab.is_visible(keep_it)
   expect gauge(tab) == lengths and record_on(tab) == lines
 }
 
-fn second_looks(tab: BrowserTab) -> List<Text> { tab.texts(css(".second-looks button")) }
-
 test "a half turn that's carried over highlights no stage, and is worth a second look" {
   tab = after_a_half_turn()
   count_a_failure(tab)
   choose(tab, the_high_loss)
-  expect heading(tab) == half_turn and stage(tab) == "" and tab.count(css(".stages li")) == 4
+  expect heading(tab) == the_half_turn and stage(tab) == "" and tab.count(css(".stages li")) == 4
   tab.click("Can’t tell")
-  expect heading(tab) == "How does the tail itself strip?" and tab.is_visible("Spend 35 mm")
+  expect is_offered(tab, the_fresh_strip)
   expect stage(tab) == "Break the splice" and second_looks(tab) == ["A half turn"]
 
   tab.click(css(".second-looks button"))
   expect asks_to_reuse(tab, "It changes sides") and stage(tab) == ""
   tab.click("It stays in the middle")
-  expect heading(tab) == "How does the tail itself strip?" and tab.is_visible("Spend 35 mm")
+  expect is_offered(tab, the_fresh_strip)
   expect second_looks(tab).is_empty() and standing(tab) == ["Cracked glass", "Mismatched fibers"]
   expect gauge(tab)[1] == "135 mm of tail, 35 mm a retry"
 }
@@ -261,7 +258,7 @@ test "page 15 lists that half turn too, but only while it would split the suspec
   choose(tab, ["Can’t tell", "Skip this test"])
   expect page(tab) == "Page 15" and second_looks(tab) == ["A half turn"]
   choose(tab, ["Change answer 1", "A dark line"])
-  while tab.is_visible(css(".choices")) { tab.click("Can’t tell") }
+  tell_nothing(tab)
   expect not standing(tab).has("Off-center core") and standing(tab).size > 1
   expect not second_looks(tab).has("A half turn")
 }
@@ -270,7 +267,7 @@ test "a half turn that's paid for on this splice keeps its stage, and gets no se
   tab = start_key(240)
   choose(tab, the_high_loss)
   choose(tab, ["Skip this test", "Spend 35 mm", "Spend it"])
-  expect heading(tab) == half_turn and stage(tab) == "Break the splice"
+  expect heading(tab) == the_half_turn and stage(tab) == "Break the splice"
   tab.click("Can’t tell")
   expect page(tab) == "Page 15" and second_looks(tab).is_empty()
 }
@@ -297,7 +294,7 @@ test "a half turn whose answer is no longer a drawing at the retry is charged af
   count_a_failure(tab)
   choose(tab, the_high_loss)
   tab.click("Skip this test")
-  expect heading(tab) == half_turn and tab.is_visible("Spend 35 mm")
+  expect is_offered(tab, the_half_turn)
 }
 
 test "a new fiber pays for its own half turn" {

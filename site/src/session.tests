@@ -1,10 +1,13 @@
 import test_tabs { BrowserTab, css, open_blank_tab, open_tab }
-import ./steps { choose, gauge, heading, pay, reach_the_cut, standing, start_key }
+import ./steps {
+  after_the_bubble, choose, enter_tail, gauge, heading, meanwhile, pay, saved_text, standing,
+  start_key, start_over, the_bubble, the_fresh_strip, the_joint,
+}
 
 with test_tabs
 
 test "a reload keeps the answers in their order, and a cut that's waiting for its answer" {
-  tab = reach_the_cut(240)
+  tab = after_the_bubble(240)
   pay(tab)
   answers = tab.texts(css(".answers li"))
   tab.reload()
@@ -22,7 +25,7 @@ test "the next fiber has her loss per retry, but no tail" {
 }
 
 test "a form that's open in one tab doesn't give back fiber that another tab cuts" {
-  first = reach_the_cut(240)
+  first = after_the_bubble(240)
   second = open_tab("/")
   second.click("Adjust")
   pay(first)
@@ -32,35 +35,23 @@ test "a form that's open in one tab doesn't give back fiber that another tab cut
 }
 
 test "a reopened question closes when another tab moves on" {
-  first = reach_the_cut(240)
+  first = after_the_bubble(240)
   first.click("Change answer 1")
-  expect heading(first) == "What does the splice look like?"
+  expect heading(first) == the_joint
   pay(open_tab("/"))
-  expect heading(first) == "How does the tail itself strip?"
-}
-
-// Saves a 240 mm tail with one cut in it, as another tab would while this one was asleep.
-fn miss_a_cut(tab: BrowserTab) {
-  before = tab.stored(:unsent, "splice")
-  tab.store(:unsent, "splice", none)
-  other = reach_the_cut(240)
-  pay(other)
-  after = other.stored(:unsent, "splice")
-  other.close()
-  tab.store(:unsent, "splice", before)
-  tab.store(:unsent, "splice", after, is_heard: false)
+  expect heading(first) == the_fresh_strip
 }
 
 test "a tab that hasn't heard of a cut doesn't make it again" {
-  tab = reach_the_cut(240)
-  miss_a_cut(tab)
+  tab = after_the_bubble(240)
+  meanwhile(tab, false, other => pay(other))
   pay(tab)
   expect tab.is_visible("35 mm spent")
 }
 
 test "a tab that hasn't heard of a cut doesn't save its old length over it" {
-  tab = reach_the_cut(240)
-  miss_a_cut(tab)
+  tab = after_the_bubble(240)
+  meanwhile(tab, false, other => pay(other))
   tab.click("Adjust")
   expect tab.value("Tail left (mm)") == "240"
   tab.click("Save")
@@ -73,7 +64,12 @@ test "a tab that hasn't heard of a cut doesn't save its old length over it" {
 
 test "a tab that was left on the cover doesn't start over a fiber that has been cut" {
   tab = open_tab("/")
-  miss_a_cut(tab)
+  meanwhile(tab, false, other => {
+    enter_tail(other, 240)
+    choose(other, the_bubble)
+    pay(other)
+  })
+
   tab.type("Tail left (mm)", "240")
   tab.click("Start the key")
   expect gauge(tab) == ["5 retries left", "205 mm of tail, 35 mm a retry", "35 mm spent"]
@@ -81,14 +77,20 @@ test "a tab that was left on the cover doesn't start over a fiber that has been 
 
 test "a tab that still shows the last fiber doesn't put away the one that she's on" {
   tab = start_key(100)
-  miss_a_cut(tab)
+  meanwhile(tab, false, other => {
+    start_over(other)
+    enter_tail(other, 240)
+    choose(other, the_bubble)
+    pay(other)
+  })
+
   expect gauge(tab) == ["2 retries left", "100 mm of tail, 35 mm a retry"]
   choose(tab, ["New fiber", "Start over"])
   expect gauge(tab) == ["5 retries left", "205 mm of tail, 35 mm a retry", "35 mm spent"]
 }
 
 test "when nothing can be saved, she's told so, and the key still counts her cut" {
-  tab = reach_the_cut(240)
+  tab = after_the_bubble(240)
   tab.set_storage_full(true)
   choose(tab, ["Spend 35 mm", "Spend it", "It snaps"])
   expect tab.is_visible("Your changes couldn't be saved on this device.")
@@ -119,12 +121,12 @@ test "saved text isn't believed with an unpaid result, a misplaced answer or a b
     (`"history":[`, `"history":[{"answers":[["roll",{"saw":"core_swaps"}]]},`),
     (`"history":[`, `"history":[{"answers":[["joint",{"saw":"snaps"}]]},`),
   )
-  tab = reach_the_cut(240)
+  tab = after_the_bubble(240)
   choose(tab, ["Spend 35 mm", "Spend it", "It snaps"])
   tab.reload()
   expect heading(tab) == "Cracked glass"
 
-  text = tab.stored(:unsent, "splice") else panic("every change is saved")
+  text = saved_text(tab) else panic("every change is saved")
   tab.store(:unsent, "splice", text.replace(sound, damaged))
   tab.reload()
   expect tab.is_visible("Start the key")

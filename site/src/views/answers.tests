@@ -1,5 +1,5 @@
 import test_tabs { css }
-import ../steps { choose, expect_drawing, heading, standing, start_key }
+import ../steps { answers_on, choose, expect_drawing, heading, standing, start_key, the_arc_test }
 
 with test_tabs
 
@@ -8,7 +8,7 @@ test "each answer is listed with the causes that it was the first to strike out"
   expect tab.is_visible("None yet")
   choose(tab, ["A dark line", "Specks on the glass", "Can’t tell"])
   expect tab.texts(css(".answers .eyebrow")) == ["1. The joint", "2. The ends", "3. The arc"]
-  expect tab.texts(css(".answers strong")) == ["A dark line", "Specks on the glass", "Can’t tell"]
+  expect answers_on(tab) == ["A dark line", "Specks on the glass", "Can’t tell"]
   expect_drawing(tab, ".answers li:nth-child(2)", signs.drawing(:specked_ends))
   expect tab.texts(css(".answers small")) == [
     "Struck out: Poor cleave, Tail pulled taut, Dirty V-grooves, Arc too hot, Too much overlap, Clinging coating, Off-center core.",
@@ -29,8 +29,7 @@ test "changing an answer keeps the later ones, and what they rule out" {
     "A bulge", "An even glow", "Sharp and bright", "Change answer 1", "A narrowed waist",
   ])
   expect standing(tab) == ["Poor cleave", "Tail pulled taut", "Arc too hot"]
-  expect tab.texts(css(".answers strong"))
-    == ["A narrowed waist", "An even glow", "Sharp and bright"]
+  expect answers_on(tab) == ["A narrowed waist", "An even glow", "Sharp and bright"]
 }
 
 test "a reopened question shows its answer, and can be left as it was" {
@@ -40,6 +39,6 @@ test "a reopened question shows its answer, and can be left as it was" {
   expect tab.texts(css(".step [aria-pressed=true]")) == ["A bulge"]
 
   tab.click("Keep my answer")
-  expect heading(tab) == "How does scrap melt in an arc test?"
+  expect heading(tab) == the_arc_test
   expect standing(tab) == ["Arc too cold", "Too much overlap"]
 }

@@ -1,11 +1,14 @@
 import test_tabs { css }
-import ../steps { choose, expect_drawing, heading, stage, standing, start_key }
+import ../steps {
+  choose, expect_drawing, heading, stage, standing, start_key, the_electrodes, the_jackets,
+  the_joint,
+}
 
 with test_tabs
 
 test "the key opens on the shape of the splice, with every cause a suspect" {
   tab = start_key(240)
-  expect heading(tab) == "What does the splice look like?"
+  expect heading(tab) == the_joint
   expect tab.texts(css(".choice")) == [
     "A bubble",
     "A narrowed waist",
@@ -44,7 +47,7 @@ test "suspects are struck through as she looks, and then as she tests scrap" {
 test "can't tell moves on, and strikes nothing out" {
   tab = start_key(240)
   choose(tab, ["A bulge", "Can’t tell"])
-  expect heading(tab) == "How do the electrode tips look?"
+  expect heading(tab) == the_electrodes
   expect standing(tab) == ["Worn electrodes", "Arc too cold", "Too much overlap"]
 }
 
@@ -57,7 +60,7 @@ test "a double click answers one question, and not the next one too" {
 test "the jackets are a look, straight after the cores" {
   tab = start_key(240)
   choose(tab, ["A dark line", "Square and clean", "The same width"])
-  expect heading(tab) == "Do the jackets name the same fiber?" and stage(tab) == "Look now"
+  expect heading(tab) == the_jackets and stage(tab) == "Look now"
   tab.click("The same type")
   expect tab.texts(css(".answers small")).last() == "Struck out: Mismatched fibers."
   expect heading(tab) == "How did the arc burn?"

@@ -1,10 +1,12 @@
 import test_tabs { css }
-import ../steps { choose, gauge, heading, reach_the_cut, standing, start_key }
+import ../steps {
+  after_the_bubble, choose, gauge, heading, standing, start_key, tell_nothing, the_fresh_strip,
+}
 
 with test_tabs
 
 test "a new loss per retry counts from now on, and what was cut stays spent" {
-  tab = reach_the_cut(240)
+  tab = after_the_bubble(240)
   choose(tab, ["Spend 35 mm", "Spend it", "It snaps", "Adjust"])
   expect tab.value("Tail left (mm)") == "205"
   tab.type("Lost per retry (mm)", "60")
@@ -14,7 +16,7 @@ test "a new loss per retry counts from now on, and what was cut stays spent" {
 }
 
 test "finding more slack brings back the test that was held back" {
-  tab = reach_the_cut(69)
+  tab = after_the_bubble(69)
   tab.click("Adjust")
   tab.type("Tail left (mm)", "70")
   tab.click("Save")
@@ -46,10 +48,10 @@ test "a retry that fails is taken off the tail, and the key starts again" {
 }
 
 test "a test that was paid for on the last splice has to be paid for on the next" {
-  tab = reach_the_cut(240)
+  tab = after_the_bubble(240)
   choose(tab, ["Spend 35 mm", "Spend it", "It snaps", "I retried, and it failed", "Count it"])
-  while tab.is_visible(css(".choices")) { tab.click("Can’t tell") }
-  expect heading(tab) == "How does the tail itself strip?"
+  tell_nothing(tab)
+  expect heading(tab) == the_fresh_strip
   expect tab.is_visible("This takes 35 mm for good, and leaves 135 mm, or 3 retries.")
 }
 

@@ -1,8 +1,9 @@
 import test_tabs { BrowserTab, css, wait }
 import ../drawings/figures { figure }
 import ../steps {
-  alerts, already_failed, choose, count_a_failure, expect_drawing, gauge, keep_it, no_retry, pay,
-  reach_the_cut, retry_buttons, set_length, start_key, the_bubble, the_high_loss,
+  after_the_bubble, alerts, already_failed, came_out_good, choose, count_a_failure, expect_drawing,
+  expect_in_view, gauge, keep_it, no_retry, pay, retry_buttons, set_length, start_key, tell_nothing,
+  the_bubble, the_high_loss,
 }
 
 with test_tabs
@@ -22,14 +23,14 @@ test "a fault in the machine ends on its page, with every retry in hand" {
 }
 
 test "the retries on the last page allow for the fiber that the key cut" {
-  tab = reach_the_cut(70)
+  tab = after_the_bubble(70)
   choose(tab, ["Spend 35 mm", "Spend it", "Flecks cling to it"])
   expect ending(tab) == ["Page 11", "Clinging coating", "1 retry left"]
   expect tab.has_text(css(".outlook"), "This is the last one.")
 }
 
 test "the last retry is kept for the remedy, and each remaining suspect gets one" {
-  tab = reach_the_cut(69)
+  tab = after_the_bubble(69)
   expect ending(tab) == ["Page 15", "Several causes still fit", "1 retry left"]
   expect tab.is_visible(css(".held-back"))
   expect tab.texts(css(".leads button")) == ["Page 3", "Page 11", "Page 12"]
@@ -43,14 +44,9 @@ test "the last retry is kept for the remedy, and each remaining suspect gets one
 }
 
 test "with no retries, the free questions are still asked, and she's told not to cut" {
-  tab = reach_the_cut(10)
+  tab = after_the_bubble(10)
   expect ending(tab) == ["Page 15", "Several causes still fit", "0 retries left"]
   expect tab.has_text(css(".outlook"), "Don’t cut.")
-}
-
-fn expect_in_view(tab: BrowserTab, target: Str, height: Int) {
-  box = tab.bounding_box(target)
-  expect 0.0 <= box.y and box.y + box.height <= F64(height)
 }
 
 test "with no retry left, a phone's first screen says not to cut" {
@@ -81,11 +77,10 @@ test "an ending that says to keep the splice has no warning about retries" {
 }
 
 test "nor has a careful retry that came out good, if she then measures no retry" {
-  tab = reach_the_cut(70)
+  tab = after_the_bubble(70)
   choose(tab, ["Skip this test", "Spend 35 mm", "Spend it", "A good splice"])
   set_length(tab, "Tail left (mm)", 0)
-  expect alerts(tab)
-    == ["Your careful retry came out good, so keep it. This page is for the next fiber."]
+  expect alerts(tab) == [came_out_good]
 }
 
 test "the warning goes above a repeat's, and is in view with Back under the longest recap" {
@@ -93,7 +88,7 @@ test "the warning goes above a repeat's, and is in view with Back under the long
   tab = start_key(35)
   choose(tab, ["A bulge", "It wandered or sputtered"])
   count_a_failure(tab)
-  while tab.is_visible(css(".choices")) { tab.click("Can’t tell") }
+  tell_nothing(tab)
   for (width, height) in [(390, 800), (360, 640), (320, 560), (844, 390)] {
     tab.resize(width, height)
     tab.click("Change answer 7")
@@ -109,7 +104,7 @@ test "the warning goes above a repeat's, and is in view with Back under the long
 }
 
 test "the warning of no retry takes the focus on an ending, and isn't on a page that she opens" {
-  tab = reach_the_cut(30)
+  tab = after_the_bubble(30)
   expect ending(tab)[0] == "Page 15" and tab.texts(css(".step .leaf > :first-child")) == [no_retry]
   expect tab.is_focused(css(".alert", text: no_retry))
 
@@ -135,18 +130,17 @@ test "page 16 doesn't say to keep a splice for its reading, and counts no retry 
 }
 
 test "page 16 still says to keep a careful retry that came out good" {
-  tab = reach_the_cut(240)
+  tab = after_the_bubble(240)
   tab.click("Skip this test")
   pay(tab)
   choose(tab, ["A good splice", "Change answer 1", "A bulge"])
   expect ending(tab) == ["Page 16", "No single cause fits", "5 retries left"]
-  expect alerts(tab)
-    == ["Your careful retry came out good, so keep it. This page is for the next fiber."]
+  expect alerts(tab) == [came_out_good]
   expect retry_buttons(tab).is_empty() and gauge(tab)[1] == "205 mm of tail, 35 mm a retry"
 }
 
 test "skipping every useful test ends the key, without blaming the tail" {
-  tab = reach_the_cut(240)
+  tab = after_the_bubble(240)
   choose(tab, ["Skip this test", "Skip this test"])
   expect ending(tab) == ["Page 15", "Several causes still fit", "6 retries left"]
   expect not tab.is_visible(css(".held-back")) and not tab.is_visible("The likely cause")
@@ -168,7 +162,7 @@ test "answers that contradict each other end on a page that says which to check"
 }
 
 test "when the careful retry comes out good, she's told to keep it" {
-  tab = reach_the_cut(240)
+  tab = after_the_bubble(240)
   choose(tab, ["Change answer 1", "A dark line", "The same width", "Different types"])
   choose(tab, [
     "Over the limit", "Spend 35 mm", "Spend it", "It strips clean", "Spend 35 mm", "Spend it",

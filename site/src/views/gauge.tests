@@ -1,5 +1,5 @@
 import test_tabs { BrowserTab, css }
-import ../steps { pay, reach_the_cut, start_key }
+import ../steps { after_the_bubble, pay, start_key }
 
 with test_tabs
 
@@ -19,7 +19,7 @@ test "a tail with no retries has no blocks, and a very long one has just one" {
 }
 
 test "a cut turns one block into a dashed line of the same length" {
-  tab = reach_the_cut(110)
+  tab = after_the_bubble(110)
   tab.set_reduced_motion(true)
   pay(tab)
   expect tab.count(css(".block")) == 2

@@ -1,14 +1,15 @@
 import test_tabs { BrowserTab, css, wait }
 import ../steps {
-  choose, cut_once, dont_cut, expect_drawing, gauge, heading, instructions_on, keep_it, page, pay,
-  reach_the_cut, record_on, retry_buttons, set_length, stage, standing, start_key, the_bubble,
-  the_high_loss,
+  after_the_bubble, choose, cut_once, dont_cut, expect_drawing, gauge, heading, instructions_on,
+  is_offered, keep_it, page, pay, record_on, retry_buttons, saved_text, second_looks, set_length,
+  stage, standing, start_key, the_bubble, the_careful_retry, the_fresh_strip, the_high_loss,
+  the_locator,
 }
 
 with test_tabs
 
 test "the offer says what the cut costs and could show, and spends nothing yet" {
-  tab = reach_the_cut(240)
+  tab = after_the_bubble(240)
   expect stage(tab) == "Break the splice"
   expect tab.is_visible("This takes 35 mm for good, and leaves 205 mm, or 5 retries.")
   expect_drawing(tab, ".outcomes li:nth-child(3)", signs.drawing(:snaps))
@@ -21,7 +22,7 @@ test "the offer says what the cut costs and could show, and spends nothing yet" 
 }
 
 test "the fiber is spent once, even by a double click, and even if she then can't tell" {
-  tab = reach_the_cut(240)
+  tab = after_the_bubble(240)
   for label in ["Spend 35 mm", "Spend it"] {
     tab.double_click(label)
     wait(1s)
@@ -49,18 +50,18 @@ test "Spend asks for a yes, and Cancel leaves the offer and Back as they were" {
   tab = start_key(140)
   choose(tab, the_high_loss)
   choose(tab, ["Spend 35 mm", "Spend it", "Can’t tell"])
-  before = (tab.screen(), tab.stored(:unsent, "splice"))
+  before = (tab.screen(), saved_text(tab))
   tab.click("Spend 35 mm")
   expect tab.texts(css("dialog h2, dialog button"))
     == ["Spend 35 mm on a half turn?", "Cancel", "Spend it"]
   tab.click("Cancel")
-  expect (tab.screen(), tab.stored(:unsent, "splice")) == before
+  expect (tab.screen(), saved_text(tab)) == before
   expect instructions_on(tab).starts_with("Don’t cut yet.")
   expect gauge(tab) == ["3 retries left", "105 mm of tail, 35 mm a retry", "35 mm spent"]
   expect record_on(tab) == ["A fresh strip | 35 mm"]
 
   tab.click("Back")
-  expect heading(tab) == "How does the tail itself strip?"
+  expect heading(tab) == the_fresh_strip
   choose(tab, ["Can’t tell", "Spend 35 mm", "Spend it"])
   expect gauge(tab) == ["2 retries left", "70 mm of tail, 35 mm a retry", "70 mm spent"]
   expect record_on(tab) == ["A fresh strip | 35 mm", "A half turn | 35 mm"]
@@ -68,7 +69,7 @@ test "Spend asks for a yes, and Cancel leaves the offer and Back as they were" {
 }
 
 test "Escape isn't a yes, and leaves Back its moves" {
-  tab = reach_the_cut(240)
+  tab = after_the_bubble(240)
   tab.click("Spend 35 mm")
   expect tab.count(css("dialog")) == 1
   tab.press("escape")
@@ -76,7 +77,7 @@ test "Escape isn't a yes, and leaves Back its moves" {
   expect gauge(tab) == ["6 retries left", "240 mm of tail, 35 mm a retry"]
   expect record_on(tab).is_empty()
   tab.click("Back")
-  expect heading(tab) == "Does a fault locator glow along the tail?"
+  expect heading(tab) == the_locator
 }
 
 test "a reload with no yes spends nothing, and leaves the splice whole" {
@@ -84,7 +85,7 @@ test "a reload with no yes spends nothing, and leaves the splice whole" {
   choose(tab, the_high_loss[..6])
   choose(tab, ["Can’t tell", "Spend 35 mm"])
   tab.reload()
-  expect heading(tab) == "How does the tail itself strip?" and tab.is_visible("Spend 35 mm")
+  expect is_offered(tab, the_fresh_strip)
   expect gauge(tab) == ["6 retries left", "240 mm of tail, 35 mm a retry"]
 
   tab.click(css(".second-looks button", text: "The OTDR"))
@@ -108,7 +109,7 @@ test "a second press on Spend, by thumb or by Enter, isn't a yes" {
 }
 
 test "changing an answer after a cut restores its causes, and the fiber stays spent" {
-  tab = reach_the_cut(240)
+  tab = after_the_bubble(240)
   choose(tab, ["Spend 35 mm", "Spend it", "It snaps"])
   expect standing(tab) == ["Cracked glass"]
 
@@ -119,35 +120,35 @@ test "changing an answer after a cut restores its causes, and the fiber stays sp
   // A free question helps again, so it comes before the next cut.
   expect heading(tab) == "Do the two cores match?"
   choose(tab, ["The same width", "Different types"])
-  expect heading(tab) == "What does one careful retry give?" and tab.is_visible("Spend 35 mm")
+  expect is_offered(tab, the_careful_retry)
 }
 
 test "a cut that she leaves unanswered isn't charged again when she comes back to it" {
-  tab = reach_the_cut(240)
+  tab = after_the_bubble(240)
   choose(tab, ["Spend 35 mm", "Spend it", "Change answer 1", "A dark line", "The same width"])
   choose(tab, ["Different types", "It snaps"])
   expect standing(tab) == ["Cracked glass"] and tab.is_visible("35 mm spent")
 }
 
 test "a skipped test costs nothing, and comes back only after the free questions" {
-  tab = reach_the_cut(240)
+  tab = after_the_bubble(240)
   tab.click("Skip this test")
   expect tab.is_visible("Skipped") and standing(tab).size == 3
 
   choose(tab, ["Change answer 1", "A dark line", "Put back test 8"])
   expect stage(tab) == "Look now" and not tab.is_visible("Spend 35 mm")
   choose(tab, ["The same width", "Different types", "Over the limit"])
-  expect heading(tab) == "How does the tail itself strip?" and tab.is_visible("Spend 35 mm")
+  expect is_offered(tab, the_fresh_strip)
   expect gauge(tab) == ["6 retries left", "240 mm of tail, 35 mm a retry"]
 }
 
 test "before a cut, she's pointed back to just those unanswered questions that would help" {
-  tab = reach_the_cut(240)
+  tab = after_the_bubble(240)
   expect tab.count(css(".second-looks")) == 0
   choose(tab, ["Change answer 3", "Can’t tell", "Change answer 4", "Can’t tell"])
 
   // The good scrap splice has already cleared the electrodes, which were question 4.
-  expect tab.texts(css(".second-looks button")) == ["The arc"]
+  expect second_looks(tab) == ["The arc"]
   choose(tab, ["The arc", "Sparks off the fiber"])
   expect standing(tab) == ["Dirty fiber ends", "Clinging coating"]
 }
@@ -164,7 +165,7 @@ test "someone who can't tell anything gets every look, then every free test, and
 }
 
 test "reopening a test on good fiber doesn't tell her to cut again" {
-  tab = reach_the_cut(240)
+  tab = after_the_bubble(240)
   pay(tab)
   expect tab.has_text(css("hgroup"), "break the splice")
   choose(tab, ["It snaps", "Change answer 8"])
@@ -173,7 +174,7 @@ test "reopening a test on good fiber doesn't tell her to cut again" {
 }
 
 test "a test that's paid for doesn't tell her to cut once she has measured no retry" {
-  tab = reach_the_cut(240)
+  tab = after_the_bubble(240)
   pay(tab)
   set_length(tab, "Tail left (mm)", 10)
   expect gauge(tab) == ["0 retries left", "10 mm of tail, 35 mm a retry", "35 mm spent"]
@@ -213,7 +214,7 @@ test "each paid test has its instructions just while a retry is left, whichever 
 }
 
 test "the offer says what the test would involve, and not to cut yet" {
-  tab = reach_the_cut(240)
+  tab = after_the_bubble(240)
   expect instructions_on(tab)
     == "Don’t cut yet. This test would mean breaking the splice, if it’s still whole, and then "
       + "stripping each side afresh, flexing the bare glass and looking it over with a loupe."

@@ -1,13 +1,13 @@
 import test_tabs { css, open_tab }
 import ../steps {
-  choose, count_a_failure, gauge, page, reach_the_cut, record_on, set_length, start_key, the_bulge,
-  tried,
+  after_the_bubble, answers_on, choose, count_a_failure, gauge, page, record_on, set_length,
+  start_key, tell_nothing, the_bulge, tried,
 }
 
 with test_tabs
 
 test "each cut gets a line with the length that it took at the time, which a reload keeps" {
-  tab = reach_the_cut(240)
+  tab = after_the_bubble(240)
   expect not tab.is_visible("This fiber so far")
   choose(tab, ["Spend 35 mm", "Spend it", "It snaps"])
   set_length(tab, "Lost per retry (mm)", 20)
@@ -20,7 +20,7 @@ test "each cut gets a line with the length that it took at the time, which a rel
 }
 
 test "a retry from page 15 names its suspects, and a skipped test has no line" {
-  tab = reach_the_cut(240)
+  tab = after_the_bubble(240)
   choose(tab, ["Skip this test", "Skip this test"])
   count_a_failure(tab)
   expect record_on(tab) == [
@@ -29,7 +29,7 @@ test "a retry from page 15 names its suspects, and a skipped test has no line" {
 }
 
 test "a new fiber has no record" {
-  tab = reach_the_cut(240)
+  tab = after_the_bubble(240)
   choose(tab, ["Spend 35 mm", "Spend it", "New fiber", "Start over"])
   expect record_on(start_key(240)).is_empty()
 }
@@ -37,7 +37,7 @@ test "a new fiber has no record" {
 test "the longest line fits a small phone" {
   set_time_limit(120s)
   tab = start_key(999, loss: 999)
-  while tab.is_visible(css(".choices")) { tab.click("Can’t tell") }
+  tell_nothing(tab)
   count_a_failure(tab)
   for width in [320, 360, 390] {
     tab.resize(width, 560)
@@ -56,7 +56,7 @@ test "what an older build spent opens as one line, which stays first" {
   tab = open_tab("/")
   tab.store(:unsent, "splice", saved_after_a_retry)
   tab.reload()
-  expect tab.texts(css(".answers strong")) == ["A bulge"]
+  expect answers_on(tab) == ["A bulge"]
   expect gauge(tab) == ["3 retries left", "105 mm of tail, 35 mm a retry", "35 mm spent"]
   expect record_on(tab) == ["Earlier cuts | 35 mm"] and tried(tab).is_empty()
 

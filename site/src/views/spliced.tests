@@ -1,7 +1,7 @@
 import test_tabs { BrowserTab, css, open_tab }
 import ../steps {
-  both_retries, choose, gauge, heading, page, reach_the_cut, record_on, retry_buttons, set_length,
-  start_key, the_bubble, the_bulge, tried,
+  after_the_bubble, answers_on, both_retries, choose, gauge, heading, record_on, retry_buttons,
+  saved_text, set_length, start_key, the_bubble, the_bulge, tried,
 }
 
 with test_tabs
@@ -12,9 +12,9 @@ test "a retry that worked finishes the fiber, but only once she has agreed" {
   tab = start_key(140, loss: 50)
   choose(tab, the_bulge)
   expect retry_buttons(tab) == both_retries
-  before = (tab.screen(), tab.stored(:unsent, "splice"))
+  before = (tab.screen(), saved_text(tab))
   choose(tab, [worked, "Cancel"])
-  expect (tab.screen(), tab.stored(:unsent, "splice")) == before
+  expect (tab.screen(), saved_text(tab)) == before
 
   choose(tab, [worked, "Count it"])
   expect heading(tab) == "Spliced" and tab.is_focused(css(".step h2"))
@@ -24,7 +24,7 @@ test "a retry that worked finishes the fiber, but only once she has agreed" {
 }
 
 test "her last retry can be the one that works" {
-  tab = reach_the_cut(35)
+  tab = after_the_bubble(35)
   choose(tab, [worked, "Count it"])
   expect heading(tab) == "Spliced" and tab.texts(css(".outlook")) == ["0 mm of tail left"]
   expect record_on(tab) == [
@@ -35,14 +35,14 @@ test "her last retry can be the one that works" {
 fn ways_to_change(tab: BrowserTab) -> Int { tab.count(css(".outlook button, .answers button")) }
 
 test "a finished fiber has no answer or skip to change, even after a reload" {
-  tab = reach_the_cut(240)
+  tab = after_the_bubble(240)
   choose(tab, ["Skip this test", "Skip this test"])
-  answers = tab.texts(css(".answers strong"))
+  answers = answers_on(tab)
   expect ways_to_change(tab) == 11 and tab.is_visible("Change any, at any time")
 
   choose(tab, [worked, "Count it"])
   if each(false, true) { tab.reload() }
-  expect heading(tab) == "Spliced" and tab.texts(css(".answers strong")) == answers
+  expect heading(tab) == "Spliced" and answers_on(tab) == answers
   expect ways_to_change(tab) == 0 and not tab.is_visible("Change any, at any time")
 }
 
