@@ -89,7 +89,8 @@ test "after one visit, the page opens with no signal, and she can finish the key
   tab = after_the_bubble(240)
   tab.set_network(:offline)
   tab.reload()
-  choose(tab, ["Spend 35 mm", "Spend it", "It snaps"])
+  pay(tab)
+  tab.click("It snaps")
   expect heading(tab) == "Cracked glass"
   expect gauge(tab) == ["5 retries left", "205 mm of tail, 35 mm a retry", "35 mm spent"]
 }

@@ -1,10 +1,10 @@
 // The Back button, with the owner's cases from start to finish.
 import test_tabs { BrowserTab, css, open_tab, wait }
 import ./steps {
-  after_the_bubble, answers_on, both_retries, choose, count_a_failure, cut_once, dont_cut,
-  expect_in_view, gauge, heading, instructions_on, is_offered, keep_it, page, pay, record_on,
-  retry_buttons, set_length, standing, start_key, the_arc_test, the_bulge, the_careful_retry,
-  the_electrodes, the_fresh_strip, the_joint, the_locator, the_otdr,
+  after_the_bubble, answers_on, both_retries, choose, count_a_failure, count_a_success, cut_once,
+  dont_cut, expect_in_view, gauge, heading, instructions_on, is_offered, keep_it, page, pay,
+  record_on, retry_buttons, set_length, standing, start_key, the_arc_test, the_bulge,
+  the_careful_retry, the_electrodes, the_fresh_strip, the_joint, the_locator, the_otdr,
 }
 
 with test_tabs
@@ -138,7 +138,8 @@ test "Back stops at a test's cut, which stays paid for" {
 
 test "Back from a careful retry that came out good doesn't have her cut again" {
   tab = after_the_bubble(240)
-  choose(tab, ["Skip this test", "Spend 35 mm", "Spend it"])
+  tab.click("Skip this test")
+  pay(tab)
   after_paying = instructions_on(tab)
   tab.click("A good splice")
   expect page(tab) == "Page 3" and tab.has_text(css(".step .alert"), "so keep it")
@@ -161,7 +162,8 @@ test "Back stops at a failed retry, and a finished fiber has none" {
   choose(tab, the_bulge)
   count_a_failure(tab)
   expect tab.is_disabled("Back")
-  choose(tab, ["A bulge", "It wandered or sputtered", "I retried, and it worked", "Count it"])
+  choose(tab, ["A bulge", "It wandered or sputtered"])
+  count_a_success(tab)
   expect heading(tab) == "Spliced" and not tab.is_visible("Back")
 }
 

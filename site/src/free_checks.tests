@@ -1,9 +1,9 @@
 // The owner's cases for the jackets, the fault locator and the OTDR, from start to finish.
 import test_tabs { BrowserTab, css, open_tab }
 import ./steps {
-  answers_on, caveat, choose, cut_once, dont_cut, gauge, heading, instructions_on, is_offered,
-  keep_it, page, second_looks, set_length, stage, standing, start_key, tell_nothing,
-  the_fresh_strip, the_half_turn, the_high_loss, the_jackets, the_locator, the_otdr,
+  answers_on, caveat, choose, count_a_failure, cut_once, dont_cut, gauge, heading, instructions_on,
+  is_offered, keep_it, page, pay, second_looks, set_length, stage, standing, start_key,
+  tell_nothing, the_fresh_strip, the_half_turn, the_high_loss, the_jackets, the_locator, the_otdr,
 }
 
 with test_tabs
@@ -76,7 +76,8 @@ test "the OTDR isn't asked once the splice is broken, and holds back no cut" {
   tab = at_the_locator(jackets: "The same type")
   tab.click("No glow")
   expect is_offered(tab, the_fresh_strip)
-  choose(tab, ["Spend 35 mm", "Spend it", "It strips clean"])
+  pay(tab)
+  tab.click("It strips clean")
   expect page(tab) == "Page 13" and gauge(tab) == one_cut
 
   choose(tab, ["Change answer 4", "Different types"])
@@ -89,7 +90,8 @@ test "a broken splice's OTDR answer can only be changed, and the next splice is 
   choose(tab, ["Can’t tell", "Can’t tell"])
   expect is_offered(tab, the_fresh_strip)
   expect second_looks(tab) == ["The fault locator", "The OTDR"]
-  choose(tab, ["Spend 35 mm", "Spend it", "It strips clean"])
+  pay(tab)
+  tab.click("It strips clean")
   expect is_offered(tab, the_half_turn) and tab.count(css(".second-looks")) == 0
 
   tab.click("Change answer 7")
@@ -97,7 +99,7 @@ test "a broken splice's OTDR answer can only be changed, and the next splice is 
   tab.click("Within the limit")
   expect page(tab) == "Page 14" and gauge(tab) == one_cut and not tab.is_visible(keep_it)
 
-  choose(tab, [failed_retry, "Count it"])
+  count_a_failure(tab)
   expect gauge(tab) == ["4 retries left", "170 mm of tail, 35 mm a retry", "70 mm spent"]
   choose(tab, the_high_loss[..6])
   expect heading(tab) == the_otdr
@@ -125,14 +127,16 @@ test "a reading that her other answers contradict isn't a pass, but still costs 
 test "page 15 neither lists a broken splice's OTDR nor takes it for a test that was held back" {
   tab = at_the_locator(jackets: each("The same type", "Different types"))
   tell_nothing(tab)
-  choose(tab, ["Spend 35 mm", "Spend it", "It strips clean", "Change answer 4", "Different types"])
+  pay(tab)
+  choose(tab, ["It strips clean", "Change answer 4", "Different types"])
   tab.click("Skip this test")
   expect page(tab) == "Page 15" and tab.count(css(".second-looks, .held-back")) == 0
 }
 
 test "a paid test says not to cut for as long as there's no retry, and refunds nothing" {
   tab = at_the_locator(jackets: "The same type")
-  choose(tab, ["No glow", "Spend 35 mm", "Spend it"])
+  tab.click("No glow")
+  pay(tab)
   set_length(tab, "Tail left (mm)", 10)
   expect heading(tab) == the_fresh_strip and instructions_on(tab) == dont_cut
   tab.reload()

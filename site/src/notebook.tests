@@ -272,7 +272,9 @@ fn Notebook.reach_the_otdr(edit self, tab: BrowserTab) {
 
 // Pays for a half turn, counts a failed retry, and comes back to the OTDR.
 fn Notebook.fail_after_a_half_turn(edit self, tab: BrowserTab, result: Sign) {
-  choose(tab, ["Over the limit", "Skip this test", "Spend 35 mm", "Spend it", result.label])
+  choose(tab, ["Over the limit", "Skip this test"])
+  pay(tab)
+  tab.click(result.label)
   @spend("A half turn")
   @notes.push(Note { question: :otdr, seen: :over_limit })
   @notes.push(Note { question: :restrip, seen: none })

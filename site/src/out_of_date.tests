@@ -1,8 +1,8 @@
 // She decides on a change from what one tab shows, and another tab changes the fiber first.
 import test_tabs { css, open_tab }
 import ./steps {
-  after_the_bubble, choose, count_a_failure, gauge, heading, meanwhile, pay, record_on, saved_text,
-  set_length, start_key, the_arc_test, the_bulge, the_joint,
+  after_the_bubble, choose, count_a_failure, count_a_success, enter_tail, gauge, heading, meanwhile,
+  pay, record_on, saved_text, set_length, start_key, start_over, the_arc_test, the_bulge, the_joint,
 }
 
 with test_tabs
@@ -10,7 +10,7 @@ with test_tabs
 test "a yes to putting one fiber away doesn't forget the next one" {
   first = start_key(100)
   first.click("New fiber")
-  choose(open_tab("/"), ["New fiber", "Start over"])
+  start_over(open_tab("/"))
   second = after_the_bubble(240)
   pay(second)
   first.click("Start over")
@@ -21,7 +21,8 @@ test "a failed retry that another tab has counted isn't counted again" {
   first = start_key(240)
   choose(first, ["A bulge", "It wandered or sputtered", "I retried, and it failed"])
   second = open_tab("/")
-  choose(second, ["I retried, and it failed", "Count it", "A bulge", "It wandered or sputtered"])
+  count_a_failure(second)
+  choose(second, ["A bulge", "It wandered or sputtered"])
   first.click("Count it")
   expect gauge(second) == ["5 retries left", "205 mm of tail, 35 mm a retry", "35 mm spent"]
 }
@@ -53,8 +54,10 @@ test "no dialog changes a fiber that's no longer as it was when the dialog opene
     :tail => set_length(other, "Tail left (mm)", 100)
     :loss => set_length(other, "Lost per retry (mm)", 100)
     :answer => choose(other, ["Change answer 1", "A bubble"])
-    :retry =>
-      choose(other, ["I retried, and it failed", "Count it", "A bulge", "It wandered or sputtered"])
+    :retry => {
+      count_a_failure(other)
+      choose(other, ["A bulge", "It wandered or sputtered"])
+    }
   })
 
   newest = saved_text(tab)
@@ -65,9 +68,9 @@ test "no dialog changes a fiber that's no longer as it was when the dialog opene
 test "a cover that was left open offers the loss per retry from her latest fiber" {
   tab = open_tab("/")
   meanwhile(tab, true, other => {
-    other.type("Tail left (mm)", "240")
     other.type("Lost per retry (mm)", "100")
-    choose(other, ["Start the key", "New fiber", "Start over"])
+    enter_tail(other, 240)
+    start_over(other)
   })
 
   expect tab.value("Lost per retry (mm)") == "100"
@@ -139,7 +142,7 @@ test "a tab that hasn't heard that the fiber is finished doesn't change it" {
   )
   tab = start_key(140)
   choose(tab, the_bulge)
-  meanwhile(tab, false, other => choose(other, ["I retried, and it worked", "Count it"]))
+  meanwhile(tab, false, other => count_a_success(other))
   finished = saved_text(tab)
   choose(tab, labels)
   expect saved_text(tab) == finished and tab.is_visible(warning) and heading(tab) == "Spliced"
@@ -148,7 +151,8 @@ test "a tab that hasn't heard that the fiber is finished doesn't change it" {
 test "a finished fiber's open form takes another tab's length, in place of what she had typed" {
   first = start_key(140)
   choose(first, the_bulge)
-  choose(first, ["I retried, and it worked", "Count it", "Adjust"])
+  count_a_success(first)
+  first.click("Adjust")
   first.type("Tail left (mm)", "90")
   second = open_tab("/")
   set_length(second, "Tail left (mm)", 60)
@@ -177,9 +181,8 @@ test "a tab that has missed one Back doesn't make another, and a new fiber has n
     expect tab.count(css(".answers li")) == 3
   }
 
-  choose(second, ["New fiber", "Start over"])
-  second.type("Tail left (mm)", "140")
-  second.click("Start the key")
+  start_over(second)
+  enter_tail(second, 140)
   expect second.is_disabled("Back")
 }
 

@@ -1,10 +1,10 @@
 // What the key remembers after a failed retry, with the owner's cases from start to finish.
 import test_tabs { BrowserTab, css }
 import ./steps {
-  after_the_bubble, already_failed, both_retries, choose, count_a_failure, gauge, heading,
-  instructions_on, is_offered, keep_it, page, pay, record_on, retry_buttons, second_looks,
-  set_length, stage, standing, start_key, tell_nothing, the_bubble, the_bulge, the_fresh_strip,
-  the_half_turn, the_high_loss, the_otdr, tried,
+  after_the_bubble, already_failed, both_retries, choose, count_a_failure, count_a_success,
+  enter_tail, gauge, heading, instructions_on, is_offered, keep_it, page, pay, record_on,
+  retry_buttons, second_looks, set_length, stage, standing, start_key, start_over, tell_nothing,
+  the_bubble, the_bulge, the_fresh_strip, the_half_turn, the_high_loss, the_otdr, tried,
 }
 
 with test_tabs
@@ -152,7 +152,7 @@ test "a double-check that strikes every suspect ends them, and leads to the retr
   before = tab.screen()
   choose(tab, ["I retried, and it worked", "Cancel"])
   expect tab.screen() == before
-  choose(tab, ["I retried, and it worked", "Count it"])
+  count_a_success(tab)
   for _ in 0..2 {
     expect heading(tab) == "Spliced" and tab.count(css(".step button, .answers button")) == 0
     expect gauge(tab) == ["2 retries left", "70 mm of tail, 35 mm a retry", "70 mm spent"]
@@ -161,9 +161,8 @@ test "a double-check that strikes every suspect ends them, and leads to the retr
     tab.reload()
   }
 
-  choose(tab, ["New fiber", "Start over"])
-  tab.type("Tail left (mm)", "140")
-  tab.click("Start the key")
+  start_over(tab)
+  enter_tail(tab, 140)
   choose(tab, the_bulge)
   expect page(tab) == "Page 10" and record_on(tab).is_empty() and tried(tab).is_empty()
 }
@@ -198,9 +197,10 @@ test "the double-checks stop when a changed answer brings back a suspect that's 
 fn after_a_half_turn() -> BrowserTab {
   tab = start_key(240)
   choose(tab, the_high_loss)
-  choose(tab, [
-    "Spend 35 mm", "Spend it", "It strips clean", "Spend 35 mm", "Spend it", "It changes sides",
-  ])
+  pay(tab)
+  tab.click("It strips clean")
+  pay(tab)
+  tab.click("It changes sides")
   tab
 }
 
@@ -266,7 +266,8 @@ test "page 15 lists that half turn too, but only while it would split the suspec
 test "a half turn that's paid for on this splice keeps its stage, and gets no second look" {
   tab = start_key(240)
   choose(tab, the_high_loss)
-  choose(tab, ["Skip this test", "Spend 35 mm", "Spend it"])
+  tab.click("Skip this test")
+  pay(tab)
   expect heading(tab) == the_half_turn and stage(tab) == "Break the splice"
   tab.click("Can’t tell")
   expect page(tab) == "Page 15" and second_looks(tab).is_empty()
@@ -300,6 +301,6 @@ test "a half turn whose answer is no longer a drawing at the retry is charged af
 test "a new fiber pays for its own half turn" {
   first = after_a_half_turn()
   count_a_failure(first)
-  choose(first, ["New fiber", "Start over"])
+  start_over(first)
   expect record_on(after_a_half_turn()) == ["A fresh strip | 35 mm", "A half turn | 35 mm"]
 }

@@ -1,7 +1,7 @@
 import test_tabs { BrowserTab, css, open_blank_tab, open_tab }
 import ./steps {
-  after_the_bubble, choose, enter_tail, gauge, heading, meanwhile, pay, saved_text, standing,
-  start_key, start_over, the_bubble, the_fresh_strip, the_joint,
+  after_the_bubble, choose, count_a_failure, enter_tail, gauge, heading, meanwhile, pay, saved_text,
+  standing, start_key, start_over, the_bubble, the_fresh_strip, the_joint,
 }
 
 with test_tabs
@@ -20,7 +20,7 @@ test "a reload keeps the answers in their order, and a cut that's waiting for it
 
 test "the next fiber has her loss per retry, but no tail" {
   tab = start_key(240, loss: 50)
-  choose(tab, ["New fiber", "Start over"])
+  start_over(tab)
   expect (tab.value("Tail left (mm)"), tab.value("Lost per retry (mm)")) == ("", "50")
 }
 
@@ -70,8 +70,7 @@ test "a tab that was left on the cover doesn't start over a fiber that has been 
     pay(other)
   })
 
-  tab.type("Tail left (mm)", "240")
-  tab.click("Start the key")
+  enter_tail(tab, 240)
   expect gauge(tab) == ["5 retries left", "205 mm of tail, 35 mm a retry", "35 mm spent"]
 }
 
@@ -85,14 +84,15 @@ test "a tab that still shows the last fiber doesn't put away the one that she's 
   })
 
   expect gauge(tab) == ["2 retries left", "100 mm of tail, 35 mm a retry"]
-  choose(tab, ["New fiber", "Start over"])
+  start_over(tab)
   expect gauge(tab) == ["5 retries left", "205 mm of tail, 35 mm a retry", "35 mm spent"]
 }
 
 test "when nothing can be saved, she's told so, and the key still counts her cut" {
   tab = after_the_bubble(240)
   tab.set_storage_full(true)
-  choose(tab, ["Spend 35 mm", "Spend it", "It snaps"])
+  pay(tab)
+  tab.click("It snaps")
   expect tab.is_visible("Your changes couldn't be saved on this device.")
   expect heading(tab) == "Cracked glass"
   expect gauge(tab) == ["5 retries left", "205 mm of tail, 35 mm a retry", "35 mm spent"]
@@ -104,8 +104,7 @@ test "saved text that can't be read leads to the cover, from which she can start
   tab.reload()
   expect tab.is_visible("Start the key")
 
-  tab.type("Tail left (mm)", "240")
-  tab.click("Start the key")
+  enter_tail(tab, 240)
   expect gauge(tab) == ["6 retries left", "240 mm of tail, 35 mm a retry"]
 }
 
@@ -122,7 +121,8 @@ test "saved text isn't believed with an unpaid result, a misplaced answer or a b
     (`"history":[`, `"history":[{"answers":[["joint",{"saw":"snaps"}]]},`),
   )
   tab = after_the_bubble(240)
-  choose(tab, ["Spend 35 mm", "Spend it", "It snaps"])
+  pay(tab)
+  tab.click("It snaps")
   tab.reload()
   expect heading(tab) == "Cracked glass"
 
@@ -152,7 +152,7 @@ test "a fiber that an older build saved is kept, even by a save that changes not
 
 test "an older build's lengths don't come back once she has cut again" {
   tab = open_with_an_older_builds_cut()
-  choose(tab, ["I retried, and it failed", "Count it"])
+  count_a_failure(tab)
   tab.reload()
   expect gauge(tab) == ["4 retries left", "170 mm of tail, 35 mm a retry", "70 mm spent"]
 

@@ -52,6 +52,8 @@ pub fn pay(tab: BrowserTab, loss: Int = 35) { choose(tab, ["Spend {loss} mm", "S
 
 pub fn count_a_failure(tab: BrowserTab) { choose(tab, ["I retried, and it failed", "Count it"]) }
 
+pub fn count_a_success(tab: BrowserTab) { choose(tab, ["I retried, and it worked", "Count it"]) }
+
 pub fn start_over(tab: BrowserTab) { choose(tab, ["New fiber", "Start over"]) }
 
 pub fn set_length(tab: BrowserTab, field: Str, length: Int) {

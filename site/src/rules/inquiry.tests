@@ -5,7 +5,7 @@ fn see(edit inquiry: Inquiry, sign: Sign) { inquiry.answer(sign.question, :saw(s
 fn out_of_free_questions(tail: Tail) -> Inquiry {
   var inquiry = Inquiry(tail)
   see(edit inquiry, :bubble)
-  while inquiry.next_step() is :ask(question) { inquiry.answer(question, :cant_tell) }
+  _ = tell_nothing(edit inquiry)
   inquiry
 }
 

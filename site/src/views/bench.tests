@@ -1,13 +1,15 @@
 import test_tabs { css }
 import ../steps {
-  after_the_bubble, choose, gauge, heading, standing, start_key, tell_nothing, the_fresh_strip,
+  after_the_bubble, choose, count_a_failure, enter_tail, gauge, heading, pay, set_length, standing,
+  start_key, start_over, tell_nothing, the_fresh_strip,
 }
 
 with test_tabs
 
 test "a new loss per retry counts from now on, and what was cut stays spent" {
   tab = after_the_bubble(240)
-  choose(tab, ["Spend 35 mm", "Spend it", "It snaps", "Adjust"])
+  pay(tab)
+  choose(tab, ["It snaps", "Adjust"])
   expect tab.value("Tail left (mm)") == "205"
   tab.type("Lost per retry (mm)", "60")
   tab.click("Save")
@@ -17,9 +19,7 @@ test "a new loss per retry counts from now on, and what was cut stays spent" {
 
 test "finding more slack brings back the test that was held back" {
   tab = after_the_bubble(69)
-  tab.click("Adjust")
-  tab.type("Tail left (mm)", "70")
-  tab.click("Save")
+  set_length(tab, "Tail left (mm)", 70)
   expect tab.is_visible("This takes 35 mm for good, and leaves 35 mm, or 1 retry.")
 }
 
@@ -39,7 +39,7 @@ test "a retry that fails is taken off the tail, and the key starts again" {
   choose(tab, ["A bulge", "It wandered or sputtered", "I retried, and it failed", "Cancel"])
   expect heading(tab) == "Worn electrodes"
 
-  choose(tab, ["I retried, and it failed", "Count it"])
+  count_a_failure(tab)
   expect gauge(tab) == ["0 retries left", "5 mm of tail, 35 mm a retry", "35 mm spent"]
   expect standing(tab).size == 14
 
@@ -49,7 +49,9 @@ test "a retry that fails is taken off the tail, and the key starts again" {
 
 test "a test that was paid for on the last splice has to be paid for on the next" {
   tab = after_the_bubble(240)
-  choose(tab, ["Spend 35 mm", "Spend it", "It snaps", "I retried, and it failed", "Count it"])
+  pay(tab)
+  tab.click("It snaps")
+  count_a_failure(tab)
   tell_nothing(tab)
   expect heading(tab) == the_fresh_strip
   expect tab.is_visible("This takes 35 mm for good, and leaves 135 mm, or 3 retries.")
@@ -60,8 +62,8 @@ test "a new fiber starts clean, but only once she has agreed" {
   choose(tab, ["A bulge", "Change answer 1", "New fiber", "Cancel"])
   expect standing(tab).size == 3
 
-  choose(tab, ["New fiber", "Start over"])
-  tab.type("Tail left (mm)", "100")
-  choose(tab, ["Start the key", "A bubble"])
+  start_over(tab)
+  enter_tail(tab, 100)
+  tab.click("A bubble")
   expect tab.is_visible("Question 2") and standing(tab).size == 6
 }

@@ -24,7 +24,8 @@ test "a fault in the machine ends on its page, with every retry in hand" {
 
 test "the retries on the last page allow for the fiber that the key cut" {
   tab = after_the_bubble(70)
-  choose(tab, ["Spend 35 mm", "Spend it", "Flecks cling to it"])
+  pay(tab)
+  tab.click("Flecks cling to it")
   expect ending(tab) == ["Page 11", "Clinging coating", "1 retry left"]
   expect tab.has_text(css(".outlook"), "This is the last one.")
 }
@@ -78,7 +79,9 @@ test "an ending that says to keep the splice has no warning about retries" {
 
 test "nor has a careful retry that came out good, if she then measures no retry" {
   tab = after_the_bubble(70)
-  choose(tab, ["Skip this test", "Spend 35 mm", "Spend it", "A good splice"])
+  tab.click("Skip this test")
+  pay(tab)
+  tab.click("A good splice")
   set_length(tab, "Tail left (mm)", 0)
   expect alerts(tab) == [came_out_good]
 }
@@ -164,10 +167,11 @@ test "answers that contradict each other end on a page that says which to check"
 test "when the careful retry comes out good, she's told to keep it" {
   tab = after_the_bubble(240)
   choose(tab, ["Change answer 1", "A dark line", "The same width", "Different types"])
-  choose(tab, [
-    "Over the limit", "Spend 35 mm", "Spend it", "It strips clean", "Spend 35 mm", "Spend it",
-    "A good splice",
-  ])
+  tab.click("Over the limit")
+  pay(tab)
+  tab.click("It strips clean")
+  pay(tab)
+  tab.click("A good splice")
   expect ending(tab) == ["Page 3", "Dirty fiber ends", "4 retries left"]
   expect tab.has_text(css(".alert"), "so keep it")
   expect not tab.is_visible("I retried, and it failed")

@@ -1,5 +1,5 @@
 import test_tabs { css, open_tab }
-import ../steps { caveat, choose, heading, page, start_key, the_bulge }
+import ../steps { caveat, choose, heading, page, start_key, start_over, the_bulge }
 
 with test_tabs
 
@@ -59,7 +59,8 @@ test "page 9 says not to count a re-arc as a retry, as an ending and in the manu
   expect page(tab) == "Page 9" and tab.texts(css(".outlook strong")) == ["1 retry left"]
   expect tab.texts(css(".step .cure li")).last() == re_arc
 
-  choose(tab, ["New fiber", "Start over", "Read the manual"])
+  start_over(tab)
+  tab.click("Read the manual")
   for _ in 0..8 { tab.click("Next page") }
   expect tab.texts(css("dialog .folio")) == ["Page 9"]
   expect tab.texts(css("dialog .cure li")).last() == re_arc

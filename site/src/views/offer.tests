@@ -49,7 +49,8 @@ test "a late second tap that lands on the next offer's Spend takes no fiber" {
 test "Spend asks for a yes, and Cancel leaves the offer and Back as they were" {
   tab = start_key(140)
   choose(tab, the_high_loss)
-  choose(tab, ["Spend 35 mm", "Spend it", "Can’t tell"])
+  pay(tab)
+  tab.click("Can’t tell")
   before = (tab.screen(), saved_text(tab))
   tab.click("Spend 35 mm")
   expect tab.texts(css("dialog h2, dialog button"))
@@ -62,7 +63,8 @@ test "Spend asks for a yes, and Cancel leaves the offer and Back as they were" {
 
   tab.click("Back")
   expect heading(tab) == the_fresh_strip
-  choose(tab, ["Can’t tell", "Spend 35 mm", "Spend it"])
+  tab.click("Can’t tell")
+  pay(tab)
   expect gauge(tab) == ["2 retries left", "70 mm of tail, 35 mm a retry", "70 mm spent"]
   expect record_on(tab) == ["A fresh strip | 35 mm", "A half turn | 35 mm"]
   expect tab.is_disabled("Back") and tab.is_focused(css(".step h2"))
@@ -110,7 +112,8 @@ test "a second press on Spend, by thumb or by Enter, isn't a yes" {
 
 test "changing an answer after a cut restores its causes, and the fiber stays spent" {
   tab = after_the_bubble(240)
-  choose(tab, ["Spend 35 mm", "Spend it", "It snaps"])
+  pay(tab)
+  tab.click("It snaps")
   expect standing(tab) == ["Cracked glass"]
 
   choose(tab, ["Change answer 8", "It strips clean", "Change answer 1", "A dark line"])
@@ -125,7 +128,8 @@ test "changing an answer after a cut restores its causes, and the fiber stays sp
 
 test "a cut that she leaves unanswered isn't charged again when she comes back to it" {
   tab = after_the_bubble(240)
-  choose(tab, ["Spend 35 mm", "Spend it", "Change answer 1", "A dark line", "The same width"])
+  pay(tab)
+  choose(tab, ["Change answer 1", "A dark line", "The same width"])
   choose(tab, ["Different types", "It snaps"])
   expect standing(tab) == ["Cracked glass"] and tab.is_visible("35 mm spent")
 }

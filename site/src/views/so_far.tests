@@ -1,7 +1,7 @@
 import test_tabs { css, open_tab }
 import ../steps {
-  after_the_bubble, answers_on, choose, count_a_failure, gauge, page, record_on, set_length,
-  start_key, tell_nothing, the_bulge, tried,
+  after_the_bubble, answers_on, choose, count_a_failure, gauge, page, pay, record_on, set_length,
+  start_key, start_over, tell_nothing, the_bulge, tried,
 }
 
 with test_tabs
@@ -9,7 +9,8 @@ with test_tabs
 test "each cut gets a line with the length that it took at the time, which a reload keeps" {
   tab = after_the_bubble(240)
   expect not tab.is_visible("This fiber so far")
-  choose(tab, ["Spend 35 mm", "Spend it", "It snaps"])
+  pay(tab)
+  tab.click("It snaps")
   set_length(tab, "Lost per retry (mm)", 20)
   count_a_failure(tab)
   set_length(tab, "Lost per retry (mm)", 50)
@@ -30,7 +31,8 @@ test "a retry from page 15 names its suspects, and a skipped test has no line" {
 
 test "a new fiber has no record" {
   tab = after_the_bubble(240)
-  choose(tab, ["Spend 35 mm", "Spend it", "New fiber", "Start over"])
+  pay(tab)
+  start_over(tab)
   expect record_on(start_key(240)).is_empty()
 }
 

@@ -1,7 +1,7 @@
 import test_tabs { BrowserTab, css, open_tab }
 import ../steps {
-  after_the_bubble, answers_on, both_retries, choose, gauge, heading, record_on, retry_buttons,
-  saved_text, set_length, start_key, the_bubble, the_bulge, tried,
+  after_the_bubble, answers_on, both_retries, choose, count_a_success, gauge, heading, record_on,
+  retry_buttons, saved_text, set_length, start_key, start_over, the_bubble, the_bulge, tried,
 }
 
 with test_tabs
@@ -16,7 +16,7 @@ test "a retry that worked finishes the fiber, but only once she has agreed" {
   choose(tab, [worked, "Cancel"])
   expect (tab.screen(), saved_text(tab)) == before
 
-  choose(tab, [worked, "Count it"])
+  count_a_success(tab)
   expect heading(tab) == "Spliced" and tab.is_focused(css(".step h2"))
   expect tab.texts(css(".outlook")) == ["90 mm of tail left"]
   expect gauge(tab) == ["1 retry left", "90 mm of tail, 50 mm a retry", "50 mm spent"]
@@ -25,7 +25,7 @@ test "a retry that worked finishes the fiber, but only once she has agreed" {
 
 test "her last retry can be the one that works" {
   tab = after_the_bubble(35)
-  choose(tab, [worked, "Count it"])
+  count_a_success(tab)
   expect heading(tab) == "Spliced" and tab.texts(css(".outlook")) == ["0 mm of tail left"]
   expect record_on(tab) == [
     "Page 15, Several causes still fit | Dirty fiber ends, Clinging coating, Cracked glass | worked | 35 mm",
@@ -40,7 +40,7 @@ test "a finished fiber has no answer or skip to change, even after a reload" {
   answers = answers_on(tab)
   expect ways_to_change(tab) == 11 and tab.is_visible("Change any, at any time")
 
-  choose(tab, [worked, "Count it"])
+  count_a_success(tab)
   if each(false, true) { tab.reload() }
   expect heading(tab) == "Spliced" and answers_on(tab) == answers
   expect ways_to_change(tab) == 0 and not tab.is_visible("Change any, at any time")
@@ -56,7 +56,7 @@ fn at_page_12_on_a_phone() -> BrowserTab {
 
 test "a finished fiber's tail can be corrected, and it stays finished" {
   tab = at_page_12_on_a_phone()
-  choose(tab, [worked, "Count it"])
+  count_a_success(tab)
   expect tab.texts(css(".outlook")) == ["205 mm of tail left"]
   answers = tab.texts(css(".answers li"))
   set_length(tab, "Tail left (mm)", 120)
@@ -71,13 +71,13 @@ test "a finished fiber's tail can be corrected, and it stays finished" {
 test "a finished fiber's loss per retry can be corrected, and the next fiber starts with it" {
   tab = start_key(140)
   choose(tab, the_bulge)
-  choose(tab, [worked, "Count it"])
+  count_a_success(tab)
   set_length(tab, "Lost per retry (mm)", 50)
   expect heading(tab) == "Spliced"
   expect gauge(tab) == ["2 retries left", "105 mm of tail, 50 mm a retry", "35 mm spent"]
   expect record_on(tab) == ["Page 10, Too much overlap | worked | 35 mm"]
 
-  choose(tab, ["New fiber", "Start over"])
+  start_over(tab)
   expect (tab.value("Tail left (mm)"), tab.value("Lost per retry (mm)")) == ("", "50")
 }
 
@@ -92,7 +92,7 @@ test "the yes for a retry that worked says that the tail can still be adjusted" 
 test "a phone counts no suspects above Spliced" {
   tab = at_page_12_on_a_phone()
   expect tab.texts(css(".recap > *")) == ["1 suspect left", "Dirty fiber ends", "Clinging coating"]
-  choose(tab, [worked, "Count it"])
+  count_a_success(tab)
   expect heading(tab) == "Spliced" and tab.count(css(".recap")) == 0
 }
 
@@ -100,6 +100,6 @@ test "an open form or question closes when another tab finishes the fiber" {
   first = start_key(140)
   choose(first, the_bulge)
   first.click(each("Adjust", "Change answer 1"))
-  choose(open_tab("/"), [worked, "Count it"])
+  count_a_success(open_tab("/"))
   expect heading(first) == "Spliced" and first.count(css("dialog, .choices")) == 0
 }

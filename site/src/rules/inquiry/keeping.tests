@@ -9,7 +9,7 @@ test "no failed retry is counted against a splice that came out good" {
 
 test "no fiber is counted against a whole splice that's within the limit" {
   var inquiry = Inquiry(Tail(200, 35))
-  while inquiry.next_step() is :ask(question) { inquiry.answer(question, :cant_tell) }
+  _ = tell_nothing(edit inquiry)
   see(edit inquiry, :within_limit)
   for question in Question.all { inquiry.pay_for(question) }
   inquiry.fail_again()
