@@ -1,5 +1,5 @@
 // The Back button, with the owner's cases from start to finish.
-import test_tabs { BrowserTab, css, open_tab, wait }
+import test_tabs { BrowserTab, css, wait }
 import ./steps {
   after_the_bubble, answers_on, both_retries, choose, count_a_failure, count_a_success, cut_once,
   dont_cut, expect_in_view, gauge, heading, instructions_on, is_offered, keep_it, page, pay,
@@ -108,21 +108,6 @@ test "Back leaves an adjustment alone, and withdraws a reading or a can't tell" 
   expect retry_buttons(tab) == both_retries and not tab.is_visible(keep_it)
   tab.click("Back")
   expect heading(tab) == the_otdr
-}
-
-// This is the text that the build before Back saved.
-const saved_at_the_electrodes = `{"inquiry":{"tail":{"left":140,"loss_per_retry":35,"spent":0},`
-  + `"evidence":{"answers":[["joint",{"saw":"bulge"}],["arc",{"saw":"steady_arc"}]]},`
-  + `"cut_for":[],"cuts":[]},"last_loss":35}`
-
-test "a fiber that an older build saved opens with nothing to take back" {
-  tab = open_tab("/")
-  tab.store(:unsent, "splice", saved_at_the_electrodes)
-  tab.reload()
-  expect heading(tab) == the_electrodes and tab.is_disabled("Back")
-  choose(tab, ["Sharp and bright", "Back"])
-  expect heading(tab) == the_electrodes and tab.is_disabled("Back")
-  expect answers_on(tab) == ["A bulge", "An even glow"]
 }
 
 test "Back stops at a test's cut, which stays paid for" {

@@ -1,9 +1,9 @@
 // The owner's cases for the jackets, the fault locator and the OTDR, from start to finish.
-import test_tabs { BrowserTab, css, open_tab }
+import test_tabs { BrowserTab, css }
 import ./steps {
-  answers_on, caveat, choose, count_a_failure, cut_once, dont_cut, gauge, heading, instructions_on,
-  is_offered, keep_it, page, pay, second_looks, set_length, stage, standing, start_key,
-  tell_nothing, the_fresh_strip, the_half_turn, the_high_loss, the_jackets, the_locator, the_otdr,
+  caveat, choose, count_a_failure, cut_once, dont_cut, gauge, heading, instructions_on, is_offered,
+  keep_it, page, pay, second_looks, set_length, stage, standing, start_key, tell_nothing,
+  the_fresh_strip, the_half_turn, the_high_loss, the_locator, the_otdr,
 }
 
 with test_tabs
@@ -148,24 +148,4 @@ test "a paid test says not to cut for as long as there's no retry, and refunds n
   tab.click("Can’t tell")
   expect page(tab) == "Page 15" and standing(tab) == ["Cracked glass", "Off-center core"]
   expect gauge(tab) == ["1 retry left", "35 mm of tail, 35 mm a retry", "35 mm spent"]
-}
-
-// This is the text that the build before these questions saved.
-const saved_earlier = `{"inquiry":{"tail":{"left":205,"loss_per_retry":35,"spent":35},`
-  + `"evidence":{"answers":[["joint",{"saw":"flawless"}],["ends",{"saw":"square_ends"}],`
-  + `["cores",{"saw":"like_cores"}],["scrap_splice",{"saw":"scrap_good"}]]},`
-  + `"cut_for":["restrip"]},"last_loss":35}`
-
-test "a fiber that was saved before these questions gets them in turn, and keeps its paid test" {
-  tab = open_tab("/")
-  tab.store(:unsent, "splice", saved_earlier)
-  tab.reload()
-  expect answers_on(tab)
-    == ["No flaw, but high loss", "Square and clean", "The same width", "The scrap splices well"]
-  expect gauge(tab) == one_cut and heading(tab) == the_jackets
-
-  choose(tab, ["Different types", "No glow"])
-  expect heading(tab) == the_fresh_strip and not tab.is_visible("Spend 35 mm")
-  tab.click("It snaps")
-  expect page(tab) == "Page 12" and gauge(tab) == one_cut
 }

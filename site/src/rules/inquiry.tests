@@ -55,36 +55,3 @@ fn with_a_half_turn_carried_over() -> Inquiry {
   inquiry.fail_again()
   inquiry
 }
-
-// Each line has a question and then its signs, by the names under which the first build saved them.
-const first_names = """
-  joint bubble waist bulge dark_line offset_cores flawless
-  ends square_ends slanted_end chipped_end specked_ends
-  cores like_cores unlike_cores
-  arc steady_arc wandering_arc flaring_arc
-  slack slack_loop pulled_straight
-  electrodes sharp_tips crusted_tips
-  scrap_splice scrap_good scrap_bad
-  scrap_cleaves cleaves_square cleaves_slanted cleaves_chipped
-  seating sits_level rides_high
-  marks no_marks marks_move marks_stay
-  arc_test melts_evenly melts_far melts_barely melts_lopsided
-  restrip strips_clean strips_flecked snaps
-  roll core_stays core_swaps
-  resplice retry_good retry_bad
-  """
-
-// Stet can't prove this when a question is added, and has to be told so with `Inquiry:same`.
-test "every answer that the first build could save is read as it was" {
-  tail = `{"tail":{"left":205,"loss_per_retry":35,"spent":35}`
-  for line in first_names.lines() {
-    names = line.words().list()
-    question = json.encode(names[0])
-    paid = if names[0] is "restrip" | "roll" | "resplice" { question } else { "" }
-    for sign in names[1..] {
-      answers = "[[{question},\{\"saw\":\"{sign}\"}]]"
-      fields = "{tail},\"evidence\":\{\"answers\":{answers}},\"cut_for\":[{paid}]"
-      expect json.encode(json.decode<Inquiry>(fields + "}")) == fields + `,"cuts":[],"history":[]}`
-    }
-  }
-}

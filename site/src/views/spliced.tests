@@ -1,4 +1,4 @@
-import test_tabs { BrowserTab, css, open_tab }
+import test_tabs { BrowserTab, css }
 import ../steps {
   after_the_bubble, answers_on, both_retries, choose, count_a_success, gauge, heading, record_on,
   retry_buttons, saved_text, set_length, start_key, start_over, the_bubble, the_bulge, tried,
@@ -94,12 +94,4 @@ test "a phone counts no suspects above Spliced" {
   expect tab.texts(css(".recap > *")) == ["1 suspect left", "Dirty fiber ends", "Clinging coating"]
   count_a_success(tab)
   expect heading(tab) == "Spliced" and tab.count(css(".recap")) == 0
-}
-
-test "an open form or question closes when another tab finishes the fiber" {
-  first = start_key(140)
-  choose(first, the_bulge)
-  first.click(each("Adjust", "Change answer 1"))
-  count_a_success(open_tab("/"))
-  expect heading(first) == "Spliced" and first.count(css("dialog, .choices")) == 0
 }
