@@ -39,6 +39,14 @@ pub fn after_the_bubble(tail: Int) -> BrowserTab {
   tab
 }
 
+pub fn at_page_12_on_a_phone() -> BrowserTab {
+  tab = start_key(240)
+  tab.resize(390, 800)
+  choose(tab, the_bubble[..6])
+  tab.click("It glows")
+  tab
+}
+
 pub fn choose(tab: BrowserTab, labels: [Str]) {
   for label in labels { tab.click(label) }
 }

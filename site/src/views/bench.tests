@@ -1,7 +1,6 @@
 import test_tabs { css }
 import ../steps {
-  after_the_bubble, choose, count_a_failure, enter_tail, gauge, heading, pay, set_length, standing,
-  start_key, start_over, tell_nothing, the_fresh_strip,
+  after_the_bubble, choose, enter_tail, gauge, pay, set_length, standing, start_key, start_over,
 }
 
 with test_tabs
@@ -32,29 +31,6 @@ test "an adjustment that's left half made changes nothing" {
   expect gauge(tab) == ["6 retries left", "240 mm of tail, 35 mm a retry"]
   tab.click("Adjust")
   expect tab.value("Tail left (mm)") == "240"
-}
-
-test "a retry that fails is taken off the tail, and the key starts again" {
-  tab = start_key(40)
-  choose(tab, ["A bulge", "It wandered or sputtered", "I retried, and it failed", "Cancel"])
-  expect heading(tab) == "Worn electrodes"
-
-  count_a_failure(tab)
-  expect gauge(tab) == ["0 retries left", "5 mm of tail, 35 mm a retry", "35 mm spent"]
-  expect standing(tab).size == 14
-
-  choose(tab, ["A bulge", "It wandered or sputtered"])
-  expect not tab.is_visible("I retried, and it failed")
-}
-
-test "a test that was paid for on the last splice has to be paid for on the next" {
-  tab = after_the_bubble(240)
-  pay(tab)
-  tab.click("It snaps")
-  count_a_failure(tab)
-  tell_nothing(tab)
-  expect heading(tab) == the_fresh_strip
-  expect tab.is_visible("This takes 35 mm for good, and leaves 135 mm, or 3 retries.")
 }
 
 test "a new fiber starts clean, but only once she has agreed" {

@@ -1,13 +1,73 @@
-// What the key remembers after a failed retry, with the owner's cases from start to finish.
+// Counting a retry, and what the key remembers after one that failed.
 import test_tabs { BrowserTab, css }
 import ./steps {
-  after_the_bubble, already_failed, both_retries, choose, count_a_failure, count_a_success,
-  enter_tail, gauge, heading, instructions_on, is_offered, keep_it, page, pay, record_on,
-  retry_buttons, second_looks, set_length, stage, standing, start_key, start_over, tell_nothing,
-  the_bubble, the_bulge, the_fresh_strip, the_half_turn, the_high_loss, the_otdr, tried,
+  after_the_bubble, already_failed, at_page_12_on_a_phone, both_retries, choose, count_a_failure,
+  count_a_success, enter_tail, gauge, heading, instructions_on, is_offered, keep_it, page, pay,
+  record_on, retry_buttons, saved_text, second_looks, set_length, stage, standing, start_key,
+  start_over, tell_nothing, the_bubble, the_bulge, the_fresh_strip, the_half_turn, the_high_loss,
+  the_otdr, tried,
 }
 
 with test_tabs
+
+// --- Counting a retry ---
+
+test "a retry that fails is taken off the tail, and the key starts again" {
+  tab = start_key(40)
+  choose(tab, ["A bulge", "It wandered or sputtered", "I retried, and it failed", "Cancel"])
+  expect heading(tab) == "Worn electrodes"
+
+  count_a_failure(tab)
+  expect gauge(tab) == ["0 retries left", "5 mm of tail, 35 mm a retry", "35 mm spent"]
+  expect standing(tab).size == 14
+
+  choose(tab, ["A bulge", "It wandered or sputtered"])
+  expect not tab.is_visible("I retried, and it failed")
+}
+
+test "a test that was paid for on the last splice has to be paid for on the next" {
+  tab = after_the_bubble(240)
+  pay(tab)
+  tab.click("It snaps")
+  count_a_failure(tab)
+  tell_nothing(tab)
+  expect heading(tab) == the_fresh_strip
+  expect tab.is_visible("This takes 35 mm for good, and leaves 135 mm, or 3 retries.")
+}
+
+test "a retry that worked finishes the fiber, but only once she has agreed" {
+  tab = start_key(140, loss: 50)
+  choose(tab, the_bulge)
+  expect retry_buttons(tab) == both_retries
+  before = (tab.screen(), saved_text(tab))
+  choose(tab, ["I retried, and it worked", "Cancel"])
+  expect (tab.screen(), saved_text(tab)) == before
+
+  count_a_success(tab)
+  expect heading(tab) == "Spliced" and tab.is_focused(css(".step h2"))
+  expect tab.texts(css(".outlook")) == ["90 mm of tail left"]
+  expect gauge(tab) == ["1 retry left", "90 mm of tail, 50 mm a retry", "50 mm spent"]
+  expect record_on(tab) == ["Page 10, Too much overlap | worked | 50 mm"] and tried(tab).is_empty()
+}
+
+test "her last retry can be the one that works" {
+  tab = after_the_bubble(35)
+  count_a_success(tab)
+  expect heading(tab) == "Spliced" and tab.texts(css(".outlook")) == ["0 mm of tail left"]
+  expect record_on(tab) == [
+    "Page 15, Several causes still fit | Dirty fiber ends, Clinging coating, Cracked glass | worked | 35 mm",
+  ]
+}
+
+test "the yes for a retry that worked says that the tail can still be adjusted" {
+  tab = at_page_12_on_a_phone()
+  tab.click("I retried, and it worked")
+  expect tab.texts(css("dialog p")) == [
+    "This takes 35 mm off the tail and finishes the fiber. If you cut more, adjust the tail afterward.",
+  ]
+}
+
+// --- The suspects that have been tried ---
 
 fn after_a_failed_bulge() -> BrowserTab {
   tab = start_key(140)
@@ -24,6 +84,67 @@ fn after_a_failed_bubble() -> BrowserTab {
   count_a_failure(tab)
   tab
 }
+
+test "a failed retry marks its cause as tried, and rules nothing out" {
+  tab = after_a_failed_bulge()
+  tab.reload()
+  expect record_on(tab) == ["Page 10, Too much overlap | failed | 35 mm"]
+  expect standing(tab).size == 14 and tried(tab) == ["Too much overlap"]
+}
+
+test "a failed retry from page 15 marks each of its suspects, and a later one adds to the marks" {
+  tab = after_a_failed_bubble()
+  expect tried(tab) == ["Dirty fiber ends", "Clinging coating", "Cracked glass"]
+  choose(tab, the_bulge)
+  count_a_failure(tab)
+  expect tried(tab) == ["Dirty fiber ends", "Too much overlap", "Clinging coating", "Cracked glass"]
+}
+
+test "a failed retry from page 16 marks nothing as tried" {
+  tab = start_key(140)
+  choose(tab, ["A narrowed waist", "Square and clean", "An even glow", "Tight or snagged"])
+  choose(tab, ["Change answer 1", "A bulge"])
+  count_a_failure(tab)
+  expect record_on(tab) == ["Page 16, No single cause fits | failed | 35 mm"]
+  expect tried(tab).is_empty()
+
+  choose(tab, the_bulge)
+  expect page(tab) == "Page 10" and gauge(tab)[0] == "3 retries left" and not says_it_failed(tab)
+}
+
+test "a suspect that's struck through stays marked as tried" {
+  tab = start_key(35)
+  choose(tab, ["No flaw, but high loss", "Square and clean", "One is wider"])
+  expect heading(tab) == the_otdr and not is_double_check(tab)
+  tab.click("Within the limit")
+  expect page(tab) == "Page 14" and tab.is_visible(keep_it) and retry_buttons(tab).is_empty()
+  choose(tab, ["Change answer 4", "Over the limit"])
+  expect page(tab) == "Page 14" and retry_buttons(tab) == both_retries
+
+  count_a_failure(tab)
+  choose(tab, the_bulge)
+  expect page(tab) == "Page 10"
+    and gauge(tab)[0] == "0 retries left"
+    and retry_buttons(tab).is_empty()
+  expect standing(tab) == ["Too much overlap"] and tried(tab) == ["Mismatched fibers"]
+}
+
+test "with every suspect marked as tried, the list fits at any width" {
+  set_time_limit(120s)
+  tab = start_key(35)
+  tell_nothing(tab)
+  count_a_failure(tab)
+  expect tab.texts(css(".suspects .tried")) == List.filled(14, "Tried")
+  for width in [320, 360, 390, 1280] {
+    tab.resize(width, 800)
+    expect not tab.overflows_horizontally(css("html"))
+    for name in ["Dull cleaver blade", "Too much overlap", "Mismatched fibers"] {
+      expect not tab.overflows_horizontally(css(".suspects button", showing: name))
+    }
+  }
+}
+
+// --- Repeats and their double-checks ---
 
 fn says_it_failed(tab: BrowserTab) -> Bool { tab.is_visible(already_failed) }
 
@@ -43,65 +164,6 @@ const the_bulges_checks = [
   "Square and clean", "The same width", "In an easy curve", "The scrap fails too",
   "All three are square", "They sit level", "There are no marks", "No glow",
 ]
-
-test "a failed retry marks its cause as tried, and rules nothing out" {
-  tab = after_a_failed_bulge()
-  tab.reload()
-  expect record_on(tab) == ["Page 10, Too much overlap | failed | 35 mm"]
-  expect standing(tab).size == 14 and tried(tab) == ["Too much overlap"]
-}
-
-test "page 15 marks each of its suspects, and a later retry adds to the marks" {
-  tab = after_a_failed_bubble()
-  expect tried(tab) == ["Dirty fiber ends", "Clinging coating", "Cracked glass"]
-  choose(tab, the_bulge)
-  count_a_failure(tab)
-  expect tried(tab) == ["Dirty fiber ends", "Too much overlap", "Clinging coating", "Cracked glass"]
-}
-
-test "page 16 marks nothing" {
-  tab = start_key(140)
-  choose(tab, ["A narrowed waist", "Square and clean", "An even glow", "Tight or snagged"])
-  choose(tab, ["Change answer 1", "A bulge"])
-  count_a_failure(tab)
-  expect record_on(tab) == ["Page 16, No single cause fits | failed | 35 mm"]
-  expect tried(tab).is_empty()
-
-  choose(tab, the_bulge)
-  expect page(tab) == "Page 10" and gauge(tab)[0] == "3 retries left" and not says_it_failed(tab)
-}
-
-test "a suspect that's struck through stays marked" {
-  tab = start_key(35)
-  choose(tab, ["No flaw, but high loss", "Square and clean", "One is wider"])
-  expect heading(tab) == the_otdr and not is_double_check(tab)
-  tab.click("Within the limit")
-  expect page(tab) == "Page 14" and tab.is_visible(keep_it) and retry_buttons(tab).is_empty()
-  choose(tab, ["Change answer 4", "Over the limit"])
-  expect page(tab) == "Page 14" and retry_buttons(tab) == both_retries
-
-  count_a_failure(tab)
-  choose(tab, the_bulge)
-  expect page(tab) == "Page 10"
-    and gauge(tab)[0] == "0 retries left"
-    and retry_buttons(tab).is_empty()
-  expect standing(tab) == ["Too much overlap"] and tried(tab) == ["Mismatched fibers"]
-}
-
-test "with every suspect marked, the list fits at any width" {
-  set_time_limit(120s)
-  tab = start_key(35)
-  tell_nothing(tab)
-  count_a_failure(tab)
-  expect tab.texts(css(".suspects .tried")) == List.filled(14, "Tried")
-  for width in [320, 360, 390, 1280] {
-    tab.resize(width, 800)
-    expect not tab.overflows_horizontally(css("html"))
-    for name in ["Dull cleaver blade", "Too much overlap", "Mismatched fibers"] {
-      expect not tab.overflows_horizontally(css(".suspects button", showing: name))
-    }
-  }
-}
 
 test "a repeat gets its double-checks before it ends: looks, then scrap, then the locator" {
   tab = after_a_failed_bulge()
@@ -194,6 +256,8 @@ test "the double-checks stop when a changed answer brings back a suspect that's 
   expect not says_it_failed(tab)
 }
 
+// --- A half turn that's carried over ---
+
 fn after_a_half_turn() -> BrowserTab {
   tab = start_key(240)
   choose(tab, the_high_loss)
@@ -251,7 +315,7 @@ test "a half turn that's carried over highlights no stage, and is worth a second
   expect gauge(tab)[1] == "135 mm of tail, 35 mm a retry"
 }
 
-test "page 15 lists that half turn too, but only while it would split the suspects" {
+test "page 15 lists a half turn that's carried over, but only while it would split the suspects" {
   tab = after_a_half_turn()
   count_a_failure(tab)
   choose(tab, the_high_loss)
@@ -273,7 +337,7 @@ test "a half turn that's paid for on this splice keeps its stage, and gets no se
   expect page(tab) == "Page 15" and second_looks(tab).is_empty()
 }
 
-test "over later retries, her last result is the latest drawing that she chose" {
+test "over later retries, a half turn's last result is the latest drawing that she chose" {
   (second, last) =
     each(("Can’t tell", "It changes sides"), ("It stays in the middle", "It stays in the middle"))
   tab = after_a_half_turn()
