@@ -1,5 +1,5 @@
 import test_tabs { css }
-import ./steps { after_the_bubble, choose, gauge, heading, pay, start_key }
+import ./steps { after_the_bubble, gauge, heading, pay, start_key }
 
 with test_tabs
 
@@ -40,33 +40,6 @@ test "all four stages fit side by side on a phone" {
       expect tab.bounding_box(stage).y == tab.bounding_box(css(".stages")).y
     }
   }
-}
-
-test "on a phone, what the last answer struck out shows above the question" {
-  tab = start_key(240)
-  tab.resize(390, 800)
-  choose(tab, ["A bulge", "An even glow", "Sharp and bright"])
-  expect tab.texts(css(".recap > *")) == ["2 suspects left", "Worn electrodes"]
-}
-
-test "on a phone, a changed answer shows what it struck out, and not what a later one did" {
-  tab = after_the_bubble(240)
-  tab.resize(390, 800)
-  choose(tab, ["Change answer 3", "Sparks off the fiber"])
-  expect tab.texts(css(".recap > *"))
-    == ["2 suspects left", "Dull cleaver blade", "Worn electrodes", "Cracked glass"]
-}
-
-test "a reload turns the recap to the last answer in the list, and Back to her last move" {
-  tab = after_the_bubble(240)
-  tab.resize(390, 800)
-  choose(tab, ["Change answer 3", "Sparks off the fiber"])
-  changed = tab.texts(css(".recap > *"))
-  expect changed == ["2 suspects left", "Dull cleaver blade", "Worn electrodes", "Cracked glass"]
-  tab.reload()
-  expect tab.texts(css(".recap > *")) == ["2 suspects left"]
-  choose(tab, ["Skip this test", "Back"])
-  expect tab.texts(css(".recap > *")) == changed
 }
 
 test "whatever the window's size, each control that she tabs to comes into view" {

@@ -159,15 +159,6 @@ test "two quick presses take back two moves" {
   expect heading(tab) == the_electrodes
 }
 
-test "on a phone, Back brings back all that showed, with what a changed answer had struck out" {
-  tab = after_the_bubble(240)
-  tab.resize(390, 800)
-  choose(tab, ["Change answer 3", "Sparks off the fiber"])
-  before = tab.screen()
-  choose(tab, ["Skip this test", "Back"])
-  expect tab.screen() == before and tab.count(css(".recap del")) == 3
-}
-
 // Presses a control from however far down she can have scrolled, with it still on the screen.
 fn press_scrolled(tab: BrowserTab, label: Str, distance: Int) {
   tab.scroll_by(label, 0.0, min(F64(distance), tab.bounding_box(label).y))

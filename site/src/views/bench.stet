@@ -10,8 +10,9 @@ import ./asking { Asking }
 import ./ending { Ending, Spliced }
 import ./gauge { Gauge }
 import ./offer { Offer }
+import ./recap { Recap }
 import ./so_far { SoFar }
-import ./suspects { Recap, Suspects }
+import ./suspects { Suspects }
 import ./tail_form { TailForm }
 
 pub view Bench(inquiry: Inquiry) {

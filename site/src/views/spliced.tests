@@ -46,10 +46,3 @@ test "a finished fiber's loss per retry can be corrected, and the next fiber sta
   start_over(tab)
   expect (tab.value("Tail left (mm)"), tab.value("Lost per retry (mm)")) == ("", "50")
 }
-
-test "a phone counts no suspects above Spliced" {
-  tab = at_page_12_on_a_phone()
-  expect tab.texts(css(".recap > *")) == ["1 suspect left", "Dirty fiber ends", "Clinging coating"]
-  count_a_success(tab)
-  expect heading(tab) == "Spliced" and tab.count(css(".recap")) == 0
-}

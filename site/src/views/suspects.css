@@ -31,11 +31,7 @@ button:hover .page-number { color: var(--signal) }
   .struck .name { text-decoration: line-through }
 }
 
-.recap { display: none; flex-wrap: wrap; gap: 0 0.6rem; margin-bottom: 0.75rem; font: 0.9rem / 1.3 var(--font-heading) }
-del { color: var(--muted-foreground); text-decoration-color: var(--signal) }
-
 @media (max-width: 52rem) {
-  .recap { display: flex }
   ul { grid-template-columns: repeat(auto-fill, minmax(9.5rem, 1fr)); column-gap: 0.75rem }
   li { font-size: 1rem }
   .leader, .page-number { display: none }

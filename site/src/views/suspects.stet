@@ -1,5 +1,4 @@
 // Every cause, set like the manual's table of contents, and struck through once it's ruled out.
-import ../rules/evidence { Evidence }
 import ../rules/faults { Chapter, Fault }
 import ../rules/inquiry { Inquiry }
 import ../rules/pages { ManualPage }
@@ -40,14 +39,4 @@ view Suspect(fault: Fault, is_struck: Bool, is_tried: Bool) {
       <span class="page-number">"p. {page.number()}"</span>
     </button>
   </li>
-}
-
-// On a phone the list is out of sight below the question, so this shows what her last answer did.
-pub view Recap(evidence: Evidence) {
-  latest = session.just_answered else evidence.answers.keys().last() else return
-
-  <p class="recap">
-    <strong>"{evidence.suspects().size.with_noun("suspect", "suspects")} left"</strong>
-    for fault in evidence.struck_by(latest) { <del>{fault.title}</del> }
-  </p>
 }
