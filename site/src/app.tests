@@ -1,3 +1,4 @@
+// The page as a whole: its fit on a phone, the keyboard, and opening with no signal.
 import test_tabs { css }
 import ./steps { after_the_bubble, gauge, heading, pay, start_key }
 

@@ -1,4 +1,4 @@
-// The Back button, with the owner's cases from start to finish.
+// The Back button: what it takes back, where it stops, and that it's in view.
 import test_tabs { BrowserTab, css, wait }
 import ./steps {
   after_the_bubble, answers_on, both_retries, choose, count_a_failure, count_a_success, cut_once,
@@ -63,7 +63,7 @@ test "Back restores a changed answer, and reopening one isn't a move" {
   expect standing(tab) == ["Tail pulled taut", "Worn electrodes", "Arc too hot"]
 }
 
-test "nor is reading the manual, or choosing the same answer again" {
+test "neither reading the manual nor choosing the same answer again is a move" {
   tab = start_key(140)
   choose(tab, ["A bulge", "Change answer 1", "A bulge"])
   tab.click(css(".suspects button", showing: "Arc too cold"))

@@ -1,9 +1,9 @@
-// The owner's cases for the jackets, the fault locator and the OTDR, from start to finish.
+// When the jackets, the fault locator and the OTDR are asked, and what their answers do.
 import test_tabs { BrowserTab, css }
 import ./steps {
-  caveat, choose, count_a_failure, cut_once, dont_cut, gauge, heading, instructions_on, is_offered,
-  keep_it, page, pay, second_looks, set_length, stage, standing, start_key, tell_nothing,
-  the_fresh_strip, the_half_turn, the_high_loss, the_locator, the_otdr,
+  caveat, choose, count_a_failure, gauge, heading, instructions_on, is_offered, keep_it, page, pay,
+  second_looks, stage, standing, start_key, tell_nothing, the_fresh_strip, the_half_turn,
+  the_high_loss, the_jackets, the_locator, the_otdr,
 }
 
 with test_tabs
@@ -20,6 +20,15 @@ fn at_the_locator(jackets: Str = "Different types") -> BrowserTab {
   choose(tab, the_high_loss[..3])
   choose(tab, [jackets, "The scrap splices well"])
   tab
+}
+
+test "the jackets are a look, straight after the cores" {
+  tab = start_key(240)
+  choose(tab, ["A dark line", "Square and clean", "The same width"])
+  expect heading(tab) == the_jackets and stage(tab) == "Look now"
+  tab.click("The same type")
+  expect tab.texts(css(".answers small")).last() == "Struck out: Mismatched fibers."
+  expect heading(tab) == "How did the arc burn?"
 }
 
 test "the locator follows scrap, and says how to use it safely" {
@@ -105,25 +114,6 @@ test "a broken splice's OTDR answer can only be changed, and the next splice is 
   expect heading(tab) == the_otdr
 }
 
-test "pages 6 and 15 say to keep a splice that's within the limit too, and advise no retry" {
-  tab = at_the_locator()
-  choose(tab, ["No glow", "Within the limit", "Change answer 5", "The scrap fails too"])
-  expect page(tab) == "Page 6" and tab.is_visible(keep_it)
-  expect tab.texts(css(".outlook")) == ["6 retries left"]
-
-  tab.click("Change answer 5")
-  tell_nothing(tab)
-  expect page(tab) == "Page 15" and tab.is_visible(keep_it)
-  expect tab.texts(css(".outlook")) == ["6 retries left"]
-}
-
-test "a reading that her other answers contradict isn't a pass, but still costs her no fiber" {
-  tab = at_the_locator()
-  choose(tab, ["No glow", "Within the limit", "Change answer 1", "A bubble"])
-  expect page(tab) == "Page 16" and gauge(tab) == nothing_spent
-  expect not tab.is_visible(keep_it) and not tab.is_visible(failed_retry)
-}
-
 test "page 15 neither lists a broken splice's OTDR nor takes it for a test that was held back" {
   tab = at_the_locator(jackets: each("The same type", "Different types"))
   tell_nothing(tab)
@@ -131,21 +121,4 @@ test "page 15 neither lists a broken splice's OTDR nor takes it for a test that 
   choose(tab, ["It strips clean", "Change answer 4", "Different types"])
   tab.click("Skip this test")
   expect page(tab) == "Page 15" and tab.count(css(".second-looks, .held-back")) == 0
-}
-
-test "a paid test says not to cut for as long as there's no retry, and refunds nothing" {
-  tab = at_the_locator(jackets: "The same type")
-  tab.click("No glow")
-  pay(tab)
-  set_length(tab, "Tail left (mm)", 10)
-  expect heading(tab) == the_fresh_strip and instructions_on(tab) == dont_cut
-  tab.reload()
-  expect heading(tab) == the_fresh_strip and instructions_on(tab) == dont_cut
-  expect gauge(tab) == ["0 retries left", "10 mm of tail, 35 mm a retry", "35 mm spent"]
-
-  set_length(tab, "Tail left (mm)", 35)
-  expect instructions_on(tab).starts_with("{cut_once} Strip each side")
-  tab.click("Can’t tell")
-  expect page(tab) == "Page 15" and standing(tab) == ["Cracked glass", "Off-center core"]
-  expect gauge(tab) == ["1 retry left", "35 mm of tail, 35 mm a retry", "35 mm spent"]
 }

@@ -1,8 +1,6 @@
 // What's saved: reloads, full storage and text that can't be read.
 import test_tabs { css, open_tab }
-import ./steps {
-  after_the_bubble, enter_tail, gauge, heading, pay, saved_text, standing, start_key, start_over,
-}
+import ./steps { after_the_bubble, enter_tail, gauge, heading, pay, saved_text, standing }
 
 with test_tabs
 
@@ -16,12 +14,6 @@ test "a reload keeps the answers in their order, and a cut that's waiting for it
   tab.click("It snaps")
   expect standing(tab) == ["Cracked glass"]
   expect gauge(tab) == ["5 retries left", "205 mm of tail, 35 mm a retry", "35 mm spent"]
-}
-
-test "the next fiber has her loss per retry, but no tail" {
-  tab = start_key(240, loss: 50)
-  start_over(tab)
-  expect (tab.value("Tail left (mm)"), tab.value("Lost per retry (mm)")) == ("", "50")
 }
 
 test "when nothing can be saved, she's told so, and the key still counts her cut" {

@@ -40,7 +40,7 @@ fn left_by(sign: Sign) -> List<Fault> { Fault.all.filter(fault => sign.fits(faul
 
 fn struck_by(sign: Sign) -> List<Fault> { Fault.all.filter(fault => not sign.fits(fault)) }
 
-// The owner gave these rows of the table.
+// What the jackets, the locator and the OTDR rule out.
 expect struck_by(:like_jackets) == [Fault.mismatch]
 expect struck_by(:unlike_jackets).is_empty()
 expect left_by(:glows) == [Fault.cracked_glass]

@@ -1,7 +1,6 @@
 import test_tabs { css }
 import ../steps {
-  choose, expect_drawing, heading, stage, standing, start_key, the_electrodes, the_jackets,
-  the_joint,
+  choose, expect_drawing, heading, stage, standing, start_key, the_electrodes, the_joint,
 }
 
 with test_tabs
@@ -55,13 +54,4 @@ test "a double click answers one question, and not the next one too" {
   tab = start_key(240)
   tab.double_click("A bubble")
   expect tab.is_visible("Question 2") and tab.is_visible("6 of 14 left")
-}
-
-test "the jackets are a look, straight after the cores" {
-  tab = start_key(240)
-  choose(tab, ["A dark line", "Square and clean", "The same width"])
-  expect heading(tab) == the_jackets and stage(tab) == "Look now"
-  tab.click("The same type")
-  expect tab.texts(css(".answers small")).last() == "Struck out: Mismatched fibers."
-  expect heading(tab) == "How did the arc burn?"
 }

@@ -1,3 +1,4 @@
+// Adjusting the lengths, and starting a new fiber.
 import test_tabs { css }
 import ../steps {
   after_the_bubble, choose, enter_tail, gauge, pay, set_length, standing, start_key, start_over,
@@ -42,4 +43,10 @@ test "a new fiber starts clean, but only once she has agreed" {
   enter_tail(tab, 100)
   tab.click("A bubble")
   expect tab.is_visible("Question 2") and standing(tab).size == 6
+}
+
+test "the next fiber has her loss per retry, but no tail" {
+  tab = start_key(240, loss: 50)
+  start_over(tab)
+  expect (tab.value("Tail left (mm)"), tab.value("Lost per retry (mm)")) == ("", "50")
 }

@@ -2,8 +2,8 @@ import test_tabs { BrowserTab, css, wait }
 import ../drawings/figures { figure }
 import ../steps {
   after_the_bubble, alerts, already_failed, came_out_good, choose, count_a_failure, expect_drawing,
-  expect_in_view, gauge, keep_it, no_retry, pay, retry_buttons, set_length, start_key, tell_nothing,
-  the_bubble, the_high_loss,
+  expect_in_view, gauge, keep_it, no_retry, page, pay, retry_buttons, set_length, start_key,
+  tell_nothing, the_bubble, the_high_loss,
 }
 
 with test_tabs
@@ -44,6 +44,30 @@ test "the last retry is kept for the remedy, and each remaining suspect gets one
   expect tab.texts(css("dialog h2")) == ["Cracked glass"]
 }
 
+test "skipping every useful test ends the key, without blaming the tail" {
+  tab = after_the_bubble(240)
+  choose(tab, ["Skip this test", "Skip this test"])
+  expect ending(tab) == ["Page 15", "Several causes still fit", "6 retries left"]
+  expect not tab.is_visible(css(".held-back")) and not tab.is_visible("The likely cause")
+
+  // A skipped test would cost fiber, so it isn't suggested as a free second look.
+  expect tab.count(css(".second-looks")) == 0
+}
+
+test "answers that contradict each other end on a page that says which to check" {
+  tab = start_key(240)
+  choose(tab, ["A bulge", "Sparks off the fiber"])
+  expect ending(tab) == ["Page 16", "No single cause fits", "6 retries left"]
+  expect tab.texts(css(".leads p")) == [
+    "It could be: Dirty fiber ends, Clinging coating.",
+    "It could be: Worn electrodes, Arc too cold, Too much overlap.",
+  ]
+  choose(tab, ["Recheck answer 2", "It wandered or sputtered"])
+  expect ending(tab) == ["Page 7", "Worn electrodes", "6 retries left"]
+}
+
+// --- With no retry left ---
+
 test "with no retries, the free questions are still asked, and she's told not to cut" {
   tab = after_the_bubble(10)
   expect ending(tab) == ["Page 15", "Several causes still fit", "0 retries left"]
@@ -69,24 +93,7 @@ test "with no retry left, a phone's first screen says not to cut" {
   expect alerts(tab).is_empty()
 }
 
-test "an ending that says to keep the splice has no warning about retries" {
-  tab = start_key(30)
-  choose(tab, ["No flaw, but high loss", "Square and clean", "One is wider", "Within the limit"])
-  expect ending(tab)[0] == "Page 14" and alerts(tab) == [keep_it]
-  choose(tab, ["Back", "Can’t tell"])
-  expect ending(tab)[0] == "Page 14" and alerts(tab) == [no_retry]
-}
-
-test "nor has a careful retry that came out good, if she then measures no retry" {
-  tab = after_the_bubble(70)
-  tab.click("Skip this test")
-  pay(tab)
-  tab.click("A good splice")
-  set_length(tab, "Tail left (mm)", 0)
-  expect alerts(tab) == [came_out_good]
-}
-
-test "the warning goes above a repeat's, and is in view with Back under the longest recap" {
+test "the warning of no retry goes above a repeat's, and is in view with Back under a long recap" {
   set_time_limit(120s)
   tab = start_key(35)
   choose(tab, ["A bulge", "It wandered or sputtered"])
@@ -118,51 +125,7 @@ test "the warning of no retry takes the focus on an ending, and isn't on a page 
   expect ending(tab)[0] == "Page 15" and alerts(tab) == [no_retry]
 }
 
-test "page 16 doesn't say to keep a splice for its reading, and counts no retry against it" {
-  tab = start_key(30)
-  choose(tab, the_high_loss[..6])
-  tab.click("Within the limit")
-  expect ending(tab)[0] == "Page 14" and alerts(tab) == [keep_it]
-  choose(tab, ["Change answer 1", "A bubble"])
-  expect ending(tab)[0] == "Page 16" and alerts(tab) == [no_retry]
-  expect tab.texts(css(".step .leaf > :first-child")) == [no_retry]
-
-  set_length(tab, "Tail left (mm)", 240)
-  expect ending(tab) == ["Page 16", "No single cause fits", "6 retries left"]
-  expect alerts(tab).is_empty() and retry_buttons(tab).is_empty()
-}
-
-test "page 16 still says to keep a careful retry that came out good" {
-  tab = after_the_bubble(240)
-  tab.click("Skip this test")
-  pay(tab)
-  choose(tab, ["A good splice", "Change answer 1", "A bulge"])
-  expect ending(tab) == ["Page 16", "No single cause fits", "5 retries left"]
-  expect alerts(tab) == [came_out_good]
-  expect retry_buttons(tab).is_empty() and gauge(tab)[1] == "205 mm of tail, 35 mm a retry"
-}
-
-test "skipping every useful test ends the key, without blaming the tail" {
-  tab = after_the_bubble(240)
-  choose(tab, ["Skip this test", "Skip this test"])
-  expect ending(tab) == ["Page 15", "Several causes still fit", "6 retries left"]
-  expect not tab.is_visible(css(".held-back")) and not tab.is_visible("The likely cause")
-
-  // A skipped test would cost fiber, so it isn't suggested as a free second look.
-  expect tab.count(css(".second-looks")) == 0
-}
-
-test "answers that contradict each other end on a page that says which to check" {
-  tab = start_key(240)
-  choose(tab, ["A bulge", "Sparks off the fiber"])
-  expect ending(tab) == ["Page 16", "No single cause fits", "6 retries left"]
-  expect tab.texts(css(".leads p")) == [
-    "It could be: Dirty fiber ends, Clinging coating.",
-    "It could be: Worn electrodes, Arc too cold, Too much overlap.",
-  ]
-  choose(tab, ["Recheck answer 2", "It wandered or sputtered"])
-  expect ending(tab) == ["Page 7", "Worn electrodes", "6 retries left"]
-}
+// --- A splice to keep ---
 
 test "when the careful retry comes out good, she's told to keep it" {
   tab = after_the_bubble(240)
@@ -176,4 +139,67 @@ test "when the careful retry comes out good, she's told to keep it" {
   expect tab.has_text(css(".alert"), "so keep it")
   expect not tab.is_visible("I retried, and it failed")
   expect not tab.is_visible("I retried, and it worked")
+}
+
+test "page 16 says to keep a careful retry that came out good" {
+  tab = after_the_bubble(240)
+  tab.click("Skip this test")
+  pay(tab)
+  choose(tab, ["A good splice", "Change answer 1", "A bulge"])
+  expect ending(tab) == ["Page 16", "No single cause fits", "5 retries left"]
+  expect alerts(tab) == [came_out_good]
+  expect retry_buttons(tab).is_empty() and gauge(tab)[1] == "205 mm of tail, 35 mm a retry"
+}
+
+test "a careful retry that came out good gets no warning, even if she then measures no retry" {
+  tab = after_the_bubble(70)
+  tab.click("Skip this test")
+  pay(tab)
+  tab.click("A good splice")
+  set_length(tab, "Tail left (mm)", 0)
+  expect alerts(tab) == [came_out_good]
+}
+
+test "an ending that says to keep the splice has no warning about retries" {
+  tab = start_key(30)
+  choose(tab, ["No flaw, but high loss", "Square and clean", "One is wider", "Within the limit"])
+  expect ending(tab)[0] == "Page 14" and alerts(tab) == [keep_it]
+  choose(tab, ["Back", "Can’t tell"])
+  expect ending(tab)[0] == "Page 14" and alerts(tab) == [no_retry]
+}
+
+test "pages 6 and 15 say to keep a splice that's within the limit, and advise no retry" {
+  tab = start_key(240)
+  choose(tab, the_high_loss[..6])
+  choose(tab, ["Within the limit", "Change answer 5", "The scrap fails too"])
+  expect page(tab) == "Page 6" and tab.is_visible(keep_it)
+  expect tab.texts(css(".outlook")) == ["6 retries left"]
+
+  tab.click("Change answer 5")
+  tell_nothing(tab)
+  expect page(tab) == "Page 15" and tab.is_visible(keep_it)
+  expect tab.texts(css(".outlook")) == ["6 retries left"]
+}
+
+test "a reading that her other answers contradict isn't a pass, but still costs her no fiber" {
+  tab = start_key(240)
+  choose(tab, the_high_loss[..6])
+  choose(tab, ["Within the limit", "Change answer 1", "A bubble"])
+  expect page(tab) == "Page 16"
+    and gauge(tab) == ["6 retries left", "240 mm of tail, 35 mm a retry"]
+  expect not tab.is_visible(keep_it) and not tab.is_visible("I retried, and it failed")
+}
+
+test "page 16 doesn't say to keep a splice for its reading, and counts no retry against it" {
+  tab = start_key(30)
+  choose(tab, the_high_loss[..6])
+  tab.click("Within the limit")
+  expect ending(tab)[0] == "Page 14" and alerts(tab) == [keep_it]
+  choose(tab, ["Change answer 1", "A bubble"])
+  expect ending(tab)[0] == "Page 16" and alerts(tab) == [no_retry]
+  expect tab.texts(css(".step .leaf > :first-child")) == [no_retry]
+
+  set_length(tab, "Tail left (mm)", 240)
+  expect ending(tab) == ["Page 16", "No single cause fits", "6 retries left"]
+  expect alerts(tab).is_empty() and retry_buttons(tab).is_empty()
 }

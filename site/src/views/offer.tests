@@ -1,3 +1,4 @@
+// A test on good fiber: its offer, paying for it, skipping it, and what she's told about cutting.
 import test_tabs { BrowserTab, css, wait }
 import ../steps {
   after_the_bubble, choose, cut_once, dont_cut, expect_drawing, gauge, heading, instructions_on,
@@ -183,6 +184,24 @@ test "a test that's paid for doesn't tell her to cut once she has measured no re
   set_length(tab, "Tail left (mm)", 10)
   expect gauge(tab) == ["0 retries left", "10 mm of tail, 35 mm a retry", "35 mm spent"]
   expect instructions_on(tab) == dont_cut
+}
+
+test "a paid test says not to cut for as long as there's no retry, and refunds nothing" {
+  tab = start_key(240)
+  choose(tab, the_high_loss[..3])
+  choose(tab, ["The same type", "The scrap splices well", "No glow"])
+  pay(tab)
+  set_length(tab, "Tail left (mm)", 10)
+  expect heading(tab) == the_fresh_strip and instructions_on(tab) == dont_cut
+  tab.reload()
+  expect heading(tab) == the_fresh_strip and instructions_on(tab) == dont_cut
+  expect gauge(tab) == ["0 retries left", "10 mm of tail, 35 mm a retry", "35 mm spent"]
+
+  set_length(tab, "Tail left (mm)", 35)
+  expect instructions_on(tab).starts_with("{cut_once} Strip each side")
+  tab.click("Can’t tell")
+  expect page(tab) == "Page 15" and standing(tab) == ["Cracked glass", "Off-center core"]
+  expect gauge(tab) == ["1 retry left", "35 mm of tail, 35 mm a retry", "35 mm spent"]
 }
 
 // She can't tell anything, and skips each test on good fiber until this one is offered.
