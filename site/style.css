@@ -62,3 +62,16 @@ h2 { font-family: var(--font-heading) }
 
 .ruled h2 { margin: 0; font-size: 1.35rem }
 .ruled p { color: var(--muted-foreground); font-size: 0.875rem }
+
+/* The foot of an ending or of a finished fiber, which says what she has left. */
+.outlook {
+  display: flex;
+  flex-wrap: wrap;
+  align-items: center;
+  justify-content: space-between;
+  gap: 1rem;
+  padding-top: 1rem;
+  border-top: 3px double var(--foreground);
+}
+
+.outlook strong { color: var(--fiber); font: 700 2rem var(--font-heading) }

@@ -7,11 +7,12 @@ import ../rules/tail { Tail }
 import ../session
 import ./answers { Answers }
 import ./asking { Asking }
-import ./ending { Ending, Spliced }
+import ./ending { Ending }
 import ./gauge { Gauge }
 import ./offer { Offer }
 import ./recap { Recap }
 import ./so_far { SoFar }
+import ./spliced { Spliced }
 import ./suspects { Suspects }
 import ./tail_form { TailForm }
 

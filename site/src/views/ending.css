@@ -16,15 +16,4 @@ li {
 
 .held-back { color: var(--signal); font-weight: 600 }
 
-.outlook {
-  display: flex;
-  flex-wrap: wrap;
-  align-items: center;
-  justify-content: space-between;
-  gap: 1rem;
-  padding-top: 1rem;
-  border-top: 3px double var(--foreground);
-}
-
-.outlook strong { color: var(--fiber); font: 700 2rem var(--font-heading) }
 .outlook.low strong { color: var(--signal) }

@@ -3,7 +3,7 @@ import widgets/dialog
 import ../rules/evidence { Evidence }
 import ../rules/inquiry { Inquiry }
 import ../rules/pages { ManualPage, page_for }
-import ../rules/tail { Tail }
+import ../rules/record { Outcome }
 import ../session
 import ../words/manual
 import ./gauge { retries_left }
@@ -44,10 +44,10 @@ pub view Ending(inquiry: Inquiry) {
       </div>
       if inquiry.can_retry() {
         <div class="row">
-          <button class="large" on.click={report_success(inquiry)}>
+          <button class="large" on.click={ask_to_count_retry(inquiry, :worked)}>
             "I retried, and it worked"
           </button>
-          <button class="large" on.click={report_failure(inquiry)}>
+          <button class="large" on.click={ask_to_count_retry(inquiry, :failed)}>
             "I retried, and it failed"
           </button>
         </div>
@@ -56,34 +56,25 @@ pub view Ending(inquiry: Inquiry) {
   </section>
 }
 
-action report_failure(inquiry: Inquiry) {
+action ask_to_count_retry(inquiry: Inquiry, outcome: Outcome) {
   skip if running
 
-  loss = inquiry.tail.loss_per_retry
-  detail = "This takes {loss} mm off the tail, and starts the questions again for the new splice."
-  if await dialog.confirm("Count a failed retry?", detail: detail, accept: "Count it") {
-    session.fail_again(inquiry)
+  takes = "This takes {inquiry.tail.loss_per_retry} mm off the tail"
+  (title, detail) = match outcome {
+    :failed =>
+      ("Count a failed retry?", "{takes}, and starts the questions again for the new splice.")
+    :worked => (
+      "Count a retry that worked?",
+      "{takes} and finishes the fiber. If you cut more, adjust the tail afterward.",
+    )
   }
-}
 
-action report_success(inquiry: Inquiry) {
-  skip if running
-
-  loss = inquiry.tail.loss_per_retry
-  detail = "This takes {loss} mm off the tail and finishes the fiber. If you cut more, adjust the tail afterward."
-  if await dialog.confirm("Count a retry that worked?", detail: detail, accept: "Count it") {
-    session.finish(inquiry)
+  if await dialog.confirm(title, detail: detail, accept: "Count it") {
+    match outcome {
+      :failed => session.fail_again(inquiry)
+      :worked => session.finish(inquiry)
+    }
   }
-}
-
-pub view Spliced(tail: Tail) {
-  <section class="leaf stack">
-    <hgroup>
-      <StepHeading>"Spliced"</StepHeading>
-      <p class="muted">"This fiber is finished. Press New fiber when you’re ready for the next."</p>
-    </hgroup>
-    <footer class="outlook"><strong>"{tail.left} mm of tail left"</strong></footer>
-  </section>
 }
 
 table advice(retries: Int) -> Str {
