@@ -50,6 +50,11 @@ button.large { min-height: 3rem; padding-inline: 1.25rem; font-size: 1rem }
 
 h2 { font-family: var(--font-heading) }
 
+/* What takes the focus when a step appears. Its scroll margin brings Back and the tail's gauge into
+   view too, as far as that leaves it room of its own. On a small phone, a long recap and a warning
+   can put 26rem between Back and the heading. */
+.focus-target { outline: none; scroll-margin-top: min(28rem, 100dvh - var(--own-room, 4.5rem)) }
+
 /* A heading with a note at its other end, and a line below both. */
 .ruled {
   display: flex;

@@ -1,5 +1,6 @@
-/* The scroll margin brings Back and the tail's gauge into view along with the warning. */
-.alert.danger { outline: none; scroll-margin-top: min(28rem, 100dvh - 8rem) }
+/* A warning runs to more lines than a heading. */
+.alert.focus-target { --own-room: 8rem }
+.eyebrow.verdict { color: var(--signal) }
 
 .leads { margin: 0; padding: 0; list-style: none }
 .leads p { color: var(--muted-foreground) }

@@ -12,29 +12,9 @@ import ./parts { SecondLooks, StepHeading }
 
 pub view Ending(inquiry: Inquiry) {
   page = page_for(inquiry.evidence)
-  must_not_cut = inquiry.tail.retries() == 0 and not inquiry.should_keep()
 
   <section class="leaf stack">
-    if must_not_cut {
-      // It takes the focus in place of the heading, so that it's scrolled to and read out first.
-      <p class="alert danger" tabindex="-1" autofocus>
-        "Don’t cut: no retry is left. Free more slack before any step below that needs a cut, or call it in."
-      </p>
-    }
-    if inquiry.evidence.has_good_splice() {
-      <p class="alert success">
-        "Your careful retry came out good, so keep it. This page is for the next fiber."
-      </p>
-    } else if inquiry.should_keep_for_reading() {
-      <p class="alert success">
-        "This splice is within the limit, so keep it. This page is for the next fiber."
-      </p>
-    } else if inquiry.is_repeat() {
-      <p class="alert warning">
-        "This has already failed on this fiber. Recheck your answers, or call it in."
-      </p>
-    }
-    <PageText page={page} is_verdict={page is :cause(_)} takes_focus={not must_not_cut}/>
+    <Verdict inquiry={inquiry} page={page}/>
     if page == :several_fit { <Shortlist inquiry={inquiry}/> }
     if page == :nothing_fits or inquiry.is_repeat() { <NearMisses evidence={inquiry.evidence}/> }
     <footer class="outlook" class.low={inquiry.tail.retries() <= 1}>
@@ -54,6 +34,48 @@ pub view Ending(inquiry: Inquiry) {
       }
     </footer>
   </section>
+}
+
+// What can stand above the manual's page, from the top down.
+table Alert    | tone: Literal | words: Str {
+  no_retry     | "danger"      | "Don’t cut: no retry is left. Free more slack before any step below that needs a cut, or call it in."
+  good_retry   | "success"     | "Your careful retry came out good, so keep it. This page is for the next fiber."
+  good_reading | "success"     | "This splice is within the limit, so keep it. This page is for the next fiber."
+  repeat       | "warning"     | "This has already failed on this fiber. Recheck your answers, or call it in."
+}
+
+fn Alert.is_due(self, inquiry: Inquiry) -> Bool {
+  match self {
+    :no_retry => inquiry.tail.retries() == 0 and not inquiry.should_keep()
+    :good_retry => inquiry.evidence.has_good_splice()
+    :good_reading => inquiry.should_keep_for_reading()
+    :repeat => inquiry.is_repeat()
+  }
+}
+
+// A warning not to cut has to be scrolled to and read out ahead of the remedy. Without one, the
+// page's heading takes the focus.
+fn Alert.takes_focus(self) -> Bool { self == :no_retry }
+
+view Verdict(inquiry: Inquiry, page: ManualPage) {
+  alerts = Alert.all.filter(alert => alert.is_due(inquiry))
+
+  for alert in alerts {
+    <p
+      class="alert {alert.tone}"
+      class.focus-target={alert.takes_focus()}
+      tabindex={if alert.takes_focus() { "-1" }}
+      autofocus={alert.takes_focus()}
+    >
+      {alert.words}
+    </p>
+  }
+  <PageText page={page}>
+    if page is :cause(_) { <p class="eyebrow verdict">"The likely cause"</p> }
+    <StepHeading takes_focus={not alerts.any(alert => alert.takes_focus())}>
+      {manual.title(page)}
+    </StepHeading>
+  </PageText>
 }
 
 action ask_to_count_retry(inquiry: Inquiry, outcome: Outcome) {

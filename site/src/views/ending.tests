@@ -125,6 +125,15 @@ test "the warning of no retry takes the focus on an ending, and isn't on a page 
   expect ending(tab)[0] == "Page 15" and alerts(tab) == [no_retry]
 }
 
+test "an adjustment moves the focus between the warning of no retry and the page's heading" {
+  tab = after_the_bubble(35)
+  expect tab.is_focused(css(".step h2"))
+  set_length(tab, "Tail left (mm)", 34)
+  expect tab.is_focused(css(".alert", text: no_retry))
+  set_length(tab, "Tail left (mm)", 35)
+  expect tab.is_focused(css(".step h2"))
+}
+
 // --- A splice to keep ---
 
 test "when the careful retry comes out good, she's told to keep it" {

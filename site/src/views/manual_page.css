@@ -11,7 +11,6 @@ header {
 
 .opening { display: grid; grid-template-columns: 3fr 2fr; gap: 1rem 1.5rem; align-items: center }
 figure { width: 100%; max-width: 18rem; margin: auto; border: 1px solid var(--border) }
-.eyebrow.verdict { color: var(--signal) }
 .why { margin-top: 0.5rem; font: 1.15rem / 1.45 var(--font-heading) }
 
 .cure { padding-top: 1rem; border-top: 1px solid var(--border) }

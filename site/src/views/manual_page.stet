@@ -8,7 +8,8 @@ import ../session
 import ../words/manual
 import ./parts { Caveat, StepHeading }
 
-pub view PageText(page: ManualPage, is_verdict: Bool = false, takes_focus: Bool = true) {
+// The children are the page's heading, since what takes the focus depends on where it's shown.
+pub view PageText(page: ManualPage, children: view()) {
   entry = manual.entry(page)
 
   <article class="stack">
@@ -18,8 +19,7 @@ pub view PageText(page: ManualPage, is_verdict: Bool = false, takes_focus: Bool 
     </header>
     <div class="opening">
       <div>
-        if is_verdict { <p class="eyebrow verdict">"The likely cause"</p> }
-        <StepHeading takes_focus={takes_focus}>{manual.title(page)}</StepHeading>
+        children()
         <p class="why">{entry.why}</p>
       </div>
       <figure><Plate drawing={figure(page)}/></figure>
@@ -42,7 +42,7 @@ pub view Reader(page: ManualPage) {
       <Turn to={page.turned(1)} aria-label="Next page"><Icon name={icons.arrow_right}/></Turn>
       <button class="end" on.click={session.close_manual()}>"Close"</button>
     </nav>
-    <PageText page={page}/>
+    <PageText page={page}><StepHeading>{manual.title(page)}</StepHeading></PageText>
   </dialog.Dialog>
 }
 

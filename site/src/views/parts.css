@@ -1,12 +1,4 @@
-/* The scroll margin brings Back and the tail's gauge into view along with the heading.
-   On a small phone, a long recap and a warning can put 26rem between Back and the heading. */
-h2 {
-  margin: 0;
-  outline: none;
-  font-size: clamp(1.45rem, 4vw, 2.1rem);
-  line-height: 1.15;
-  scroll-margin-top: min(28rem, 100dvh - 4.5rem);
-}
+h2 { margin: 0; font-size: clamp(1.45rem, 4vw, 2.1rem); line-height: 1.15 }
 
 .stages { display: flex; gap: 0.35rem; margin: 0 0 0.5rem; padding: 0; list-style: none }
 

@@ -7,7 +7,7 @@ import ../words/prompts { prompt, stage_name }
 
 // It takes the focus when it appears, so that a new step is scrolled to and read out.
 pub view StepHeading(children: view(), takes_focus: Bool = true) {
-  <h2 tabindex="-1" autofocus={takes_focus}>children()</h2>
+  <h2 class="focus-target" tabindex="-1" autofocus={takes_focus}>children()</h2>
 }
 
 pub view Stages(current: Cost?) {
