@@ -2,7 +2,7 @@
 import json { Json }
 import storage
 import ./rules/evidence { Answer }
-import ./rules/inquiry { Inquiry }
+import ./rules/inquiry { Inquiry, Press }
 import ./rules/pages { ManualPage }
 import ./rules/questions { Question }
 import ./rules/tail { Loss, Tail, usual_loss }
@@ -26,8 +26,8 @@ pub live last_loss = @saved.value.last_loss
 // An answered question that she has reopened, which shows in place of the next step.
 pub var revisiting: Question? = none
 
-// The question that she answered last, which after a change isn't the last in the list.
-pub var just_answered: Question? = none
+// The recap goes by this.
+pub var last_press = Press.other
 
 // The page at which the manual lies open, over whatever else is showing.
 pub var reading: ManualPage? = none
@@ -45,14 +45,14 @@ pub fn keep_answer() { @revisiting = none }
 
 fn move_on() {
   @revisiting = none
-  @just_answered = none
+  @last_press = :other
 }
 
 pub fn begin(tail: Tail) { save(none, it => it.inquiry = Inquiry(tail)) }
 
 pub fn answer(question: Question, given: Answer) {
   change(@current, it => it.answer(question, given))
-  if not @was_refused { @just_answered = question }
+  if not @was_refused { @last_press = :answer(question) }
 }
 
 pub fn skip(question: Question) { change(@current, it => it.skip(question)) }
@@ -61,7 +61,7 @@ pub fn unskip(question: Question) { change(@current, it => it.unskip(question)) 
 
 pub fn go_back() {
   change(@current, it => it.go_back())
-  if not @was_refused { @just_answered = @current?.last_answered() }
+  if not @was_refused { @last_press = :back }
 }
 
 pub fn remeasure(tail: Tail) {

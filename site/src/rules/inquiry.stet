@@ -7,7 +7,13 @@ import ./questions { Question, Sign }
 import ./record { Cut, Purpose }
 import ./tail { Length, Loss, Tail }
 
-part inquiry/asking, inquiry/repeats, inquiry/step, inquiry/keeping, inquiry/moves, inquiry/spending
+part inquiry/asking
+part inquiry/repeats
+part inquiry/step
+part inquiry/keeping
+part inquiry/moves
+part inquiry/spending
+part inquiry/recap
 
 pub type Inquiry {
   pub readonly tail: Tail,

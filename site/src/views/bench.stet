@@ -29,7 +29,7 @@ pub view Bench(inquiry: Inquiry) {
         <div class="step">
           <div class="over-step">
             <Back inquiry={inquiry}/>
-            if not inquiry.is_finished() { <Recap evidence={inquiry.evidence}/> }
+            if not inquiry.is_finished() { <Recap inquiry={inquiry}/> }
           </div>
           <NextStep inquiry={inquiry}/>
         </div>

@@ -1,6 +1,7 @@
 import test_tabs { css }
 import ../steps {
-  after_the_bubble, at_page_12_on_a_phone, choose, count_a_success, heading, start_key,
+  after_the_bubble, at_page_12_on_a_phone, choose, count_a_success, heading, meanwhile, set_length,
+  start_key, the_bulge,
 }
 
 with test_tabs
@@ -46,4 +47,24 @@ test "a phone counts no suspects above Spliced" {
   expect tab.texts(css(".recap > *")) == ["1 suspect left", "Dirty fiber ends", "Clinging coating"]
   count_a_success(tab)
   expect heading(tab) == "Spliced" and tab.count(css(".recap")) == 0
+}
+
+test "an answer that she chooses again is recapped, until a press that's no answer" {
+  tab = start_key(240)
+  tab.resize(390, 800)
+  choose(tab, the_bulge)
+  choose(tab, ["Change answer 3", "Sharp and bright", "Change answer 1", "Keep my answer"])
+  expect tab.texts(css(".recap del")) == ["Worn electrodes"]
+  set_length(tab, "Tail left (mm)", 200)
+  expect tab.texts(css(".recap del")) == ["Arc too cold"]
+}
+
+test "an answer that's refused isn't recapped" {
+  tab = start_key(240)
+  tab.resize(390, 800)
+  choose(tab, the_bulge)
+  tab.click("Change answer 3")
+  meanwhile(tab, false, other => set_length(other, "Tail left (mm)", 200))
+  tab.click("Sharp and bright")
+  expect tab.texts(css(".recap del")) == ["Arc too cold"]
 }

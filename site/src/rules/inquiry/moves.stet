@@ -111,9 +111,3 @@ pub spec fn Inquiry.goes_back_to(self, before: Inquiry) -> Bool {
   after_back.go_back()
   @can_go_back() and identical(after_back, before)
 }
-
-// The question to which the move that Back would undo gave its answer. A put-back gives none.
-pub fn Inquiry.last_answered(self) -> Question? {
-  earlier = try @history.last()
-  @evidence.answers.keys().first_where(it => @evidence.answers.get(it) != earlier.answers.get(it))
-}
