@@ -1,8 +1,39 @@
-// The page as a whole: its fit on a phone, the keyboard, and opening with no signal.
-import test_tabs { css }
-import ./steps { after_the_bubble, gauge, heading, pay, start_key }
+// The page as a whole: one splice from end to end, its fit on a phone, the keyboard and no signal.
+import test_tabs { css, open_tab }
+import ./steps {
+  after_the_bubble, enter_tail, gauge, heading, is_offered, page, pay, standing, start_key,
+  the_electrodes, the_fresh_strip, the_joint, the_locator,
+}
 
 with test_tabs
+
+test "the example in README.md runs as shown" {
+  tab = open_tab("/")
+  enter_tail(tab, 240)
+  expect gauge(tab)[0] == "6 retries left"
+  rows = [
+    (the_joint, "A bubble", 6),
+    ("How did the ends look before the arc?", "Square and clean", 5),
+    ("How did the arc burn?", "An even glow", 5),
+    (the_electrodes, "Sharp and bright", 4),
+    ("Does scrap splice any better?", "The scrap splices well", 3),
+    ("Do marks on the screen follow the fiber?", "There are no marks", 3),
+    (the_locator, "No glow", 3),
+  ]
+  for (question, answer, suspects) in rows {
+    expect heading(tab) == question
+    tab.click(answer)
+    expect standing(tab).size == suspects
+  }
+
+  expect is_offered(tab, the_fresh_strip)
+  pay(tab)
+  expect gauge(tab)[1] == "205 mm of tail, 35 mm a retry"
+  tab.click("It snaps")
+  expect page(tab) == "Page 12" and heading(tab) == "Cracked glass"
+  expect tab.texts(css(".remedy, .outlook strong"))
+    == ["Find where the damage ends, and cut back past it once.", "5 retries left"]
+}
 
 test "on a small phone, every step fits and has its heading in view" {
   set_time_limit(120s)
