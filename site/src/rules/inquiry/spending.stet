@@ -1,7 +1,7 @@
 // The changes to the tail: a test on good fiber, a retry and an adjustment, and the record of cuts.
 part of inquiry
 
-// Pays for the test that's on offer. The splice then counts as broken, though she has yet to cut.
+// Pays for the test that's on offer. The splice then counts as broken, whether or not she cuts.
 pub fn Inquiry.pay_for(edit self, question: Question) {
   claim if old @next_step() == :offer_cut(question) {
     @tail.spent == old @tail.spent + @tail.loss_per_retry
